@@ -8,9 +8,14 @@ import server/http { Request, Response }
 import server/verbs { Verbs }
 import ../access { Admin, Role }
 import ../names { Name }
+import ./wire { Listing, Paging }
 import ../state { ApiKey, database }
 
-pub fn add_routes(edit router: http.Router<Text>) { router.write("POST /keys", issue) }
+pub fn add_routes(edit router: http.Router<Text>) {
+  router.write("POST /keys", issue)
+  router.read("GET /keys", list)
+  router.write("DELETE /keys/:id", revoke)
+}
 
 pub fn sign_in(admins: config.Tokens, request: http.SignInRequest) -> auth.SignIn<Text> {
   if auth.verify_token(request.bearer(), admins) is some(proof) {
@@ -28,7 +33,7 @@ data KeyView is Json { id: Text, holder: Text, role: Role }
 
 fn issue(admin: Admin, request: Request, new: NewKey) -> Response {
   if new.role is :admin {
-    fail error.with_field(error.bad_request("can't be admin, which ADMIN_TOKENS grants"), "role")
+    fail wire.invalid("role", "can't be admin, which ADMIN_TOKENS grants")
   }
 
   token = auth.new_token()
@@ -36,5 +41,22 @@ fn issue(admin: Admin, request: Request, new: NewKey) -> Response {
   database.write(request, admin.caller, (state, _) => {
     state.keys.insert(id, ApiKey { holder: new.holder, role: new.role })
     http.json_of(201, KeyView { id, holder: new.holder, role: new.role }).with_token("key", token)
+  })
+}
+
+fn list(_: Admin, request: Request, paging: Paging) -> Listing<KeyView> {
+  database.read(request, state => {
+    Listing(state.keys.all().page(paging.cursor, paging.limit, (id, key) => {
+      KeyView { id, holder: key.holder, role: key.role }
+    }))
+  })
+}
+
+fn revoke(admin: Admin, request: Request, id: Str) -> Response {
+  database.write(request, admin.caller, (state, tx) => {
+    if not state.keys.has(id) { fail error.not_found() }
+    tx.allow_when_full()
+    state.keys.remove(id)
+    http.empty(204)
   })
 }

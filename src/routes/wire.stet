@@ -1,0 +1,23 @@
+// What several routes' requests and replies have in common.
+import error
+import json { Json }
+import server/http
+import server/store
+
+pub type PageSize = Int where 1 <= it <= 1_000
+
+pub data Paging { cursor: Text = "", limit: PageSize = 1_000 }
+pub Paging is http.Query
+
+// One page of a list. `next` is the cursor for the page after it, if there is one.
+pub data Listing<T: Owned> { items: List<T>, next: Text? }
+pub Listing<T: Json> is Json { writes_null = true }
+
+pub fn Listing.new(take page: store.Page<T>) -> Listing<T> {
+  Listing { items: page.items, next: page.next }
+}
+
+// A 400 that names the field at fault.
+pub fn invalid(field: Str, take reason: error.Sentence) -> error.Error {
+  error.with_field(error.bad_request(reason), field)
+}
