@@ -34,3 +34,24 @@ pub Admin is verbs.Caller<Text> {
     Admin { caller: by }
   }
 }
+
+pub check Manager { pub readonly caller: SignedIn<Text> }
+
+pub Manager is verbs.Caller<Text> {
+  checks = ["manager"]
+  fn admit(take by: SignedIn<Text>, _given: (), edit _tx: NoDatabase) -> Manager {
+    permit(by, [:manager])
+    Manager { caller: by }
+  }
+}
+
+// Every person may read the network's data. A buoy may not, since its key sits unguarded at sea.
+pub check Person { pub readonly caller: SignedIn<Text> }
+
+pub Person is verbs.Caller<Text> {
+  checks = ["person"]
+  fn admit(take by: SignedIn<Text>, _given: (), edit _tx: NoDatabase) -> Person {
+    permit(by, [:scientist, :technician, :manager, :admin])
+    Person { caller: by }
+  }
+}

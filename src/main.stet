@@ -8,10 +8,12 @@ import server/config
 import server/http
 import server/saved_state
 import ./routes/api_keys
+import ./routes/sensor_types
 import ./state { database }
 
 fn add_routes(edit router: http.Router<Text>) {
   api_keys.add_routes(edit router)
+  sensor_types.add_routes(edit router)
   router.health("/healthz", () => true)
 }
 

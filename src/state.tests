@@ -1,11 +1,15 @@
 // These tests break each rule in `State.rules` on purpose. The routes never do, so nothing else
 // would notice if a rule were weakened or removed.
+import ./recipes { Channel }
+
+fn measuring_in(unit: Str) -> Recipe { Recipe { channels: [Channel { name: "temp", unit }] } }
 
 // Returns whether the rules let someone in `role` make this edit to a State with a row in each
 // table.
 fn is_allowed(role: Role, make_edit: fn(edit State)) -> Bool {
   var before = State {}
   before.keys.put("hash", ApiKey { holder: "sam", role: :scientist })
+  before.recipes.put(("ctd", 1), measuring_in("C"))
 
   var after = copy before, tx = saved_state.fake_tx("someone", Moment.epoch(), role.code)
   make_edit(edit after)
@@ -16,4 +20,12 @@ fn is_allowed(role: Role, make_edit: fn(edit State)) -> Bool {
 test "only an admin changes keys" {
   role = each(Role.all)
   expect is_allowed(role, state => state.keys.remove("hash")) == (role is :admin)
+}
+
+test "only a manager adds a recipe's version, and nobody alters one" {
+  role = each(Role.all)
+  expect is_allowed(role, state => state.recipes.put(("ctd", 2), measuring_in("C")))
+    == (role is :manager)
+  expect not is_allowed(role, state => state.recipes.put(("ctd", 1), measuring_in("F")))
+  expect not is_allowed(role, state => state.recipes.remove(("ctd", 1)))
 }

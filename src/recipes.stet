@@ -1,0 +1,42 @@
+// A recipe says what a type of sensor measures, and how its readings are judged.
+import error { Sentence }
+import json { Json }
+import ./names { SeriesName }
+
+pub type Unit = Text where it.size <= 64
+
+pub data Channel { name: SeriesName, unit: Unit }
+
+pub type Channels = List<Channel> where 1 <= it.size <= 64
+
+pub data Recipe { channels: Channels }
+pub Recipe is Json
+
+// What's wrong with a recipe, and the path to it in the recipe's JSON.
+pub data Mistake { field: Text, reason: Sentence }
+
+pub fn Recipe.has_channel(self, name: Str) -> Bool {
+  @channels.any(channel => channel.name == name)
+}
+
+// Fails with the first mistake that the fields' types can't rule out.
+pub fn Recipe.validate(self) {
+  var defined = Set<Text>()
+  for at, channel in @channels {
+    if defined.has(channel.name) {
+      fail Mistake { field: "channels[{at}].name", reason: "is used twice" }
+    }
+
+    defined.add(channel.name)
+  }
+}
+
+// Fails unless this can be a later version of `earlier`. Dropping a channel would strand its raw
+// readings, and another unit would change what they say.
+pub fn Recipe.validate_after(self, earlier: Recipe) {
+  for was in earlier.channels {
+    if not @channels.any(channel => channel.name == was.name and channel.unit == was.unit) {
+      fail Mistake { field: "channels", reason: "must keep each earlier channel, with its unit" }
+    }
+  }
+}

@@ -1,0 +1,61 @@
+// Sensor types, each of which is a name and the versions of its recipe.
+import error
+import json { Json }
+import server/http { Request, Response }
+import server/verbs { Verbs }
+import ../access { Manager, Person }
+import ../names { Name }
+import ../recipes { Mistake, Recipe }
+import ../state { State, database }
+import ./wire { Listing, Paging }
+
+pub fn add_routes(edit router: http.Router<Text>) {
+  // allow(mass-assignment): a manager writes the whole recipe.
+  router.with(http.Options { max_body: 1 << 20 }, group => group.write("PUT /types/:name", define))
+  router.read("GET /types/:name", show)
+  router.read("GET /types", list)
+}
+
+data TypeView is Json { name: Text, version: Int, recipe: Recipe }
+
+fn define(manager: Manager, request: Request, name: Name, recipe: Recipe) -> Response {
+  recipe.validate() catch Mistake(mistake) { fail wire.invalid(mistake.field, mistake.reason) }
+  database.write(request, manager.caller, (state, _) => {
+    if state.current_recipe(name) is some((version, current)) and current == recipe {
+      return http.json_of(200, TypeView { name, version, recipe })
+    }
+
+    for earlier in state.recipes.all().under(name) {
+      recipe.validate_after(earlier.value()) catch Mistake(mistake) {
+        fail error.with_field(error.conflict(mistake.reason), mistake.field)
+      }
+    }
+
+    version = state.recipes.count_under(name) + 1
+    state.recipes.insert((name, version), recipe)
+    http.json_of(if version == 1 { 201 } else { 200 }, TypeView { name, version, recipe })
+  })
+}
+
+// The version that a client asked for, or else the latest. Fails with 404 if there's none.
+pub fn find(state: State, name: Str, wanted: Int?) -> (Int, Recipe) {
+  version = wanted else return error.found(state.current_recipe(name))
+  (version, error.found(state.recipes.get((name, version))))
+}
+
+data Wanted is http.Query { version: Int? }
+
+fn show(_: Person, request: Request, name: Name, wanted: Wanted) -> TypeView {
+  (version, recipe) = database.read(request, state => find(state, name, wanted.version))
+  TypeView { name, version, recipe }
+}
+
+data TypeSummary is Json { name: Text, version: Int }
+
+fn list(_: Person, request: Request, paging: Paging) -> Listing<TypeSummary> {
+  database.read(request, state => {
+    Listing(state.recipes.all().page(paging.cursor, paging.limit, ((name, version), _) => {
+      if version == state.recipes.count_under(name) { TypeSummary { name, version } } else { none }
+    }))
+  })
+}

@@ -1,0 +1,46 @@
+import tasks
+import server/scenarios
+import ../scenes { client, with_server }
+
+with scenarios
+
+const temp_only = `{"channels":[{"name":"temp","unit":"C"}]}`
+
+fn temp_and(name: Str) -> Text {
+  `{"channels":[{"name":"temp","unit":"C"},{"name":"NAME","unit":"m"}]}`.replace("NAME", name)
+}
+
+test "each change to a recipe is a new version, and the old ones can still be read" {
+  with_server(() => {
+    (mia, sam) = (client("mia", :manager), client("sam", :scientist))
+    expect mia.put("/types/ctd", temp_only).status() == 201
+    expect mia.put("/types/ctd", temp_only).int_at("version") == 1
+    expect mia.put("/types/ctd", temp_and("depth")).int_at("version") == 2
+
+    expect sam.get("/types/ctd").int_at("recipe.channels.size") == 2
+    expect sam.get("/types/ctd?version=1").int_at("recipe.channels.size") == 1
+    expect sam.get("/types/ctd?version=3").status() == 404
+    expect sam.get("/types").json_at("items") == `[{"name":"ctd","version":2}]`
+  })
+}
+
+test "a refused recipe says where it's wrong, and saves nothing" {
+  with_server(() => {
+    mia = client("mia", :manager)
+    refused = mia.put("/types/ctd", temp_and("temp"))
+    expect refused.status() == 400 and refused.text_at("field") == "channels[1].name"
+    expect mia.get("/types/ctd").status() == 404
+  })
+}
+
+test "when two managers add a channel at once, neither drops the other's" {
+  with_server(() => {
+    mia = client("mia", :manager)
+    _ = mia.put("/types/ctd", temp_only)
+    statuses = simulate(only: [], () => {
+      tasks.map_index(2, i => mia.put("/types/ctd", temp_and("depth_{i}")).status())
+    })
+
+    expect statuses.has(200) and statuses.has(409)
+  })
+}
