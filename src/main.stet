@@ -9,11 +9,13 @@ import server/http
 import server/saved_state
 import ./routes/api_keys
 import ./routes/sensor_types
+import ./routes/sensors
 import ./state { database }
 
 fn add_routes(edit router: http.Router<Text>) {
   api_keys.add_routes(edit router)
   sensor_types.add_routes(edit router)
+  sensors.add_routes(edit router)
   router.health("/healthz", () => true)
 }
 

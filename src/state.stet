@@ -9,11 +9,16 @@ import ./recipes { Recipe }
 // The holder is a person, or for the role `buoy`, the buoy itself.
 pub data ApiKey { holder: Name, role: Role }
 
+// `neighbor` is the sensor, of the same type, that this one's neighbor checks compare it with.
+pub data Sensor { sensor_type: Name, buoy: Name, neighbor: Name? }
+
 pub type State {
   // By the key's hash, in hex.
   pub keys: store.Table<Text, ApiKey> = store.Table(),
   // By sensor type and version, which counts from 1.
   pub recipes: store.Table<(Text, Int), Recipe> = store.Table(),
+  // By name.
+  pub sensors: store.Table<Text, Sensor> = store.Table(),
 }
 
 pub State is store.Tables
@@ -34,16 +39,25 @@ pub State is saved_state.Stored {
   }
 
   fn rules(before: State, after: State, edit tx: Tx) {
-    State { keys, recipes } = after  // A new table won't compile until it's listed here.
+    State { keys, recipes, sensors } = after  // A new table won't compile until it's listed here.
 
     by_admin = keys.all_changes(before.keys, (_, _, _) => tx.role == Role.admin.code)
     tx.guard_rule("only an admin changes keys", by_admin)
 
     by_manager = recipes.all_changes(before.recipes, (_, _, _) => tx.role == Role.manager.code)
-    tx.guard_rule("only a manager changes recipes", by_manager)
+      and sensors.all_changes(before.sensors, (_, _, _) => tx.role == Role.manager.code)
+
+    tx.guard_rule("only a manager changes recipes and sensors", by_manager)
 
     versions_stay = recipes.all_old_rows(before.recipes, _ => false)
     kept_versions = tx.keeps_rule("a recipe's version is never altered", versions_stay)
     proved require kept_versions
+
+    types_stay = sensors.all_changes(before.sensors, (_, was, now) => {
+      was is none or was?.sensor_type == now?.sensor_type
+    })
+
+    kept_types = tx.keeps_rule("a sensor keeps its type", types_stay)
+    proved require kept_types
   }
 }

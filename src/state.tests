@@ -4,12 +4,15 @@ import ./recipes { Channel }
 
 fn measuring_in(unit: Str) -> Recipe { Recipe { channels: [Channel { name: "temp", unit }] } }
 
+fn sensor_of(sensor_type: Name) -> Sensor { Sensor { sensor_type, buoy: "north", neighbor: none } }
+
 // Returns whether the rules let someone in `role` make this edit to a State with a row in each
 // table.
 fn is_allowed(role: Role, make_edit: fn(edit State)) -> Bool {
   var before = State {}
   before.keys.put("hash", ApiKey { holder: "sam", role: :scientist })
   before.recipes.put(("ctd", 1), measuring_in("C"))
+  before.sensors.put("a", sensor_of("ctd"))
 
   var after = copy before, tx = saved_state.fake_tx("someone", Moment.epoch(), role.code)
   make_edit(edit after)
@@ -28,4 +31,11 @@ test "only a manager adds a recipe's version, and nobody alters one" {
     == (role is :manager)
   expect not is_allowed(role, state => state.recipes.put(("ctd", 1), measuring_in("F")))
   expect not is_allowed(role, state => state.recipes.remove(("ctd", 1)))
+}
+
+test "only a manager adds a sensor, and nobody removes one or changes its type" {
+  role = each(Role.all)
+  expect is_allowed(role, state => state.sensors.put("b", sensor_of("ctd"))) == (role is :manager)
+  expect not is_allowed(role, state => state.sensors.put("a", sensor_of("wind")))
+  expect not is_allowed(role, state => state.sensors.remove("a"))
 }
