@@ -55,3 +55,15 @@ pub Person is verbs.Caller<Text> {
     Person { caller: by }
   }
 }
+
+pub check Buoy { pub readonly caller: SignedIn<Text> }
+
+pub Buoy is verbs.Caller<Text> {
+  checks = ["buoy"]
+  fn admit(take by: SignedIn<Text>, _given: (), edit _tx: NoDatabase) -> Buoy {
+    permit(by, [:buoy])
+    Buoy { caller: by }
+  }
+}
+
+pub fn Buoy.is_named(self, name: Str) -> Bool { @caller.id == Role.buoy.caller_id(name) }

@@ -7,15 +7,18 @@ import system
 import server/config
 import server/http
 import server/saved_state
+import server/saved_state_disk
 import ./routes/api_keys
 import ./routes/sensor_types
 import ./routes/sensors
+import ./routes/readings
 import ./state { database }
 
 fn add_routes(edit router: http.Router<Text>) {
   api_keys.add_routes(edit router)
   sensor_types.add_routes(edit router)
   sensors.add_routes(edit router)
+  readings.add_routes(edit router)
   router.health("/healthz", () => true)
 }
 
@@ -28,7 +31,7 @@ pub fn main() {
 
   // Check the settings first, since opening the data may upgrade it, and that can't be undone.
   http_config.validate(host)
-  with saved_state.Store = database.open() {
+  with saved_state.Store = saved_state_disk.open(database) {
     cores.each(config.core_count(port), _ => {
       http.serve(
         host,

@@ -23,3 +23,42 @@ pub fn issue_key(holder: Str, role: Role) -> Reply {
 pub fn client(holder: Str, role: Role) -> TestClient {
   with_key(holder, issue_key(holder, role).text_at("key"))
 }
+
+// A manager, a technician and a scientist, and the buoys that carry the sensors a and b.
+pub data Network {
+  mia: TestClient,
+  tom: TestClient,
+  sam: TestClient,
+  north: TestClient,
+  south: TestClient,
+}
+
+// Defines the type ctd, and two sensors of it. Sensor a's neighbor is b, and b has none.
+pub fn network(recipe: Str) -> Network {
+  mia = client("mia", :manager)
+  expect mia.put("/types/ctd", recipe).status() == 201
+  expect mia.put("/sensors/b", `{"type":"ctd","buoy":"south"}`).status() == 201
+  expect mia.put("/sensors/a", `{"type":"ctd","buoy":"north","neighbor":"b"}`).status() == 201
+  Network {
+    mia,
+    tom: client("tom", :technician),
+    sam: client("sam", :scientist),
+    north: client("north", :buoy),
+    south: client("south", :buoy),
+  }
+}
+
+// Minutes count from the start of 2027.
+pub fn at_minute(minute: Int) -> Moment { Moment.from_seconds(1_798_761_600 + minute * 60) }
+
+// The body that posts one channel's values, each with its minute.
+pub fn bunch(channel: Str, values: [(Int, Int)]) -> Text {
+  scans = values.map(((minute, value)) => {
+    json.object()
+      .put("time", at_minute(minute))
+      .object("values", json.object().put(channel, value))
+      .finish()
+  })
+
+  `{"readings":[` + scans.join(",") + "]}"
+}

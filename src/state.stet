@@ -5,12 +5,16 @@ import server/store
 import ./access { Role }
 import ./names { Name }
 import ./recipes { Recipe }
+import ./samples { Value }
 
 // The holder is a person, or for the role `buoy`, the buoy itself.
 pub data ApiKey { holder: Name, role: Role }
 
 // `neighbor` is the sensor, of the same type, that this one's neighbor checks compare it with.
 pub data Sensor { sensor_type: Name, buoy: Name, neighbor: Name? }
+
+// A raw reading: its sensor, channel, time and value.
+pub type Reading = (Text, Text, Moment, Value)
 
 pub type State {
   // By the key's hash, in hex.
@@ -19,6 +23,9 @@ pub type State {
   pub recipes: store.Table<(Text, Int), Recipe> = store.Table(),
   // By name.
   pub sensors: store.Table<Text, Sensor> = store.Table(),
+  // A set, which holds no trace of the order of arrival. The value is part of the key, so if a buoy
+  // sends two for one time, both are kept and neither wins by coming first or last.
+  pub readings: store.Table<Reading, (), store.OnDisk> = store.Table(),
 }
 
 pub State is store.Tables
@@ -31,6 +38,16 @@ pub fn State.current_recipe(self, sensor_type: Str) -> (Int, Recipe)? {
   (row.key().1, row.value())
 }
 
+pub fn State.record(edit self, bunch: [Reading]) {
+  claim every reading: Reading {
+    @has_reading(reading) == ((old self).has_reading(reading) or bunch.has(reading))
+  }
+
+  for reading in bunch { @readings.put(reading, ()) }
+}
+
+spec fn State.has_reading(self, reading: Reading) -> Bool { @readings.row(reading) is not none }
+
 pub State is saved_state.Stored {
   // A key may be revoked while a request that used it is still running.
   fn check_caller(self, user: saved_state.AppUser, _now: Moment) {
@@ -39,7 +56,8 @@ pub State is saved_state.Stored {
   }
 
   fn rules(before: State, after: State, edit tx: Tx) {
-    State { keys, recipes, sensors } = after  // A new table won't compile until it's listed here.
+    // A new table won't compile until it's listed here.
+    State { keys, recipes, sensors, readings } = after
 
     by_admin = keys.all_changes(before.keys, (_, _, _) => tx.role == Role.admin.code)
     tx.guard_rule("only an admin changes keys", by_admin)
@@ -59,5 +77,12 @@ pub State is saved_state.Stored {
 
     kept_types = tx.keeps_rule("a sensor keeps its type", types_stay)
     proved require kept_types
+
+    by_buoy = readings.all_changes(before.readings, (_, _, _) => tx.role == Role.buoy.code)
+    tx.guard_rule("only a buoy adds readings", by_buoy)
+
+    readings_stay = readings.all_old_rows(before.readings, _ => false)
+    kept_readings = tx.keeps_rule("a raw reading is never altered", readings_stay)
+    proved require kept_readings
   }
 }

@@ -6,6 +6,8 @@ fn measuring_in(unit: Str) -> Recipe { Recipe { channels: [Channel { name: "temp
 
 fn sensor_of(sensor_type: Name) -> Sensor { Sensor { sensor_type, buoy: "north", neighbor: none } }
 
+fn temp_of(value: Value) -> Reading { ("a", "temp", Moment.epoch(), value) }
+
 // Returns whether the rules let someone in `role` make this edit to a State with a row in each
 // table.
 fn is_allowed(role: Role, make_edit: fn(edit State)) -> Bool {
@@ -13,6 +15,7 @@ fn is_allowed(role: Role, make_edit: fn(edit State)) -> Bool {
   before.keys.put("hash", ApiKey { holder: "sam", role: :scientist })
   before.recipes.put(("ctd", 1), measuring_in("C"))
   before.sensors.put("a", sensor_of("ctd"))
+  before.record([temp_of(10)])
 
   var after = copy before, tx = saved_state.fake_tx("someone", Moment.epoch(), role.code)
   make_edit(edit after)
@@ -38,4 +41,10 @@ test "only a manager adds a sensor, and nobody removes one or changes its type" 
   expect is_allowed(role, state => state.sensors.put("b", sensor_of("ctd"))) == (role is :manager)
   expect not is_allowed(role, state => state.sensors.put("a", sensor_of("wind")))
   expect not is_allowed(role, state => state.sensors.remove("a"))
+}
+
+test "only a buoy adds a reading, and nobody removes one" {
+  role = each(Role.all)
+  expect is_allowed(role, state => state.record([temp_of(11)])) == (role is :buoy)
+  expect not is_allowed(role, state => state.readings.remove(temp_of(10)))
 }

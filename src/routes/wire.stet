@@ -3,6 +3,7 @@ import error
 import json { Json }
 import server/http
 import server/store
+import ../samples { Period, all_time }
 
 pub type PageSize = Int where 1 <= it <= 1_000
 
@@ -20,4 +21,13 @@ pub fn Listing.new(take page: store.Page<T>) -> Listing<T> {
 // A 400 that names the field at fault.
 pub fn invalid(field: Str, take reason: error.Sentence) -> error.Error {
   error.with_field(error.bad_request(reason), field)
+}
+
+// The times from `from` up to but not including `to`. An end that's left out is open.
+pub fn period(from: Moment?, to: Moment?) -> Period {
+  if from is some(start) and to is some(end) and end < start {
+    fail invalid("to", "is before from")
+  }
+
+  Period { from: from else all_time.from, to: to else all_time.to }
 }

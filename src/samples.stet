@@ -1,0 +1,21 @@
+// The values and times that a series is made of.
+import time
+
+// Values are exact decimals, so a difference that equals a check's limit is never rounded past it.
+pub type Number = Decimal(6)
+
+// The range leaves room to subtract any two.
+pub type Value = Number where -1_000_000_000_000 <= it <= 1_000_000_000_000
+
+// A time that RFC 3339 can write in UTC.
+pub type Instant = Moment
+  where time.min_millis <= it.ms() <= time.max_millis, "must be in the years 0 to 9999"
+
+// It includes `from`, but not `to`.
+pub data Period { from: Moment, to: Moment }
+
+// Every Instant is in this.
+pub const all_time = Period {
+  from: Moment.from_ms(time.min_millis),
+  to: Moment.from_ms(time.max_millis + 1),
+}
