@@ -19,3 +19,6 @@ pub const all_time = Period {
   from: Moment.from_ms(time.min_millis),
   to: Moment.from_ms(time.max_millis + 1),
 }
+
+// A series at one time. It has no value if its readings conflict or its formula has no answer.
+pub data Sample { time: Moment, value: Value? }

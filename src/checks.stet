@@ -1,0 +1,121 @@
+// The four kinds of check. Each judges one value by other values alone, and never by their flags,
+// so no outcome depends on the order in which points are judged.
+import json { Json }
+import time
+import ./names { Name }
+import ./samples { Number, Sample, Value }
+
+// `flag` is what a point gets if it fails.
+pub data Check { name: Name, flag: Severity = :suspect, rule: Rule }
+
+pub type Severity = suspect | bad
+
+pub type Rule = range(Range) | spike(Spike) | stuck(Stuck) | neighbor(Neighbor)
+pub Rule is Json { tag = :member("kind") }
+
+pub type Outcome = passed | failed | not_enough_data
+pub Outcome is Json
+
+pub type Margin = Value where it >= 0
+pub type GapSeconds = Int where 1 <= it <= 31 * 86_400
+pub type RunLength = Int where 2 <= it <= 500
+pub type Months = List<time.Month> where 1 <= it.size <= 12
+pub type Seasons = List<Season> where 1 <= it.size <= 12
+
+pub data Season { months: Months, min: Value, max: Value }
+pub data Range { seasons: Seasons }
+pub data Spike { threshold: Margin, max_gap_seconds: GapSeconds }
+pub data Stuck { count: RunLength, tolerance: Margin = 0, max_gap_seconds: GapSeconds }
+pub data Neighbor { max_difference: Margin, max_gap_seconds: GapSeconds }
+
+// The samples around the one that's being judged. A check doesn't trust them to be near enough,
+// and tests each gap itself.
+pub data Evidence {
+  earlier: List<Sample> = [],  // the latest first
+  next: Sample? = none,
+  neighbor: Sample? = none,  // the neighbor's sample that's nearest in time
+}
+
+pub fn Rule.judge(self, at: Moment, value: Value, evidence: Evidence) -> Outcome {
+  // With nothing to compare a value with, only a range check can have a verdict.
+  claim if self is not :range(_) and evidence.earlier.is_empty() and evidence.neighbor is none {
+    result is :not_enough_data
+  }
+
+  match self {
+    :range(range) => range.judge(time.date(at).month, value)
+    :spike(spike) => spike.judge(at, value, evidence.earlier.first(), evidence.next)
+    :stuck(stuck) => stuck.judge(at, value, evidence.earlier)
+    :neighbor(neighbor) => neighbor.judge(at, value, evidence.neighbor)
+  }
+}
+
+fn Range.judge(self, month: time.Month, value: Value) -> Outcome {
+  claim (result is :not_enough_data) == not @seasons.any(season => season.months.has(month))
+  claim if result is :passed {
+    @seasons.any(season => season.months.has(month) and season.min <= value <= season.max)
+  }
+
+  season = @seasons.first_where(season => season.months.has(month)) else return :not_enough_data
+  passed_if(season.min <= value <= season.max)
+}
+
+// A spike stands above both of the samples beside it, or below both. So a step isn't one, and nor
+// is a sample that's next to a spike.
+fn Spike.judge(self, at: Moment, value: Value, previous: Sample?, next: Sample?) -> Outcome {
+  claim (result is not :not_enough_data)
+    == (is_usable(previous, at, @max_gap_seconds) and is_usable(next, at, @max_gap_seconds))
+
+  before = value_near(previous, at, @max_gap_seconds) else return :not_enough_data
+  after = value_near(next, at, @max_gap_seconds) else return :not_enough_data
+  passed_if(min(before, after) - @threshold <= value <= max(before, after) + @threshold)
+}
+
+// A value is stuck if it ends a run of `count` samples that are all within the tolerance of each
+// other.
+fn Stuck.judge(self, at: Moment, value: Value, earlier: [Sample]) -> Outcome {
+  claim (result is not :not_enough_data) == is_unbroken(earlier, @count - 1, at, @max_gap_seconds)
+
+  if earlier.size < @count - 1 { return :not_enough_data }
+  var lowest = value, highest = value
+  for back in 0..@count - 1 {
+    invariant is_unbroken(earlier, back, at, @max_gap_seconds)
+
+    following = if back == 0 { at } else { earlier[back - 1].time }
+    seen = value_near(earlier[back], following, @max_gap_seconds) else return :not_enough_data
+    lowest = min(lowest, seen)
+    highest = max(highest, seen)
+  }
+
+  passed_if(highest - lowest > @tolerance)
+}
+
+fn Neighbor.judge(self, at: Moment, value: Value, nearest: Sample?) -> Outcome {
+  claim (result is not :not_enough_data) == is_usable(nearest, at, @max_gap_seconds)
+
+  other = value_near(nearest, at, @max_gap_seconds) else return :not_enough_data
+  passed_if(other - @max_difference <= value <= other + @max_difference)
+}
+
+fn passed_if(is_fine: Bool) -> Outcome {
+  if is_fine { :passed } else { :failed }
+}
+
+fn value_near(sample: Sample?, at: Moment, seconds: GapSeconds) -> Value? {
+  found = try sample
+  gap = max(found.time, at) - min(found.time, at)
+  if gap <= Duration.from_seconds(seconds) { found.value } else { none }
+}
+
+spec fn is_usable(sample: Sample?, at: Moment, seconds: Int) -> Bool {
+  sample is some(found)
+    and found.value is not none
+    and -seconds * 1_000_000 <= found.time.micros() - at.micros() <= seconds * 1_000_000
+}
+
+// There are `count` samples before `at`, each with a value and near the one that follows it.
+spec fn is_unbroken(earlier: [Sample], count: Int, at: Moment, seconds: Int) -> Bool {
+  count <= earlier.size and every back in 0..count {
+    is_usable(earlier[back], if back == 0 { at } else { earlier[back - 1].time }, seconds)
+  }
+}
