@@ -1,11 +1,13 @@
 // A recipe says what a type of sensor measures, and how its readings are judged.
 import error { Sentence }
 import json { Json }
+import ./checks { Check, Season }
 import ./names { SeriesName }
 
 pub type Unit = Text where it.size <= 64
+pub type Checks = List<Check> where it.size <= 16
 
-pub data Channel { name: SeriesName, unit: Unit }
+pub data Channel { name: SeriesName, unit: Unit, checks: Checks = [] }
 
 pub type Channels = List<Channel> where 1 <= it.size <= 64
 
@@ -28,6 +30,29 @@ pub fn Recipe.validate(self) {
     }
 
     defined.add(channel.name)
+    validate_checks(channel.checks, "channels[{at}].checks")
+  }
+}
+
+fn validate_checks(all: [Check], path: Str) {
+  for at, check in all {
+    if all[..at].any(other => other.name == check.name) {
+      fail Mistake { field: "{path}[{at}].name", reason: "is used twice" }
+    }
+
+    if check.rule is :range(range) { validate_seasons(range.seasons, "{path}[{at}].rule.seasons") }
+  }
+}
+
+fn validate_seasons(seasons: [Season], path: Str) {
+  for at, season in seasons {
+    if season.max < season.min {
+      fail Mistake { field: "{path}[{at}].max", reason: "is below min" }
+    }
+
+    if seasons[..at].any(other => other.months.any(month => season.months.has(month))) {
+      fail Mistake { field: "{path}[{at}].months", reason: "overlap another season's" }
+    }
   }
 }
 
