@@ -1,0 +1,17 @@
+fn temp(outcomes: [(Outcome, Severity)]) -> Finding {
+  results = outcomes.map(((outcome, severity)) => CheckResult { name: "check", severity, outcome })
+  Finding { series: "temp", value: 10, checks: results }
+}
+
+test "a point takes the worst flag of its checks" {
+  expect temp([(:passed, :bad), (:passed, :suspect)]).own_flag() == :good
+  expect temp([(:passed, :bad), (:not_enough_data, :bad)]).own_flag() == :unchecked
+  expect temp([(:not_enough_data, :bad), (:failed, :suspect)]).own_flag() == :suspect
+  expect temp([(:failed, :bad), (:failed, :suspect)]).own_flag() == :bad
+}
+
+test "a channel with no checks is unchecked, and a point with no value is bad" {
+  expect temp([]).marks() == [Mark { series: "temp", cause: :no_checks, flag: :unchecked }]
+  expect Finding { ..temp([]), value: none }.marks()
+    == [Mark { series: "temp", cause: :conflict, flag: :bad }]
+}
