@@ -12,6 +12,7 @@ import ./routes/api_keys
 import ./routes/sensor_types
 import ./routes/sensors
 import ./routes/readings
+import ./routes/series
 import ./state { database }
 
 fn add_routes(edit router: http.Router<Text>) {
@@ -19,6 +20,7 @@ fn add_routes(edit router: http.Router<Text>) {
   sensor_types.add_routes(edit router)
   sensors.add_routes(edit router)
   readings.add_routes(edit router)
+  series.add_routes(edit router)
   router.health("/healthz", () => true)
 }
 

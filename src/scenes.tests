@@ -62,3 +62,8 @@ pub fn bunch(channel: Str, values: [(Int, Int)]) -> Text {
 
   `{"readings":[` + scans.join(",") + "]}"
 }
+
+// The flags of a series' points, with spaces between them.
+pub fn flags_of(series: Reply) -> Text {
+  List.filled_by(series.int_at("items.size"), at => series.text_at("items.{at}.flag")).join(" ")
+}

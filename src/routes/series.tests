@@ -1,0 +1,93 @@
+import server/scenarios
+import ../scenes { at_minute, bunch, flags_of, network, with_server }
+
+with scenarios
+
+fn temp_checked_by(checks: [Str]) -> Text {
+  `{"channels":[{"name":"temp","unit":"C","checks":[` + checks.join(",") + "]}]}"
+}
+
+const season = `{"name":"season","flag":"bad","rule":{"kind":"range","seasons":[{"months":[1],"min":0,"max":30}]}}`
+const jump = `{"name":"jump","rule":{"kind":"spike","threshold":3,"max_gap_seconds":600}}`
+const flat = `{"name":"flat","rule":{"kind":"stuck","count":3,"max_gap_seconds":600}}`
+const buddy = `{"name":"buddy","rule":{"kind":"neighbor","max_difference":1,"max_gap_seconds":120}}`
+const temps = "/sensors/a/series/temp"
+
+test "a scientist gets the quality that they ask for, and sees what marked each point" {
+  with_server(() => {
+    net = network(temp_checked_by([season, jump]))
+    _ = net.north.post("/sensors/a/readings", bunch("temp", [
+      (0, 10),
+      (10, 20),
+      (20, 10),
+      (30, 11),
+      (40, 31),
+    ]))
+    expect flags_of(net.sam.get(temps)) == "unchecked suspect good good bad"
+    expect flags_of(net.sam.get("{temps}?quality=suspect")) == "unchecked suspect good good"
+    expect flags_of(net.sam.get("{temps}?quality=unchecked")) == "unchecked good good"
+    expect flags_of(net.sam.get("{temps}?quality=good")) == "good good"
+    expect net.sam.get("{temps}?quality=fine").status() == 400
+
+    // The readings that show it to be a spike are outside the period.
+    spike = net.sam.get("{temps}?from={at_minute(10)}&to={at_minute(20)}")
+    expect flags_of(spike) == "suspect"
+    expect spike.json_at("items.0.checks") == `{"season":"passed","jump":"failed"}`
+    expect spike.json_at("items.0.marked_by")
+      == `[{"series":"temp","cause":"failed","check":"jump","flag":"suspect"}]`
+
+    first = net.sam.get("{temps}?limit=3")
+    second = net.sam.get("{temps}?limit=3&cursor={first.text_at("next")}")
+    expect flags_of(second) == "good bad" and second.json_at("next") == "null"
+  })
+}
+
+test "a late reading changes the flags around it" {
+  with_server(() => {
+    net = network(temp_checked_by([flat]))
+    _ = net.north.post("/sensors/a/readings", bunch("temp", [(0, 7), (20, 7), (30, 8)]))
+    expect flags_of(net.sam.get(temps)) == "unchecked unchecked unchecked"
+    _ = net.north.post("/sensors/a/readings", bunch("temp", [(10, 7)]))
+    expect flags_of(net.sam.get(temps)) == "unchecked unchecked suspect good"
+  })
+}
+
+test "a neighbor's nearest reading counts, however late it comes, and the earlier wins a tie" {
+  with_server(() => {
+    net = network(temp_checked_by([buddy]))
+    _ = net.north.post("/sensors/a/readings", bunch("temp", [(0, 10), (10, 10), (20, 10)]))
+    expect flags_of(net.sam.get(temps)) == "unchecked unchecked unchecked"
+    _ = net.south.post("/sensors/b/readings", bunch("temp", [
+      (-2, 20),
+      (1, 11),
+      (8, 20),
+      (12, 10),
+      (23, 10),
+    ]))
+    expect flags_of(net.sam.get(temps)) == "good suspect unchecked"
+    expect flags_of(net.sam.get("/sensors/b/series/temp?quality=good")) == ""
+  })
+}
+
+test "two values for one time make a bad point, whichever comes first" {
+  with_server(() => {
+    net = network(temp_checked_by([season]))
+    for value in each([10, 11], [11, 10]) {
+      _ = net.north.post("/sensors/a/readings", bunch("temp", [(0, value)]))
+    }
+
+    reply = net.sam.get(temps)
+    expect flags_of(reply) == "bad" and reply.json_at("items.0.value") == "null"
+    expect reply.text_at("items.0.marked_by.0.cause") == "conflict"
+  })
+}
+
+test "a new recipe rates old readings again, and the old version still gives the old flags" {
+  with_server(() => {
+    net = network(temp_checked_by([season]))
+    _ = net.north.post("/sensors/a/readings", bunch("temp", [(0, 10), (10, 35)]))
+    _ = net.mia.put("/types/ctd", temp_checked_by([season.replace("30", "40")]))
+    expect flags_of(net.sam.get(temps)) == "good good"
+    expect flags_of(net.sam.get("{temps}?version=1")) == "good bad"
+  })
+}
