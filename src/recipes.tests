@@ -43,3 +43,30 @@ test "checks have their own names, and a month has one range at most" {
     ..,
   }
 }
+
+fn deriving(named: [(SeriesName, FormulaText)]) -> Recipe {
+  derived = named.map(((name, formula)) => Derived { name, unit: "", formula })
+  Recipe { ..measuring([("temp", "C"), ("depth", "m"), ("wind", "m/s")]), derived }
+}
+
+test "a formula uses at least one name, and only those before it" {
+  wrong = deriving([("x", each("x + 1", "y", "salt", "5", "temp +")), ("y", "temp")])
+  expect wrong.validate() fails Mistake { field: "derived[0].formula", .. }
+  expect deriving([("temp", "depth")]).validate() fails Mistake { field: "derived[0].name", .. }
+}
+
+test "a derived value may be dropped, but can't become a channel" {
+  first = deriving([("x", "temp")])
+  deriving([]).validate_after(first)
+  later = measuring([("temp", "C"), ("depth", "m"), ("wind", "m/s"), ("x", "")])
+  expect later.validate_after(first) fails Mistake { .. }
+}
+
+test "a lineage has each ancestor once, and nothing else" {
+  diamond = deriving([("x", "depth * temp"), ("y", "temp + 1"), ("z", "y - x")])
+  diamond.validate()
+  lineage = diamond.lineage("z") else panic("z is defined")
+  expect lineage.map(series => "{series.name}{series.inputs}")
+    == ["temp[]", "y[0]", "depth[]", "x[2, 0]", "z[1, 3]"]
+  expect diamond.lineage("salt") is none
+}
