@@ -24,21 +24,26 @@ fn worst(flags: [Flag]) -> Flag {
 
 pub data CheckResult { name: Text, severity: Severity, outcome: Outcome }
 
-// What was found out about one series at one time.
-pub data Finding { series: Text, value: Value?, checks: List<CheckResult> }
+// What was found out about one series at one time. A channel has no `inputs`, and a derived value's
+// are positions in its lineage.
+pub data Finding { series: Text, inputs: List<Size> = [], value: Value?, checks: List<CheckResult> }
 
-pub type Cause = failed | not_enough_data | no_checks | conflict
+fn Finding.is_channel(self) -> Bool { @inputs.is_empty() }
+
+pub type Cause = failed | not_enough_data | no_checks | conflict | undefined
 
 // One reason for a point's flag.
 pub data Mark { series: Text, cause: Cause, check: Text? = none, flag: Flag }
 pub Mark is Json
 
+// A derived value needs no checks of its own to be good, since its inputs have had theirs.
 pub fn Finding.marks(self) -> List<Mark> {
   if @value is none {
-    return [Mark { series: @series, cause: :conflict, flag: :bad }]
+    cause: Cause = if @is_channel() { :conflict } else { :undefined }
+    return [Mark { series: @series, cause, flag: :bad }]
   }
 
-  if @checks.is_empty() {
+  if @is_channel() and @checks.is_empty() {
     return [Mark { series: @series, cause: :no_checks, flag: :unchecked }]
   }
 
@@ -58,13 +63,49 @@ table flag_for(severity: Severity) -> Flag {
   :bad     => :bad
 }
 
-// The flag is read off the marks, so that the two can't disagree.
-pub fn Finding.own_flag(self) -> Flag {
+// The flag before its inputs' are counted. It's read off the marks, so that the two can't disagree.
+fn Finding.own_flag(self) -> Flag {
   claim if @value is none { result is :bad }
-  claim (result is :good)
-    == (@value is not none
-      and not @checks.is_empty()
-      and @checks.all(check => check.outcome is :passed))
+  claim (result is :good) == (@value is not none and @has_passed())
 
   worst(@marks().map(mark => mark.flag))
+}
+
+spec fn Finding.has_passed(self) -> Bool {
+  @checks.all(check => check.outcome is :passed) and not (@inputs.is_empty() and @checks.is_empty())
+}
+
+// The flag of each series in a lineage, at one time.
+pub fn rate(lineage: [Finding]) -> List<Flag> {
+  claim result.size == lineage.size
+  claim every at in 0..lineage.size { is_rated(lineage[at], result[at], result[..at]) }
+
+  // A derived value is never rated better than any of its inputs.
+  claim every at in 0..lineage.size {
+    every input in lineage[at].inputs { input < at and result[at].doubt >= result[input].doubt }
+  }
+
+  var flags = List<Flag>()
+  for done, finding in lineage {
+    invariant flags.size == done
+    invariant every at in 0..done { is_rated(lineage[at], flags[at], flags[..at]) }
+
+    flags.push(finding.flag_after(flags))
+  }
+
+  flags
+}
+
+fn Finding.flag_after(self, earlier: [Flag]) -> Flag {
+  require @inputs.all(input => input < earlier.size)
+  claim is_rated(self, result, earlier)
+
+  worst([@own_flag(), worst(@inputs.map(input => earlier[input]))])
+}
+
+// `flag` is exactly the worst of the finding's own flag and its inputs'.
+spec fn is_rated(finding: Finding, flag: Flag, earlier: [Flag]) -> Bool {
+  finding.inputs.all(input => input < earlier.size and earlier[input].doubt <= flag.doubt)
+    and finding.own_flag().doubt <= flag.doubt
+    and (flag == finding.own_flag() or finding.inputs.any(input => earlier[input] == flag))
 }

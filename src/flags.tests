@@ -15,3 +15,16 @@ test "a channel with no checks is unchecked, and a point with no value is bad" {
   expect Finding { ..temp([]), value: none }.marks()
     == [Mark { series: "temp", cause: :conflict, flag: :bad }]
 }
+
+test "a flag passes down through every value that's derived from it, and to no other" {
+  lineage = [
+    temp([(:failed, :suspect)]),
+    temp([(:passed, :bad)]),
+    Finding { ..temp([]), inputs: [1] },
+    Finding { ..temp([(:passed, :bad)]), inputs: [2, 0] },
+    Finding { ..temp([(:not_enough_data, :bad)]), inputs: [3] },
+    Finding { ..temp([(:failed, :bad)]), inputs: [4] },
+  ]
+
+  expect rate(lineage) == [:suspect, :good, :good, :suspect, :suspect, :bad]
+}

@@ -1,21 +1,22 @@
 // Rates a series when it's asked for. No flag is ever stored, so a late reading or a new recipe has
 // nothing to bring up to date.
-import ./checks { Evidence, Rule }
+import ./checks { Check, Evidence, Outcome, Rule }
 import ./flags { CheckResult, Finding, Flag, Mark }
-import ./recipes { Channel }
+import ./recipes { Series }
 import ./samples { Period, Sample }
 import ./state { State }
-import ./timeline { Timeline, tick }
+import ./timeline { SeriesId, Timeline, tick }
 
 pub data Query {
   sensor: Text,
   neighbor: Text?,
-  channel: Channel,
+  lineage: List<Series>,
   period: Period,
   quality: Flag,  // the worst that's wanted
   limit: Int,
 }
 
+// `marks` has those of everything that it's derived from, and then its own.
 pub data Point { time: Moment, flag: Flag, finding: Finding, marks: List<Mark> }
 
 // `next` is the time to go on from, if there may be more.
@@ -23,6 +24,9 @@ pub data Page { points: List<Point>, next: Moment? }
 
 // About a tenth of a second, in the units of `Timeline.work`.
 const work_per_page = 1_000_000
+
+// This covers the mark that a check may add to the reply.
+const work_per_check = 20
 
 // A page ends early once it has taken `max_work`, so that neither a costly recipe nor a long
 // stretch with no wanted points can overrun a request's time.
@@ -44,57 +48,68 @@ pub fn page(state: State, query: Query, max_work: Int = work_per_page) -> Page {
   Page { points, next }
 }
 
-type Rater { channel: read Channel, own: Timeline, neighbor: Timeline? }
+type Rater { lineage: [Series], own: Timeline, neighbor: Timeline?, checks_run: Int = 0 }
 
 fn Rater.new(state: State, query: Query) -> Rater {
   Rater {
-    channel: query.channel,
-    own: Timeline(state, query.sensor, query.channel.name),
-    neighbor: if query.neighbor is some(name) {
-      Timeline(state, name, query.channel.name)
-    } else {
-      none
+    lineage: query.lineage,
+    own: Timeline(state, query.sensor, query.lineage),
+    neighbor: match query.neighbor {
+      some(name) => Timeline(state, name, query.lineage)
+      none => none
     },
   }
 }
 
-fn Rater.work(self) -> Int { @own.work + (@neighbor?.work else 0) }
+fn Rater.work(self) -> Int {
+  @own.work + (@neighbor?.work else 0) + @checks_run * work_per_check
+}
 
 fn Rater.point_at(edit self, time: Moment) -> Point? {
-  sample = try @own.at(time)
-  var results = List<CheckResult>()
-  for check in @channel.checks {
-    results.push(CheckResult {
-      name: check.name,
-      severity: check.flag,
-      outcome: @judge(check.rule, sample),
-    })
+  var samples = List<Sample>()
+  for series in 0..@lineage.size { samples.push(try @own.at(series, time)) }
+
+  findings = List.filled_by(samples.size, series => @examine(series, samples[series]))
+  wanted = findings.size - 1
+  marks = findings.flat_map(finding => finding.marks())
+  Point { time, flag: flags.rate(findings)[wanted], finding: findings[wanted], marks }
+}
+
+fn Rater.examine(edit self, id: SeriesId, sample: Sample) -> Finding {
+  lineage = @lineage
+  series = lineage[id]
+  results = series.checks.map(check => @run(check, id, sample))
+  Finding { series: series.name, inputs: series.inputs, value: sample.value, checks: results }
+}
+
+fn Rater.run(edit self, check: Check, series: SeriesId, sample: Sample) -> CheckResult {
+  outcome: Outcome = match sample.value {
+    none => :not_enough_data
+    some(value) => {
+      evidence = @evidence_for(check.rule, series, sample.time)
+      check.rule.judge(sample.time, value, evidence)
+    }
   }
 
-  finding = Finding { series: @channel.name, value: sample.value, checks: results }
-  Point { time, flag: finding.own_flag(), marks: finding.marks(), finding }
+  @checks_run += 1
+  CheckResult { name: check.name, severity: check.flag, outcome }
 }
 
-fn Rater.judge(edit self, rule: Rule, sample: Sample) -> checks.Outcome {
-  value = sample.value else return :not_enough_data
-  rule.judge(sample.time, value, @evidence_for(rule, sample.time))
-}
-
-fn Rater.evidence_for(edit self, rule: Rule, time: Moment) -> Evidence {
+fn Rater.evidence_for(edit self, rule: Rule, series: SeriesId, time: Moment) -> Evidence {
   match rule {
     :range(_) => Evidence {}
     :spike(spike) => {
       gap = Duration.from_seconds(spike.max_gap_seconds)
-      Evidence { earlier: @own.before(time, gap, 1), next: @own.after(time, gap) }
+      Evidence { earlier: @own.before(series, time, gap, 1), next: @own.after(series, time, gap) }
     }
     :stuck(stuck) => {
       gap = Duration.from_seconds(stuck.max_gap_seconds)
-      Evidence { earlier: @own.before(time, gap, stuck.count - 1) }
+      Evidence { earlier: @own.before(series, time, gap, stuck.count - 1) }
     }
     :neighbor(neighbor) => {
       gap = Duration.from_seconds(neighbor.max_gap_seconds)
       edit other = @neighbor else return Evidence {}
-      Evidence { neighbor: other.nearest(time, gap) }
+      Evidence { neighbor: other.nearest(series, time, gap) }
     }
   }
 }

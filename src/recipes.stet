@@ -128,6 +128,8 @@ fn Recipe.place(self, name: Str, edit lineage: List<Series>) -> Size {
     derived = @derived.first_where(each => each.name == name)
       else panic("a saved recipe defines each input")
     formula = formulas.parse(derived.formula) catch _ { panic("a saved recipe's formulas parse") }
+
+    // allow(may-not-terminate): `validate` lets a formula use only the names before its own.
     inputs = formula.inputs.map(input => @place(input, edit lineage))
     lineage.push(Series { name, unit: derived.unit, checks: derived.checks, formula, inputs })
   }

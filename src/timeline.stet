@@ -1,5 +1,7 @@
 // Finds a sensor's samples by time. Points near each other look at the same samples, so it
 // remembers what it has found. It lasts for one read of one State, so that's never stale.
+import ./formulas { Formula }
+import ./recipes { Series }
 import ./samples { Sample }
 import ./state { State }
 
@@ -9,38 +11,58 @@ pub const tick = 1us
 // About how many remembered searches cost as much as one search of the store.
 const store_search_work = 40
 
+// A series' position in the lineage.
+pub type SeriesId = Size
+
 // For the sample nearest to `start`, among those from there to `end`. `end` may be the earlier.
-data Search { start: Moment, end: Moment }
+data Search { series: SeriesId, start: Moment, end: Moment }
 
 pub type Timeline {
   state: read State,
   sensor: Str,
-  channel: Str,
+  lineage: [Series],
   found: Map<Search, Sample?> = Map(),
   pub readonly work: Int = 0,
 }
 
-pub fn Timeline.new(state: State, sensor: Str, channel: Str) -> Timeline {
-  Timeline { state, sensor, channel }
+pub fn Timeline.new(state: State, sensor: Str, lineage: [Series]) -> Timeline {
+  Timeline { state, sensor, lineage }
 }
 
-// The first time from `start` through `end` at which there's a sample.
+// The first time from `start` through `end` at which every channel of the lineage might have a
+// reading. It takes one search for each channel, so the caller can give up on channels that go a
+// long way without coinciding.
 pub fn Timeline.next_time(edit self, start: Moment, end: Moment) -> Moment? {
   if end < start { return none }
-  @find(Search { start, end })?.time
+  var reached = start
+  for series in 0..@lineage.size {
+    if @lineage[series].formula is none {
+      reached = try @find(Search { series, start: reached, end })?.time
+    }
+  }
+
+  reached
 }
 
-pub fn Timeline.at(edit self, time: Moment) -> Sample? { @find(Search { start: time, end: time }) }
+pub fn Timeline.at(edit self, series: SeriesId, time: Moment) -> Sample? {
+  @find(Search { series, start: time, end: time })
+}
 
-pub fn Timeline.after(edit self, time: Moment, max_gap: Duration) -> Sample? {
-  @find(Search { start: time + tick, end: time + max_gap })
+pub fn Timeline.after(edit self, series: SeriesId, time: Moment, max_gap: Duration) -> Sample? {
+  @find(Search { series, start: time + tick, end: time + max_gap })
 }
 
 // Up to `count` samples, the latest first. It stops at a gap that's over `max_gap`.
-pub fn Timeline.before(edit self, time: Moment, max_gap: Duration, count: Int) -> List<Sample> {
+pub fn Timeline.before(
+  edit self,
+  series: SeriesId,
+  time: Moment,
+  max_gap: Duration,
+  count: Int,
+) -> List<Sample> {
   var samples = List<Sample>(), reached = time
   while samples.size < count {
-    sample = @find(Search { start: reached - tick, end: reached - max_gap }) else break
+    sample = @find(Search { series, start: reached - tick, end: reached - max_gap }) else break
     samples.push(sample)
     reached = sample.time
   }
@@ -49,23 +71,49 @@ pub fn Timeline.before(edit self, time: Moment, max_gap: Duration, count: Int) -
 }
 
 // Of two that are equally near, it's the earlier.
-pub fn Timeline.nearest(edit self, time: Moment, max_gap: Duration) -> Sample? {
-  later = @after(time, max_gap)
-  earlier = @find(Search { start: time, end: time - max_gap }) else return later
+pub fn Timeline.nearest(edit self, series: SeriesId, time: Moment, max_gap: Duration) -> Sample? {
+  later = @after(series, time, max_gap)
+  earlier = @find(Search { series, start: time, end: time - max_gap }) else return later
   if later is some(sample) and sample.time - time < time - earlier.time { later } else { earlier }
 }
 
 fn Timeline.find(edit self, search: Search) -> Sample? {
   @work += 1
   if @found.get(search) is some(known) { return known }
-  sample = @find_reading(@channel, search)
+  lineage = @lineage
+  series = lineage[search.series]
+  sample = match series.formula {
+    none => @find_reading(series.name, search)
+    // allow(may-not-terminate): a series' inputs come before it in the lineage.
+    some(formula) => @find_derived(formula, series.inputs, search)
+  }
+
   @found[search] = sample
   sample
 }
 
+// A derived value has a sample at each time that all of its inputs do.
+fn Timeline.find_derived(
+  edit self,
+  formula: Formula,
+  inputs: [SeriesId],
+  search: Search,
+) -> Sample? {
+  var time = search.start, matched = List<Sample>()
+  while matched.size < inputs.size {
+    sample = try @find(Search { series: inputs[matched.size], start: time, end: search.end })
+    is_match = matched.is_empty() or sample.time == time
+    if is_match { matched.push(sample) } else { matched.clear() }
+    time = sample.time
+  }
+
+  values = matched.filter_map(sample => sample.value)
+  Sample { time, value: if values.size == inputs.size { formula.evaluate(values) } else { none } }
+}
+
 fn Timeline.find_reading(edit self, channel: Str, search: Search) -> Sample? {
   @work += store_search_work
-  Search { start, end } = search
+  Search { start, end, .. } = search
   rows = @state.readings.all()
     .from((@sensor, channel, min(start, end)))
     .through((@sensor, channel, max(start, end)))

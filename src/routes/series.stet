@@ -57,17 +57,18 @@ fn show(_: Person, request: Request, name: Name, series: SeriesName, wanted: Wan
   database.read(request, state => {
     sensor = error.found(state.sensors.get(name))
     (version, recipe) = sensor_types.find(state, sensor.sensor_type, wanted.version)
-    channel = error.found(recipe.channels.first_where(channel => channel.name == series))
+    lineage = error.found(recipe.lineage(series))
+    unit = lineage[lineage.size - 1].unit
     query = rating.Query {
       sensor: name,
       neighbor: sensor.neighbor,
-      channel,
+      lineage,
       period,
       quality: wanted.quality,
       limit: wanted.limit,
     }
 
     page = rating.page(state, query)
-    SeriesView { unit: channel.unit, version, items: page.points.map(view), next: page.next }
+    SeriesView { unit, version, items: page.points.map(view), next: page.next }
   })
 }

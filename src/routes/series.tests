@@ -91,3 +91,59 @@ test "a new recipe rates old readings again, and the old version still gives the
     expect flags_of(net.sam.get("{temps}?version=1")) == "good bad"
   })
 }
+
+// Both channels have the range check. `ratio` has no checks, and `scaled` has the given ones.
+fn with_derived(checks: [Str]) -> Text {
+  `{"channels":[{"name":"temp","unit":"C","checks":[SEASON]},{"name":"depth","unit":"m","checks":[SEASON]}],`.replace(
+    "SEASON",
+    season,
+  )
+    + `"derived":[{"name":"ratio","unit":"C/m","formula":"temp / depth"},`
+    + `{"name":"scaled","unit":"C/dam","formula":"ratio * 10","checks":[`
+    + checks.join(",")
+    + "]}]}"
+}
+
+test "a derived value waits for all of its inputs, and shows the mark that it inherits" {
+  with_server(() => {
+    net = network(with_derived([]))
+    _ = net.north.post("/sensors/a/readings", bunch("temp", [
+      (0, 10),
+      (10, 40),
+      (15, 10),
+      (20, 10),
+    ]))
+    expect flags_of(net.sam.get("/sensors/a/series/scaled")) == ""
+
+    _ = net.north.post("/sensors/a/readings", bunch("depth", [(0, 4), (5, 4), (10, 4), (20, 0)]))
+    reply = net.sam.get("/sensors/a/series/scaled")
+    expect flags_of(reply) == "good bad bad" and reply.text_at("unit") == "C/dam"
+    expect reply.json_at("items.0.value") == "25.000000"
+    expect reply.json_at("items.1.marked_by")
+      == `[{"series":"temp","cause":"failed","check":"season","flag":"bad"}]`
+    expect reply.json_at("items.2.marked_by.0")
+      == `{"series":"ratio","cause":"undefined","flag":"bad"}`
+  })
+}
+
+test "a derived value's own checks compare it with other derived values" {
+  with_server(() => {
+    net = network(with_derived([jump]))
+    _ = net.north.post("/sensors/a/readings", bunch("temp", [
+      (0, 8),
+      (5, 8),
+      (10, 8),
+      (20, 8),
+      (30, 8),
+    ]))
+    _ = net.north.post("/sensors/a/readings", bunch("depth", [
+      (0, 4),
+      (10, 2),
+      (12, 2),
+      (20, 4),
+      (30, 4),
+    ]))
+    expect flags_of(net.sam.get("/sensors/a/series/scaled")) == "unchecked suspect good unchecked"
+    expect flags_of(net.sam.get("/sensors/a/series/ratio")) == "good good good good"
+  })
+}
