@@ -67,3 +67,15 @@ pub Buoy is verbs.Caller<Text> {
 }
 
 pub fn Buoy.is_named(self, name: Str) -> Bool { @caller.id == Role.buoy.caller_id(name) }
+
+pub check Technician { pub readonly caller: SignedIn<Text> }
+
+pub Technician is verbs.Caller<Text> {
+  checks = ["technician"]
+  fn admit(take by: SignedIn<Text>, _given: (), edit _tx: NoDatabase) -> Technician {
+    permit(by, [:technician])
+    Technician { caller: by }
+  }
+}
+
+pub fn Technician.name(self) -> Text { @caller.id.trim_prefix(Role.technician.caller_id("")) }

@@ -22,27 +22,55 @@ fn worst(flags: [Flag]) -> Flag {
   flags.max_by(flag => flag.doubt) else :good
 }
 
+// What a technician decided about a point. `withdrawn` hands it back to the checks.
+pub table Verdict | flag: Flag? {
+  good            | :good
+  suspect         | :suspect
+  bad             | :bad
+  withdrawn       | none
+}
+
+pub Verdict is Json
+
+// `value` is the one that the technician ruled on.
+pub data Ruling { verdict: Verdict, value: Value?, reason: Text, technician: Text, made_at: Moment }
+
+// The value to use if a channel's readings conflict. Calling one bad doesn't make it the real one.
+pub fn Ruling.chosen_value(self) -> Value? {
+  if @verdict is :good | :suspect { @value } else { none }
+}
+
 pub data CheckResult { name: Text, severity: Severity, outcome: Outcome }
 
 // What was found out about one series at one time. A channel has no `inputs`, and a derived value's
 // are positions in its lineage.
-pub data Finding { series: Text, inputs: List<Size> = [], value: Value?, checks: List<CheckResult> }
+pub data Finding {
+  series: Text,
+  inputs: List<Size> = [],
+  value: Value?,
+  checks: List<CheckResult>,
+  ruling: Ruling? = none,
+}
+
+fn Finding.ruled_flag(self) -> Flag? { (try @ruling).verdict.flag }
 
 fn Finding.is_channel(self) -> Bool { @inputs.is_empty() }
 
-pub type Cause = failed | not_enough_data | no_checks | conflict | undefined
+pub type Cause = failed | not_enough_data | no_checks | conflict | undefined | ruling
 
 // One reason for a point's flag.
 pub data Mark { series: Text, cause: Cause, check: Text? = none, flag: Flag }
 pub Mark is Json
 
-// A derived value needs no checks of its own to be good, since its inputs have had theirs.
+// A ruling takes the place of the point's own checks, but can't give it a value. A derived value
+// needs no checks of its own to be good, since its inputs have had theirs.
 pub fn Finding.marks(self) -> List<Mark> {
   if @value is none {
     cause: Cause = if @is_channel() { :conflict } else { :undefined }
     return [Mark { series: @series, cause, flag: :bad }]
   }
 
+  if @ruled_flag() is some(flag) { return [Mark { series: @series, cause: :ruling, flag }] }
   if @is_channel() and @checks.is_empty() {
     return [Mark { series: @series, cause: :no_checks, flag: :unchecked }]
   }
@@ -66,7 +94,8 @@ table flag_for(severity: Severity) -> Flag {
 // The flag before its inputs' are counted. It's read off the marks, so that the two can't disagree.
 fn Finding.own_flag(self) -> Flag {
   claim if @value is none { result is :bad }
-  claim (result is :good) == (@value is not none and @has_passed())
+  claim if @value is not none and @ruled_flag() is some(flag) { result == flag }
+  claim if @value is not none and @ruled_flag() is none { (result is :good) == @has_passed() }
 
   worst(@marks().map(mark => mark.flag))
 }

@@ -28,3 +28,17 @@ test "a flag passes down through every value that's derived from it, and to no o
 
   expect rate(lineage) == [:suspect, :good, :good, :suspect, :suspect, :bad]
 }
+
+fn ruled(verdict: Verdict, take finding: Finding) -> Finding {
+  ruling = Ruling { verdict, value: 10, reason: "seen", technician: "tom", made_at: Moment.epoch() }
+  Finding { ..finding, ruling }
+}
+
+test "a ruling overrides a point's own checks, but not its inputs or a missing value" {
+  failed = temp([(:failed, :suspect)])
+  expect rate([ruled(:good, failed), ruled(:bad, failed), ruled(:withdrawn, failed)])
+    == [:good, :bad, :suspect]
+  expect rate([failed, ruled(:good, Finding { ..temp([(:failed, :bad)]), inputs: [0] })])
+    == [:suspect, :suspect]
+  expect rate([ruled(:good, Finding { ..failed, value: none })]) == [:bad]
+}

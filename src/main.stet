@@ -13,6 +13,7 @@ import ./routes/sensor_types
 import ./routes/sensors
 import ./routes/readings
 import ./routes/series
+import ./routes/rulings
 import ./state { database }
 
 fn add_routes(edit router: http.Router<Text>) {
@@ -21,6 +22,7 @@ fn add_routes(edit router: http.Router<Text>) {
   sensors.add_routes(edit router)
   readings.add_routes(edit router)
   series.add_routes(edit router)
+  rulings.add_routes(edit router)
   router.health("/healthz", () => true)
 }
 

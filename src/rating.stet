@@ -79,7 +79,13 @@ fn Rater.examine(edit self, id: SeriesId, sample: Sample) -> Finding {
   lineage = @lineage
   series = lineage[id]
   results = series.checks.map(check => @run(check, id, sample))
-  Finding { series: series.name, inputs: series.inputs, value: sample.value, checks: results }
+  Finding {
+    series: series.name,
+    inputs: series.inputs,
+    value: sample.value,
+    checks: results,
+    ruling: @own.ruling_at(id, sample.time),
+  }
 }
 
 fn Rater.run(edit self, check: Check, series: SeriesId, sample: Sample) -> CheckResult {

@@ -3,6 +3,7 @@ import error
 import server/saved_state { Tx }
 import server/store
 import ./access { Role }
+import ./flags { Ruling }
 import ./names { Name }
 import ./recipes { Recipe }
 import ./samples { Value }
@@ -26,6 +27,8 @@ pub type State {
   // A set, which holds no trace of the order of arrival. The value is part of the key, so if a buoy
   // sends two for one time, both are kept and neither wins by coming first or last.
   pub readings: store.Table<Reading, (), store.OnDisk> = store.Table(),
+  // By sensor, series, time, and how many rulings that point had before.
+  pub rulings: store.Table<(Text, Text, Moment, Int), Ruling> = store.Table(),
 }
 
 pub State is store.Tables
@@ -48,6 +51,18 @@ pub fn State.record(edit self, bunch: [Reading]) {
 
 spec fn State.has_reading(self, reading: Reading) -> Bool { @readings.row(reading) is not none }
 
+pub fn State.add_ruling(edit self, sensor: Str, series: Str, time: Moment, take ruling: Ruling) {
+  number = @rulings.count_under((sensor, series, time))
+  @rulings.insert((sensor, series, time, number), ruling)
+}
+
+// A point's latest ruling, unless that's a withdrawal.
+pub fn State.standing_ruling(self, sensor: Str, series: Str, time: Moment) -> Ruling? {
+  row = try @rulings.all().under((sensor, series, time)).reversed().first()
+  latest = row.value()
+  if latest.verdict is :withdrawn { none } else { latest }
+}
+
 pub State is saved_state.Stored {
   // A key may be revoked while a request that used it is still running.
   fn check_caller(self, user: saved_state.AppUser, _now: Moment) {
@@ -57,7 +72,7 @@ pub State is saved_state.Stored {
 
   fn rules(before: State, after: State, edit tx: Tx) {
     // A new table won't compile until it's listed here.
-    State { keys, recipes, sensors, readings } = after
+    State { keys, recipes, sensors, readings, rulings } = after
 
     by_admin = keys.all_changes(before.keys, (_, _, _) => tx.role == Role.admin.code)
     tx.guard_rule("only an admin changes keys", by_admin)
@@ -84,5 +99,13 @@ pub State is saved_state.Stored {
     readings_stay = readings.all_old_rows(before.readings, _ => false)
     kept_readings = tx.keeps_rule("a raw reading is never altered", readings_stay)
     proved require kept_readings
+
+    by_technician =
+      rulings.all_changes(before.rulings, (_, _, _) => tx.role == Role.technician.code)
+    tx.guard_rule("only a technician rules", by_technician)
+
+    rulings_stay = rulings.all_old_rows(before.rulings, _ => false)
+    kept_rulings = tx.keeps_rule("a ruling is never altered", rulings_stay)
+    proved require kept_rulings
   }
 }

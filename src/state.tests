@@ -8,6 +8,14 @@ fn sensor_of(sensor_type: Name) -> Sensor { Sensor { sensor_type, buoy: "north",
 
 fn temp_of(value: Value) -> Reading { ("a", "temp", Moment.epoch(), value) }
 
+const fouled = Ruling {
+  verdict: :bad,
+  value: 10,
+  reason: "fouled",
+  technician: "tom",
+  made_at: Moment.epoch(),
+}
+
 // Returns whether the rules let someone in `role` make this edit to a State with a row in each
 // table.
 fn is_allowed(role: Role, make_edit: fn(edit State)) -> Bool {
@@ -16,6 +24,7 @@ fn is_allowed(role: Role, make_edit: fn(edit State)) -> Bool {
   before.recipes.put(("ctd", 1), measuring_in("C"))
   before.sensors.put("a", sensor_of("ctd"))
   before.record([temp_of(10)])
+  before.add_ruling("a", "temp", Moment.epoch(), fouled)
 
   var after = copy before, tx = saved_state.fake_tx("someone", Moment.epoch(), role.code)
   make_edit(edit after)
@@ -47,4 +56,17 @@ test "only a buoy adds a reading, and nobody removes one" {
   role = each(Role.all)
   expect is_allowed(role, state => state.record([temp_of(11)])) == (role is :buoy)
   expect not is_allowed(role, state => state.readings.remove(temp_of(10)))
+}
+
+test "only a technician adds a ruling, and nobody alters one" {
+  role = each(Role.all)
+  time = Moment.epoch()
+  expect is_allowed(role, state => state.add_ruling("a", "temp", time, fouled))
+    == (role is :technician)
+  expect not is_allowed(role, state => state.rulings.put(("a", "temp", time, 0), Ruling {
+    ..fouled,
+    verdict: :good,
+  }))
+
+  expect not is_allowed(role, state => state.rulings.remove(("a", "temp", time, 0)))
 }

@@ -1,5 +1,6 @@
 // Finds a sensor's samples by time. Points near each other look at the same samples, so it
 // remembers what it has found. It lasts for one read of one State, so that's never stale.
+import ./flags { Ruling }
 import ./formulas { Formula }
 import ./recipes { Series }
 import ./samples { Sample }
@@ -121,6 +122,10 @@ fn Timeline.find_reading(edit self, channel: Str, search: Search) -> Sample? {
   // The second row shows whether the first has a rival at its time.
   keys = (if end < start { rows.reversed() } else { rows }).limit(2).keys()
   (_, _, time, value) = try keys.first()
-  has_rival = keys.get(1)?.2 == time
-  Sample { time, value: if has_rival { none } else { value } }
+  if keys.get(1)?.2 != time { return Sample { time, value } }
+  Sample { time, value: @state.standing_ruling(@sensor, channel, time)?.chosen_value() }
+}
+
+pub fn Timeline.ruling_at(self, series: SeriesId, time: Moment) -> Ruling? {
+  @state.standing_ruling(@sensor, @lineage[series].name, time)
 }

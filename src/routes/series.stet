@@ -10,6 +10,7 @@ import ../names { Name, SeriesName }
 import ../rating { Point }
 import ../samples { Value }
 import ../state { database }
+import ./rulings { RulingView }
 import ./sensor_types
 import ./wire { PageSize }
 
@@ -38,6 +39,7 @@ data PointView {
   flag: Flag,
   marked_by: List<Mark>,
   checks: Map<Text, Outcome>,
+  ruling: RulingView?,
 }
 
 PointView is Json { writes_null = true }
@@ -49,6 +51,9 @@ fn view(point: Point) -> PointView {
     flag: point.flag,
     marked_by: point.marks,
     checks: Map.of(point.finding.checks, check => (check.name, check.outcome)),
+    ruling: point.finding.ruling.map(
+      ruling => RulingView(point.finding.series, point.time, ruling)
+    ),
   }
 }
 

@@ -1,0 +1,102 @@
+// Technicians' rulings. A point's rulings are only ever added to, and the latest one stands.
+import error
+import json { Json }
+import unicode
+import server/http { Request, Response }
+import server/verbs { Verbs }
+import ../access { Person, Technician }
+import ../flags { Ruling, Verdict }
+import ../names { Name, SeriesName }
+import ../samples { Instant, Value }
+import ../state { State, database }
+import ../timeline { Timeline }
+import ./sensor_types
+import ./wire { Listing, Paging }
+
+pub fn add_routes(edit router: http.Router<Text>) {
+  router.write("POST /sensors/:name/rulings", rule)
+  router.read("GET /sensors/:name/rulings", list)
+}
+
+type Reason = Text
+  where it.size <= 2_000 and not unicode.trim(it).is_empty(), "must say why, in at most 2,000 bytes"
+
+data NewRuling is Json {
+  series: SeriesName,
+  time: Instant,
+  verdict: Verdict,
+  reason: Reason,
+  value: Value?,
+}
+
+pub data RulingView {
+  series: Text,
+  time: Moment,
+  verdict: Verdict,
+  value: Value?,
+  reason: Text,
+  technician: Text,
+  made_at: Moment,
+}
+
+pub RulingView is Json { writes_null = true }
+
+pub fn RulingView.new(series: Str, time: Moment, ruling: Ruling) -> RulingView {
+  Ruling { verdict, value, reason, technician, made_at } = ruling
+  RulingView { series, time, verdict, value, reason, technician, made_at }
+}
+
+fn rule(technician: Technician, request: Request, name: Name, new: NewRuling) -> Response {
+  database.write(request, technician.caller, (state, tx) => {
+    value = value_ruled_on(state, name, new)
+    ruling = Ruling {
+      verdict: new.verdict,
+      value,
+      reason: new.reason,
+      technician: technician.name(),
+      made_at: tx.now,
+    }
+
+    state.add_ruling(name, new.series, new.time, ruling)
+    http.json_of(201, RulingView(new.series, new.time, ruling))
+  })
+}
+
+// Fails if there's nothing that this ruling could be about.
+fn value_ruled_on(state: State, name: Str, new: NewRuling) -> Value? {
+  sensor = error.found(state.sensors.get(name))
+  if new.verdict is :withdrawn {
+    standing = state.standing_ruling(name, new.series, new.time)
+      else fail error.conflict("that point has no ruling to withdraw")
+    return standing.value
+  }
+
+  (_, recipe) = sensor_types.find(state, sensor.sensor_type, none)
+  lineage = error.found(recipe.lineage(new.series))
+  var timeline = Timeline(state, name, lineage)
+  current = error.found(timeline.at(lineage.size - 1, new.time)).value
+  if new.value is some(sent) {
+    if sent == current or state.readings.has((name, new.series, new.time, sent)) { return sent }
+    fail error.conflict("that point doesn't have that value")
+  }
+
+  if current is none and new.verdict is not :bad {
+    fail error.conflict("that point has no value: if its readings conflict, send the right one")
+  }
+
+  current
+}
+
+fn list(_: Person, request: Request, name: Name, paging: Paging) -> Listing<RulingView> {
+  database.read(request, state => {
+    if not state.sensors.has(name) { fail error.not_found() }
+    rows = state.rulings.all().under(name)
+    Listing(
+      rows.page(
+        paging.cursor,
+        paging.limit,
+        ((_, series, time, _), ruling) => RulingView(series, time, ruling),
+      )
+    )
+  })
+}

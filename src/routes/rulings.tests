@@ -1,0 +1,117 @@
+import tasks
+import server/scenarios { Reply, TestClient, power_loss, start }
+import ../scenes { Network, at_minute, bunch, client, flags_of, network, with_server }
+
+with scenarios
+
+const recipe = `{"channels":[{"name":"temp","unit":"C","checks":[{"name":"season","rule":{"kind":"range","seasons":[{"months":[1],"min":0,"max":30}]}}]}],"derived":[{"name":"kelvin","unit":"K","formula":"temp + 273.15"}]}`
+const temps = "/sensors/a/series/temp"
+const kelvins = "/sensors/a/series/kelvin"
+
+// Each of these values is posted for minute 0.
+fn network_with(values: [Int]) -> Network {
+  net = network(recipe)
+  _ = net.north.post("/sensors/a/readings", bunch("temp", values.map(value => (0, value))))
+  net
+}
+
+fn send_ruling(
+  by: TestClient,
+  series: Str,
+  verdict: Verdict,
+  value: Int? = none,
+  reason: Str = "saw it",
+) -> Reply {
+  point = json.object().put("series", series).put("time", at_minute(0)).put("value", value)
+  by.post("/sensors/a/rulings", point.put("verdict", verdict.name).put("reason", reason).finish())
+}
+
+test "a ruling passes on to derived values until it's withdrawn, and its history stays" {
+  with_server(() => {
+    net = network_with([31])
+    expect send_ruling(net.tom, "temp", :good, reason: "a real heat wave").status() == 201
+    ruled = net.sam.get(temps)
+    expect flags_of(ruled) == "good" and ruled.text_at("items.0.checks.season") == "failed"
+    expect ruled.text_at("items.0.ruling.reason") == "a real heat wave"
+    expect ruled.text_at("items.0.ruling.technician") == "tom"
+    expect flags_of(net.sam.get(kelvins)) == "good"
+
+    expect send_ruling(net.tom, "temp", :withdrawn).status() == 201
+    expect send_ruling(net.tom, "temp", :withdrawn).status() == 409
+    expect flags_of(net.sam.get(kelvins)) == "suspect"
+    expect net.sam.get("/sensors/a/rulings").int_at("items.size") == 2
+  })
+}
+
+test "a ruling can't lift a derived value above its input" {
+  with_server(() => {
+    net = network_with([31])
+    expect send_ruling(net.tom, "kelvin", :good).status() == 201
+    expect flags_of(net.sam.get(kelvins)) == "suspect"
+  })
+}
+
+test "a ruling needs a technician, a reason and a point" {
+  with_server(() => {
+    net = network_with([])
+    expect send_ruling(net.mia, "temp", :bad).status() == 403
+    expect send_ruling(net.tom, "temp", :bad, reason: " ").status() == 400
+    for series in ["temp", "kelvin", "wind"] {
+      expect send_ruling(net.tom, series, :bad).status() == 404
+    }
+  })
+}
+
+test "a technician settles a conflict by naming one of its values" {
+  with_server(() => {
+    net = network_with([10, 11])
+    expect send_ruling(net.tom, "temp", :good).status() == 409
+    expect send_ruling(net.tom, "temp", :good, 12).status() == 409
+    expect send_ruling(net.tom, "temp", :bad, 10).status() == 201
+    expect net.sam.get(kelvins).json_at("items.0.value") == "null"
+    expect send_ruling(net.tom, "temp", :good, 11).status() == 201
+    expect net.sam.get("{kelvins}?quality=good").json_at("items.0.value") == "284.150000"
+  })
+}
+
+test "a value that arrives after a ruling doesn't borrow its approval" {
+  with_server(() => {
+    net = network_with([31])
+    _ = send_ruling(net.tom, "temp", :good)
+    _ = net.north.post("/sensors/a/readings", bunch("temp", [(0, -99), (0, 99)]))
+    expect net.sam.get("{temps}?quality=good").json_at("items.0.value") == "31.000000"
+  })
+}
+
+test "readings and rulings outlast a new recipe and a power loss" {
+  with_server(() => {
+    net = network_with([10])
+    _ = send_ruling(net.tom, "temp", :suspect)
+    _ = send_ruling(net.tom, "kelvin", :bad)
+    paths = ["/sensors/a/rulings", "/sensors/a/readings/temp"]
+    before = paths.map(path => net.sam.get(path).body)
+
+    expect net.mia.put("/types/ctd", `{"channels":[{"name":"temp","unit":"C"}]}`).status() == 200
+    power_loss()
+    start([])
+    expect paths.map(path => net.sam.get(path).body) == before
+    expect flags_of(net.sam.get(temps)) == "suspect" and net.sam.get(kelvins).status() == 404
+
+    expect net.mia.put("/types/ctd", recipe).status() == 200
+    expect flags_of(net.sam.get(kelvins)) == "bad"
+  })
+}
+
+test "when two technicians rule at once, both rulings are kept and the later stands" {
+  with_server(() => {
+    net = network_with([10])
+    sides: List<(TestClient, Verdict)> = [(net.tom, :bad), (client("tia", :technician), :suspect)]
+    _ = simulate(
+      only: [],
+      () => tasks.map_index(2, i => send_ruling(sides[i].0, "temp", sides[i].1)),
+    )
+    history = net.sam.get("/sensors/a/rulings")
+    expect history.int_at("items.size") == 2
+    expect flags_of(net.sam.get(temps)) == history.text_at("items.1.verdict")
+  })
+}
