@@ -63,7 +63,7 @@ test "bunches that race each other always give the same flags" {
 // Sends each write once, for the search to vary.
 fn set_up_station(name: Str) -> Customer {
   (manager, technician, buoy) =
-    (client(name, :manager), client(name, :technician), client(name, :buoy))
+    (client("{name}-mia", :manager), client("{name}-tom", :technician), client(name, :buoy))
   expect manager.put("/types/{name}", model.recipe_json()).status() == 201
   expect manager.put("/sensors/{name}", json.object().put("type", name).put("buoy", name).finish())
       .status()

@@ -18,11 +18,17 @@ pub type SeriesId = Size
 // For the sample nearest to `start`, among those from there to `end`. `end` may be the earlier.
 data Search { series: SeriesId, start: Moment, end: Moment }
 
+fn Search.is_backward(self) -> Bool { @end < @start }
+
+fn Search.covers(self, time: Moment) -> Bool { min(@start, @end) <= time <= max(@start, @end) }
+
 pub type Timeline {
   state: read State,
   sensor: Str,
   lineage: [Series],
-  found: Map<Search, Sample?> = Map(),
+  // By series, start and whether it went backward, so that checks with different gaps share these.
+  found: Map<(SeriesId, Moment, Bool), Sample> = Map(),
+  fruitless: Set<Search> = Set(),
   pub readonly work: Int = 0,
 }
 
@@ -80,7 +86,13 @@ pub fn Timeline.nearest(edit self, series: SeriesId, time: Moment, max_gap: Dura
 
 fn Timeline.find(edit self, search: Search) -> Sample? {
   @work += 1
-  if @found.get(search) is some(known) { return known }
+  heading = (search.series, search.start, search.is_backward())
+  if @found.get(heading) is some(known) {
+    return if search.covers(known.time) { known } else { none }
+  }
+
+  if @fruitless.has(search) { return none }
+
   lineage = @lineage
   series = lineage[search.series]
   sample = match series.formula {
@@ -89,7 +101,7 @@ fn Timeline.find(edit self, search: Search) -> Sample? {
     some(formula) => @find_derived(formula, series.inputs, search)
   }
 
-  @found[search] = sample
+  if sample is some(hit) { @found[heading] = hit } else { @fruitless.add(search) }
   sample
 }
 
@@ -120,7 +132,7 @@ fn Timeline.find_reading(edit self, channel: Str, search: Search) -> Sample? {
     .through((@sensor, channel, max(start, end)))
 
   // The second row shows whether the first has a rival at its time.
-  keys = (if end < start { rows.reversed() } else { rows }).limit(2).keys()
+  keys = (if search.is_backward() { rows.reversed() } else { rows }).limit(2).keys()
   (_, _, time, value) = try keys.first()
   if keys.get(1)?.2 != time { return Sample { time, value } }
   Sample { time, value: @state.standing_ruling(@sensor, channel, time)?.chosen_value() }

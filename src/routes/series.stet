@@ -15,8 +15,9 @@ import ./sensor_types
 import ./wire { PageSize }
 
 pub fn add_routes(edit router: http.Router<Text>) {
+  // A page has to rate at least one point, which takes most of a second with the largest recipe.
   router.with(
-    http.Options { cpu: 2s },
+    http.Options { cpu: 10s },
     group => group.read("GET /sensors/:name/series/:series", show),
   )
 }

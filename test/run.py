@@ -1,0 +1,136 @@
+#!/usr/bin/env python3
+"""Runs the built server on a year of readings, and on the largest recipe and bunch it takes."""
+import json
+import os
+import subprocess
+import time
+import urllib.error
+import urllib.request
+
+ADMIN = "an-admin-token-for-this-script"
+MAX_VALUES = 10_000
+MAX_GAP = 31 * 86_400
+opener = urllib.request.build_opener(urllib.request.ProxyHandler({}))
+
+
+def start():
+    environment = {**os.environ, "ADMIN_TOKENS": f"root:{ADMIN}"}
+    server = subprocess.Popen([os.environ["PROGRAM"]], env=environment, stdout=subprocess.PIPE)
+    assert server.stdout.readline(), "the server didn't start"
+    return server
+
+
+def call(key, method, path, body=None, status=200):
+    headers = {"authorization": f"Bearer {key}", "content-type": "application/json"}
+    data = None if body is None else json.dumps(body).encode()
+    request = urllib.request.Request(os.environ["URL"] + path, data, headers, method=method)
+    began = time.monotonic()
+    try:
+        reply = opener.open(request, timeout=60)
+    except urllib.error.HTTPError as refusal:
+        reply = refusal
+    text = reply.read()
+    print(f"{time.monotonic() - began:6.2f} s {len(text):8} bytes  {method} {path}")
+    assert reply.status == status, (reply.status, text[:300])
+    return json.loads(text)
+
+
+def stamp(step):
+    return time.strftime("%Y-%m-%dT%H:%M:%SZ", time.gmtime(1_767_225_600 + 600 * step))
+
+
+def checks(copies, stuck_count):
+    seasons = [{"months": [month], "min": 0, "max": 30} for month in range(1, 13)]
+    # The gaps differ, so that one check's searches are no help to another.
+    return [
+        {"name": f"{rule['kind']}{i}", "rule": rule}
+        for i in range(copies)
+        for rule in [
+            {"kind": "range", "seasons": seasons},
+            {"kind": "spike", "threshold": 5, "max_gap_seconds": MAX_GAP - i},
+            {"kind": "stuck", "count": stuck_count, "max_gap_seconds": MAX_GAP - i},
+            {"kind": "neighbor", "max_difference": 1, "max_gap_seconds": MAX_GAP - i},
+        ]
+    ]
+
+
+def deploy(keys, name, recipe):
+    """Defines a type, the sensor NAME-a, and its neighbor NAME-b."""
+    sensor = {"type": name, "buoy": "buoy"}
+    call(keys["manager"], "PUT", f"/types/{name}", recipe, 201)
+    call(keys["manager"], "PUT", f"/sensors/{name}-b", sensor, 201)
+    call(keys["manager"], "PUT", f"/sensors/{name}-a", {**sensor, "neighbor": f"{name}-b"}, 201)
+
+
+def post_backward(keys, sensor, scans):
+    size = MAX_VALUES // len(scans[0]["values"])
+    for at in reversed(range(0, len(scans), size)):
+        call(keys["buoy"], "POST", f"/sensors/{sensor}/readings", {"readings": scans[at:at + size]})
+
+
+def post_a_year(keys):
+    deploy(keys, "year", {
+        "channels": [{"name": "temp", "unit": "C", "checks": checks(1, 36)}],
+        "derived": [{"name": "kelvin", "unit": "K", "formula": "temp + 273.15"}],
+    })
+    scans = [{"time": stamp(i), "values": {"temp": 10 + i % 3}} for i in range(52_560)]
+    too_many = {"readings": scans[:MAX_VALUES + 1]}
+    call(keys["buoy"], "POST", "/sensors/year-b/readings", too_many, 413)
+    post_backward(keys, "year-b", scans)
+    scans[40_000]["values"]["temp"] = 25
+    post_backward(keys, "year-a", scans)
+
+
+def read_the_year(keys):
+    path = "/sensors/year-a/series/kelvin?quality=good"
+    page = call(keys["scientist"], "GET", path)
+    good = len(page["items"])
+    while page["next"]:
+        page = call(keys["scientist"], "GET", f"{path}&cursor={page['next']}")
+        good += len(page["items"])
+    # The first 35 and the last are unchecked, and one is a spike.
+    assert good == 52_560 - 37, good
+
+
+def try_the_largest_recipe(keys):
+    channels = [f"c{i}" for i in range(64)]
+    derived = [f"d{i}" for i in range(32)]
+    rest = {"unit": "u" * 64, "checks": checks(4, 500)}
+    deploy(keys, "big", {
+        "channels": [{"name": name, **rest} for name in channels],
+        "derived": [
+            {"name": name, "formula": f"({'+'.join(channels + derived[:i])}) / {64 + i}", **rest}
+            for i, name in enumerate(derived)
+        ],
+    })
+    scans = [{"time": stamp(i), "values": dict.fromkeys(channels, 99)} for i in range(600)]
+    post_backward(keys, "big-a", scans)
+    post_backward(keys, "big-b", scans)
+    ruling = {"series": "d31", "time": stamp(550), "verdict": "good", "reason": "r" * 2000}
+    call(keys["technician"], "POST", "/sensors/big-a/rulings", ruling, 201)
+    page = call(keys["scientist"], "GET", f"/sensors/big-a/series/d31?from={stamp(550)}")
+    point = page["items"][0]
+    # Each of the 95 inputs fails its four range checks and its four stuck checks.
+    assert point["flag"] == "suspect" and len(point["marked_by"]) == 95 * 8 + 1
+
+
+def main():
+    server = start()
+    try:
+        keys = {
+            role: call(ADMIN, "POST", "/keys", {"holder": role, "role": role}, 201)["key"]
+            for role in ["manager", "technician", "scientist", "buoy"]
+        }
+        post_a_year(keys)
+        server.kill()
+        server.wait()
+        server = start()
+        read_the_year(keys)
+        try_the_largest_recipe(keys)
+        server.terminate()
+        assert server.wait(30) == 0, "the server didn't stop cleanly"
+    finally:
+        server.kill()
+
+
+main()
