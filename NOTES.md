@@ -1,5 +1,11 @@
 # Notes
 
+## Open questions
+- **Should a reading that's flagged or ruled bad still be evidence for other points?** Today it is: checks compare values and ignore their flags. So a broken neighbor marks a healthy sensor until a manager picks another neighbor.
+- **Should a ruling on a derived value lapse when that value changes,** as under a new formula? Today it stands, since the spec says that a recipe never alters a ruling. It shows the value that it was made on.
+- **Should a new recipe or neighbor apply only from some date?** Today both apply to the whole history. `?version=` rates by an older recipe, with today's readings, rulings and neighbor.
+- **Is a second value for the same time a correction?** Today it's a conflict, because letting the first or the last win would make flags depend on the order of arrival.
+
 ## Rules that must always hold
 1. My flags come out the same whatever order, and in whatever bunches, the readings arrived.
 2. A derived value is never rated better than its worst input, even by a technician.
@@ -8,3 +14,16 @@
 5. A technician's ruling is never changed or lost, and stands until a technician replaces it.
 6. I get just the points of the quality that I asked for, and each that isn't good says what marked it.
 7. Only data managers define recipes, only technicians rule, and a buoy posts only for its own sensors.
+
+## Other rules
+- A value has at most 6 decimal places and lies within ±10^12. Any other refuses its bunch, since rounding would alter a raw reading. So does a null or an unknown channel. A buoy leaves out a channel that it has no value for.
+- Times are kept to the microsecond, in the years 0 to 9999. No reading is refused for being late or in the future.
+- A derived value has a point only where all its inputs have one at exactly the same time. Its formula runs in floating point, and the result is rounded to 6 places.
+- A check that needs a point with no value doesn't have enough data. It doesn't skip to the next point.
+- A stuck check looks only backward, so it doesn't fail the first `count - 1` values of a flat run.
+- Of two neighbor's points that are equally near, the earlier counts.
+- A neighbor is another sensor of the same type, and needn't name this one in return. A sensor's buoy and neighbor can change, but not its type. Sensors and types are never deleted.
+- A new version of a recipe keeps every channel and its unit. It may drop a derived value, whose rulings are still listed and apply again if it comes back. A derived value's name can't become a channel's. Saving an unchanged recipe adds no version.
+- A ruling is about one point that exists. If it sends a `value`, the point has to have that value.
+- Ruling a conflict `good` or `suspect` takes one of its values, which the point then has. Such a ruling also holds its value against a conflicting one that arrives later. A `bad` ruling chooses no value.
+- A ruling can make a point good though a check lacked data. That check still shows `not_enough_data`.
