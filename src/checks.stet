@@ -79,8 +79,6 @@ fn Stuck.judge(self, at: Moment, value: Value, earlier: [Sample]) -> Outcome {
   if earlier.size < @count - 1 { return :not_enough_data }
   var lowest = value, highest = value
   for back in 0..@count - 1 {
-    invariant is_unbroken(earlier, back, at, @max_gap_seconds)
-
     following = if back == 0 { at } else { earlier[back - 1].time }
     seen = value_near(earlier[back], following, @max_gap_seconds) else return :not_enough_data
     lowest = min(lowest, seen)

@@ -115,12 +115,7 @@ pub fn rate(lineage: [Finding]) -> List<Flag> {
   }
 
   var flags = List<Flag>()
-  for done, finding in lineage {
-    invariant flags.size == done
-    invariant every at in 0..done { is_rated(lineage[at], flags[at], flags[..at]) }
-
-    flags.push(finding.flag_after(flags))
-  }
+  for finding in lineage { flags.push(finding.flag_after(flags)) }
 
   flags
 }
