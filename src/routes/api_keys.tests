@@ -1,5 +1,6 @@
-import server/scenarios { anonymous }
-import ../scenes { admin, client, issue_key, with_key, with_server }
+import tasks
+import server/scenarios { anonymous, set_disk_fault, wait }
+import ../scenes { admin, bunch, client, issue_key, network, with_key, with_server }
 
 with scenarios
 
@@ -25,5 +26,41 @@ test "a key is listed without its secret, and stops working once it's revoked" {
     expect admin().delete("/keys/{id}").status() == 204
     expect with_key("mia", key).get("/keys").status() == 401
     expect admin().delete("/keys/{id}").status() == 404
+  })
+}
+
+// The disk is slow, so each write signs in before the revocation has been synced.
+test "a key that's revoked during its request saves nothing" {
+  recipe = `{"channels":[{"name":"temp","unit":"C"}]}`
+  ruling = `{"series":"temp","time":"2027-01-01T00:00:00Z","verdict":"bad","reason":"fouled"}`
+  writes: List<(Role, Str, Str, Text)> = [
+    (:manager, "PUT", "/types/air", recipe),
+    (:manager, "PUT", "/sensors/c", `{"type":"ctd","buoy":"north"}`),
+    (:buoy, "POST", "/sensors/a/readings", bunch("temp", [(10, 11)])),
+    (:technician, "POST", "/sensors/a/rulings", ruling),
+  ]
+
+  with_server(() => {
+    net = network(recipe)
+    _ = net.north.post("/sensors/a/readings", bunch("temp", [(0, 10)]))
+    lists = ["/types", "/sensors", "/sensors/a/readings/temp", "/sensors/a/rulings"]
+    for (role, method, path, body) in writes {
+      before = lists.map(list_path => net.sam.get(list_path).body)
+      issued = issue_key("north", role)
+      set_disk_fault(:slow(1s))
+      (revoked, refused) = tasks.all(
+        () => admin().delete("/keys/{issued.text_at("id")}"),
+        () => {
+          wait(500ms)
+          with_key("north", issued.text_at("key")).call(method, path, body)
+        },
+      )
+
+      set_disk_fault(:ok)
+      expect revoked.status() == 204
+      expect refused.status() == 401 and refused.text_at("error") == "key_revoked"
+      expect lists.map(list_path => net.sam.get(list_path).body) == before
+      expect client("north", role).call(method, path, body).status() is 200 | 201
+    }
   })
 }

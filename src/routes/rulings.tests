@@ -19,7 +19,7 @@ fn send_ruling(
   by: TestClient,
   series: Str,
   verdict: Verdict,
-  value: Int? = none,
+  value: Value? = none,
   reason: Str = "saw it",
 ) -> Reply {
   point = json.object().put("series", series).put("time", at_minute(0)).put("value", value)
@@ -48,6 +48,25 @@ test "a ruling can't lift a derived value above its input" {
     net = network_with([31])
     expect send_ruling(net.tom, "kelvin", :good).status() == 201
     expect flags_of(net.sam.get(kelvins)) == "suspect"
+  })
+}
+
+test "a ruling on a derived value is about that value, and not an input's" {
+  with_server(() => {
+    net = network_with([10])
+    expect send_ruling(net.tom, "kelvin", :suspect, 10).status() == 409
+    expect send_ruling(net.tom, "kelvin", :suspect, 283.15).status() == 201
+    expect send_ruling(net.tom, "kelvin", :bad).json_at("value") == "283.150000"
+
+    // Under a new formula it stands, and still shows the value that it was made on.
+    expect net.mia.put("/types/ctd", recipe.replace("273.15", "273")).status() == 200
+    ruled = net.sam.get(kelvins)
+    expect flags_of(ruled) == "bad" and ruled.json_at("items.0.value") == "283.000000"
+    expect ruled.json_at("items.0.ruling.value") == "283.150000"
+
+    // An input's value is no stand-in for a formula that has no answer.
+    expect net.mia.put("/types/ctd", recipe.replace("+ 273.15", "/ 0")).status() == 200
+    expect send_ruling(net.tom, "kelvin", :good).status() == 409
   })
 }
 

@@ -44,3 +44,18 @@ test "when two managers add a channel at once, neither drops the other's" {
     expect statuses.has(200) and statuses.has(409)
   })
 }
+
+test "a derived value can't come back as a channel, however long ago it was dropped" {
+  with_server(() => {
+    mia = client("mia", :manager)
+    deriving = `{"channels":[{"name":"temp","unit":"C"}],"derived":[{"name":"depth","unit":"m","formula":"temp"}]}`
+    for at, recipe in [temp_only, deriving, temp_only] {
+      expect mia.put("/types/ctd", recipe).int_at("version") == at + 1
+    }
+
+    refused = mia.put("/types/ctd", temp_and("depth"))
+    expect refused.status() == 409 and refused.text_at("field") == "channels"
+    expect mia.put("/types/ctd", deriving).int_at("version") == 4
+    expect mia.put("/types/ct", temp_and("depth")).status() == 201
+  })
+}

@@ -42,6 +42,32 @@ test "a scientist gets the quality that they ask for, and sees what marked each 
   })
 }
 
+test "paging through a period gives each of its points once, and ends" {
+  with_server(() => {
+    net = network(temp_checked_by([season]))
+    step = each(1us, 10m)
+    scans = List.filled_by(7, i => {
+      `{"time":"TIME","values":{"temp":TEMP}}`
+        .replace("TIME", "{at_minute(0) + step * i}")
+        .replace("TEMP", "{i}")
+    })
+
+    _ = net.north.post("/sensors/a/readings", `{"readings":[` + scans.join(",") + "]}")
+    for path in [temps, "/sensors/a/readings/temp"] {
+      query = "{path}?limit=2&from={at_minute(0) + step}&to={at_minute(0) + step * 6}"
+      var page = net.sam.get(query)
+      for values in [[1, 2], [3, 4]] {
+        expect page.int_at("items.size") == 2
+        for at, value in values { expect page.json_at("items.{at}.value") == "{value}.000000" }
+        page = net.sam.get("{query}&cursor={page.text_at("next")}")
+      }
+
+      expect page.int_at("items.size") == 1 and page.json_at("items.0.value") == "5.000000"
+      expect page.json_at("next") == "null"
+    }
+  })
+}
+
 test "a late reading changes the flags around it" {
   with_server(() => {
     net = network(temp_checked_by([flat]))
