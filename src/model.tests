@@ -1,15 +1,37 @@
-// A slow, plain version of README.md's rules, for one recipe. It works in whole minutes and whole
-// numbers, and shares no code with the service. A flag is 0 for good up to 3 for bad.
+// A slow, plain version of README.md's rules, for one shape of recipe. It works in whole steps of
+// time and whole numbers, and shares no code with the service. A flag is 0 for good up to 3 for
+// bad.
+import json
 
-pub const minutes = 10
+pub const steps = 10
+
+// The recipe's numbers. Gaps are in steps, all of which have to fall in January.
+pub data Settings {
+  step_seconds: Int = 60,
+  threshold: Int = 2,
+  spike_gap: Int = 2,
+  count: Int = 3,
+  tolerance: Int = 1,
+  stuck_gap: Int = 3,
+  max_difference: Int = 2,
+  neighbor_gap: Int = 2,
+}
+
+fn Settings.check_json(self, kind: Str, gap: Int, numbers: [(Str, Int)]) -> Text {
+  var rule = json.object().put("kind", kind).put("max_gap_seconds", gap * @step_seconds)
+  for (name, number) in numbers { rule = rule.put(name, number) }
+
+  json.object().put("name", kind).object("rule", rule).finish()
+}
 
 // Every series has all four checks. sum is x + y, and twice is sum + x - y.
-pub fn recipe_json() -> Text {
-  checks = [
+pub fn recipe_json(settings: Settings = Settings {}) -> Text {
+  Settings { threshold, count, tolerance, max_difference, .. } = settings
+  checks: List<Text> = [
     `{"name":"range","flag":"bad","rule":{"kind":"range","seasons":[{"months":[1],"min":1,"max":6}]}}`,
-    `{"name":"spike","rule":{"kind":"spike","threshold":2,"max_gap_seconds":120}}`,
-    `{"name":"stuck","rule":{"kind":"stuck","count":3,"tolerance":1,"max_gap_seconds":180}}`,
-    `{"name":"neighbor","rule":{"kind":"neighbor","max_difference":2,"max_gap_seconds":120}}`,
+    settings.check_json("spike", settings.spike_gap, [("threshold", threshold)]),
+    settings.check_json("stuck", settings.stuck_gap, [("count", count), ("tolerance", tolerance)]),
+    settings.check_json("neighbor", settings.neighbor_gap, [("max_difference", max_difference)]),
   ]
 
   outline = `{"channels":[{"name":"x",REST},{"name":"y",REST}],"derived":[`
@@ -17,81 +39,120 @@ pub fn recipe_json() -> Text {
   outline.replace("REST", `"unit":"","checks":[` + checks.join(",") + "]")
 }
 
-pub data Posted { sensor: Text, channel: Text, minute: Int, value: Int }
+pub data Posted { sensor: Text, channel: Text, step: Int, value: Int }
 
 // `flag` is none for a withdrawal.
-pub data Ruled { sensor: Text, series: Text, minute: Int, flag: Int?, value: Int }
+pub data Ruled { sensor: Text, series: Text, step: Int, flag: Int?, value: Int }
 
-pub data World { posted: List<Posted> = [], ruled: List<Ruled> = [] }
+pub data World { settings: Settings, posted: List<Posted> = [], ruled: List<Ruled> = [] }
 
-fn World.values(self, sensor: Str, channel: Str, minute: Int) -> List<Int> {
+fn World.values(self, sensor: Str, channel: Str, step: Int) -> List<Int> {
   @posted
-    .filter(each => each.sensor == sensor and each.channel == channel and each.minute == minute)
+    .filter(each => each.sensor == sensor and each.channel == channel and each.step == step)
     .map(each => each.value)
 }
 
-fn World.last_ruling(self, sensor: Str, series: Str, minute: Int) -> Ruled? {
-  @ruled.last_where(
-    each => each.sensor == sensor and each.series == series and each.minute == minute
-  )
+fn World.last_ruling(self, sensor: Str, series: Str, step: Int) -> Ruled? {
+  @ruled.last_where(each => each.sensor == sensor and each.series == series and each.step == step)
 }
 
-pub fn World.has_point(self, sensor: Str, series: Str, minute: Int) -> Bool {
-  if series is "x" | "y" { return not @values(sensor, series, minute).is_empty() }
-  not @values(sensor, "x", minute).is_empty() and not @values(sensor, "y", minute).is_empty()
+pub fn World.has_point(self, sensor: Str, series: Str, step: Int) -> Bool {
+  if series is "x" | "y" { return not @values(sensor, series, step).is_empty() }
+  not @values(sensor, "x", step).is_empty() and not @values(sensor, "y", step).is_empty()
 }
 
-fn World.measured(self, sensor: Str, channel: Str, minute: Int) -> Int? {
-  values = @values(sensor, channel, minute)
+fn World.measured(self, sensor: Str, channel: Str, step: Int) -> Int? {
+  values = @values(sensor, channel, step)
   if values.min() == values.max() { return values.first() }
-  ruling = try @last_ruling(sensor, channel, minute)
+  ruling = try @last_ruling(sensor, channel, step)
   if ruling.flag is some(0 | 2) { ruling.value } else { none }
 }
 
-pub fn World.value(self, sensor: Str, series: Str, minute: Int) -> Int? {
-  if series is "x" | "y" { return @measured(sensor, series, minute) }
-  (x, y) = (try @measured(sensor, "x", minute), try @measured(sensor, "y", minute))
+pub fn World.value(self, sensor: Str, series: Str, step: Int) -> Int? {
+  if series is "x" | "y" { return @measured(sensor, series, step) }
+  (x, y) = (try @measured(sensor, "x", step), try @measured(sensor, "y", step))
   if series == "sum" { x + y } else { 2 * x }
 }
 
-// The first of the offsets from `minute` at which there's a point.
-fn World.look(self, sensor: Str, series: Str, minute: Int, offsets: [Int]) -> Int? {
-  minute + try offsets.first_where(offset => @has_point(sensor, series, minute + offset))
+// The nearest step that has a point, from 1 to `gap` away in one of the directions.
+fn World.look(self, sensor: Str, series: Str, step: Int, gap: Int, directions: [Int]) -> Int? {
+  for distance in 1..=gap {
+    for direction in directions {
+      other = step + direction * distance
+      if @has_point(sensor, series, other) { return other }
+    }
+  }
+
+  none
 }
 
 // Whether sensor a's point passes a check, or none if there's too little data. Its neighbor is b.
-pub fn World.passes(self, series: Str, minute: Int, check: Str) -> Bool? {
-  value = try @value("a", series, minute)
+pub fn World.passes(self, series: Str, step: Int, check: Str) -> Bool? {
+  value = try @value("a", series, step)
   match check {
     "range" => 1 <= value <= 6
     "spike" => {
-      before = try @value("a", series, try @look("a", series, minute, [-1, -2]))
-      after = try @value("a", series, try @look("a", series, minute, [1, 2]))
-      (2 * value - before - after).abs() - (after - before).abs() <= 2 * 2  // Argo's form, doubled
+      before = try @value("a", series, try @look("a", series, step, @settings.spike_gap, [-1]))
+      after = try @value("a", series, try @look("a", series, step, @settings.spike_gap, [1]))
+
+      // Argo's form, doubled
+      (2 * value - before - after).abs() - (after - before).abs() <= 2 * @settings.threshold
     }
     "stuck" => {
-      second = try @look("a", series, minute, [-1, -2, -3])
-      third = try @look("a", series, second, [-1, -2, -3])
-      run = [value, try @value("a", series, second), try @value("a", series, third)]
-      run.any(high => run.any(low => high - low > 1))
+      var run: List<Int> = [value], reached = step
+      while run.size < @settings.count {
+        reached = try @look("a", series, reached, @settings.stuck_gap, [-1])
+        run.push(try @value("a", series, reached))
+      }
+
+      run.any(high => run.any(low => high - low > @settings.tolerance))
     }
     else => {
-      other = try @value("b", series, try @look("b", series, minute, [0, -1, 1, -2, 2]))
-      (value - other).abs() <= 2
+      nearest = if @has_point("b", series, step) {
+        step
+      } else {
+        try @look("b", series, step, @settings.neighbor_gap, [-1, 1])
+      }
+
+      (value - try @value("b", series, nearest)).abs() <= @settings.max_difference
     }
   }
 }
 
-fn World.own_flag(self, series: Str, minute: Int) -> Int {
-  if @value("a", series, minute) is none { return 3 }
-  if @last_ruling("a", series, minute)?.flag is some(flag) { return flag }
-  if @passes(series, minute, "range") == false { return 3 }
-  others = ["spike", "stuck", "neighbor"].map(check => @passes(series, minute, check))
+fn World.own_flag(self, series: Str, step: Int) -> Int {
+  if @value("a", series, step) is none { return 3 }
+  if @last_ruling("a", series, step)?.flag is some(flag) { return flag }
+  if @passes(series, step, "range") == false { return 3 }
+  others = ["spike", "stuck", "neighbor"].map(check => @passes(series, step, check))
   if others.has(false) { 2 } else if others.has(none) { 1 } else { 0 }
 }
 
-pub fn World.flag(self, series: Str, minute: Int) -> Int {
-  own = @own_flag(series, minute)
+pub fn World.flag(self, series: Str, step: Int) -> Int {
+  own = @own_flag(series, step)
   if series is "x" | "y" { return own }
-  max(max(own, @own_flag("sum", minute)), max(@own_flag("x", minute), @own_flag("y", minute)))
+  max(max(own, @own_flag("sum", step)), max(@own_flag("x", step), @own_flag("y", step)))
+}
+
+// Each mark is its series, its cause and any check's name.
+fn World.own_marks(self, series: Str, step: Int) -> List<Text> {
+  if @value("a", series, step) is none {
+    return [if series is "x" | "y" { "{series} conflict" } else { "{series} undefined" }]
+  }
+
+  if @last_ruling("a", series, step)?.flag is not none { return ["{series} ruling"] }
+  ["range", "spike", "stuck", "neighbor"].filter_map(check => match @passes(series, step, check) {
+    none => some("{series} not_enough_data {check}")
+    some(false) => some("{series} failed {check}")
+    some(true) => none
+  })
+}
+
+pub fn World.sorted_marks(self, series: Str, step: Int) -> List<Text> {
+  sources: List<Str> = match series {
+    "sum" => ["x", "y", "sum"]
+    "twice" => ["x", "y", "sum", "twice"]
+    else => [series]
+  }
+
+  sources.flat_map(source => @own_marks(source, step)).sorted()
 }

@@ -1,30 +1,52 @@
 import json
 import random
 import ./flags { Ruling, Verdict }
-import ./model { Posted, Ruled, World }
+import ./model { Posted, Ruled, Settings, World }
 import ./recipes { Recipe }
 import ./samples { Value, all_time }
 
 fn at(minute: Int) -> Moment { Moment.epoch() + 1m * minute }
 
+fn time_of(world: World, step: Int) -> Moment {
+  Moment.from_seconds(step * world.settings.step_seconds)
+}
+
 fn value_of(whole: Int) -> Value { Value(whole) }
 
-// Most minutes have a reading, so that checks have data. Some have none, and some have two.
+// A gap is anything from a second to a month.
+fn random_settings(edit rng: random.Rng) -> Settings {
+  gaps = List.filled_by(3, _ => [1, 2, 3, 10][rng.below(4)])
+  Settings {
+    step_seconds: [1, 60, 3_600, 3 * 86_400][rng.below(4)],
+    threshold: rng.below(3),
+    spike_gap: gaps[0],
+    count: 2 + rng.below(5),
+    tolerance: rng.below(4),
+    stuck_gap: gaps[1],
+    max_difference: rng.below(4),
+    neighbor_gap: gaps[2],
+  }
+}
+
+// Most steps have a reading, so that checks have data. Some have none, and some have two.
 fn random_world(edit rng: random.Rng) -> World {
-  var world = World {}
+  var world = World {
+    settings: if rng.below(3) == 0 { Settings {} } else { random_settings(edit rng) },
+  }
+
   for (sensor, channel) in [("a", "x"), ("a", "y"), ("b", "x"), ("b", "y")] {
-    for minute in 0..model.minutes {
+    for step in 0..model.steps {
       for _ in 0..[0, 0, 1, 1, 1, 1, 1, 1, 1, 2][rng.below(10)] {
-        world.posted.push(Posted { sensor, channel, minute, value: rng.below(5) })
+        world.posted.push(Posted { sensor, channel, step, value: rng.below(5) })
       }
     }
   }
 
   for _ in 0..rng.below(20) {
-    Posted { sensor, channel, minute, value } = copy (rng.choice(world.posted) else break)
+    Posted { sensor, channel, step, value } = copy (rng.choice(world.posted) else break)
     series: Str = [channel[..], channel[..], "sum", "twice"][rng.below(4)]
     flag = [some(0), some(0), some(2), some(3), none][rng.below(5)]
-    world.ruled.push(Ruled { sensor, series, minute, flag, value })
+    world.ruled.push(Ruled { sensor, series, step, flag, value })
   }
 
   world
@@ -42,21 +64,21 @@ fn state_for(world: World, edit rng: random.Rng) -> State {
   var state = State {}, arrivals = world.posted + world.posted
   rng.shuffle(edit arrivals)
   for each in arrivals {
-    state.record([(each.sensor, each.channel, at(each.minute), value_of(each.value))])
+    state.record([(each.sensor, each.channel, time_of(world, each.step), value_of(each.value))])
   }
 
   for each in world.ruled {
     (verdict, value) = (verdict_for(each.flag), value_of(each.value))
     ruling = Ruling { verdict, value, reason: "seen", technician: "tom", made_at: at(0) }
-    state.add_ruling(each.sensor, each.series, at(each.minute), ruling)
+    state.add_ruling(each.sensor, each.series, time_of(world, each.step), ruling)
   }
 
   state
 }
 
-fn query_for(series: Str) -> Query {
-  lineage =
-    json.decode<Recipe>(model.recipe_json()).lineage(series) else panic("it's in the recipe")
+fn query_for(series: Str, settings: Settings = Settings {}) -> Query {
+  lineage = json.decode<Recipe>(model.recipe_json(settings)).lineage(series)
+    else panic("it's in the recipe")
   Query { sensor: "a", neighbor: "b", lineage, period: all_time, quality: :bad, limit: 1_000 }
 }
 
@@ -70,19 +92,24 @@ fn all_pages(state: State, take query: Query, max_work: Int) -> List<Point> {
   }
 }
 
+fn describe(mark: Mark) -> Text {
+  "{mark.series} {mark.cause.name}" + if mark.check is some(name) { " {name}" } else { "" }
+}
+
 test "whatever the order of arrival, every point is rated as the model rates it" (seed: u32) {
   var rng = random.new(seed)
   world = random_world(edit rng)
   state = state_for(world, edit rng)
   for series in ["x", "y", "sum", "twice"] {
-    points = page(state, query_for(series)).points
-    minutes = List.filled_by(model.minutes, i => i).filter(i => world.has_point("a", series, i))
-    expect points.map(point => point.time) == minutes.map(minute => at(minute))
+    points = page(state, query_for(series, world.settings)).points
+    steps = List.filled_by(model.steps, i => i).filter(i => world.has_point("a", series, i))
+    expect points.map(point => point.time) == steps.map(step => time_of(world, step))
     for index, point in points {
-      minute = minutes[index]
-      expect point.finding.value == world.value("a", series, minute).map(value_of)
-      expect point.flag.doubt == world.flag(series, minute)
+      step = steps[index]
+      expect point.finding.value == world.value("a", series, step).map(value_of)
+      expect point.flag.doubt == world.flag(series, step)
       expect point.flag.doubt == (point.marks.map(mark => mark.flag.doubt).max() else 0)
+      expect point.marks.map(describe).sorted() == world.sorted_marks(series, step)
       for check in point.finding.checks {
         passes: Bool? = if check.outcome is :not_enough_data {
           none
@@ -90,7 +117,7 @@ test "whatever the order of arrival, every point is rated as the model rates it"
           check.outcome is :passed
         }
 
-        expect passes == world.passes(series, minute, check.name)
+        expect passes == world.passes(series, step, check.name)
       }
     }
   }
@@ -103,13 +130,13 @@ test "a period, a quality and small pages select points without changing them" (
   var rng = random.new(seed)
   world = random_world(edit rng)
   state = state_for(world, edit rng)
-  period = Period { from: at(rng.below(5)), to: at(4 + rng.below(7)) }
+  period = Period { from: time_of(world, rng.below(5)), to: time_of(world, 4 + rng.below(7)) }
   for series in ["x", "twice"] {
-    wanted = page(state, query_for(series)).points.filter(point => {
+    wanted = page(state, query_for(series, world.settings)).points.filter(point => {
       period.from <= point.time < period.to and point.flag.doubt <= quality.doubt
     })
 
-    narrow = Query { ..query_for(series), period, quality, limit: 1 + rng.below(4) }
+    narrow = Query { ..query_for(series, world.settings), period, quality, limit: 1 + rng.below(4) }
     expect all_pages(state, narrow, max_work: rng.below(2_000)) == wanted
   }
 }
@@ -135,4 +162,32 @@ test "the first and last times and the largest values can be rated" {
   spikes =
     page(state, query_for("x")).points.map(point => point.finding.checks[1].outcome is :failed)
   expect spikes == [false, true, false, false, true, false]
+}
+
+test "each check looks as far as the longest gap, and not a microsecond further" {
+  settings = Settings { step_seconds: 86_400, spike_gap: 31, stuck_gap: 31, neighbor_gap: 31 }
+  (excess, side) = (each(0, 1), each(-1, 1))
+  gap = 24h * 31 + tick * excess
+  var state = State {}
+  for step in -2..=1 { state.record([("a", "x", at(0) + gap * step, 1)]) }
+  state.record([("b", "x", at(0) + gap * side, 9)])
+
+  outcomes = page(state, query_for("x", settings)).points[2].finding.checks.map(it => it.outcome)
+  expect outcomes[1..]
+    == if excess == 0 { [Outcome.passed, :failed, :failed] } else { [Outcome.not_enough_data; 3] }
+}
+
+test "a stuck check compares exactly its count of values, up to the largest" {
+  count = each(2, 4, 37, 500)
+  var state = State {}
+  for i in 0..=2 * count {
+    state.record([("a", "x", at(i), if i == count { 5 } else { 1 })])
+  }
+
+  points = all_pages(state, query_for("x", Settings { count }), work_per_page)
+  expect points.map(point => point.finding.checks[2].outcome)
+    == List.filled(count - 1, Outcome.not_enough_data)
+      + [Outcome.failed]
+      + List.filled(count, Outcome.passed)
+      + [Outcome.failed]
 }
