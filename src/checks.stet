@@ -42,11 +42,34 @@ pub fn Rule.judge(self, at: Moment, value: Value, evidence: Evidence) -> Outcome
     result is :not_enough_data
   }
 
+  claim (result is not :not_enough_data) == @has_enough_data(at, evidence)
+  claim if result is not :not_enough_data { (result is :failed) == @is_broken(at, value, evidence) }
+
   match self {
     :range(range) => range.judge(time.date(at).month, value)
     :spike(spike) => spike.judge(at, value, evidence.earlier.first(), evidence.next)
     :stuck(stuck) => stuck.judge(at, value, evidence.earlier)
     :neighbor(neighbor) => neighbor.judge(at, value, evidence.neighbor)
+  }
+}
+
+// This and `is_broken` are README.md's table of checks.
+pub spec fn Rule.has_enough_data(self, at: Moment, evidence: Evidence) -> Bool {
+  match self {
+    :range(range) => range.seasons.any(season => season.months.has(time.date(at).month))
+    :spike(spike) => is_usable(evidence.earlier.first(), at, spike.max_gap_seconds)
+      and is_usable(evidence.next, at, spike.max_gap_seconds)
+    :stuck(stuck) => is_unbroken(evidence.earlier, stuck.count - 1, at, stuck.max_gap_seconds)
+    :neighbor(neighbor) => is_usable(evidence.neighbor, at, neighbor.max_gap_seconds)
+  }
+}
+
+pub spec fn Rule.is_broken(self, at: Moment, value: Value, evidence: Evidence) -> Bool {
+  match self {
+    :range(range) => range.excludes(time.date(at).month, value)
+    :spike(spike) => spike.stands_out(value, evidence.earlier.first(), evidence.next)
+    :stuck(stuck) => stuck.is_flat(value, evidence.earlier)
+    :neighbor(neighbor) => neighbor.disagrees(value, evidence.neighbor)
   }
 }
 
@@ -56,8 +79,16 @@ fn Range.judge(self, month: time.Month, value: Value) -> Outcome {
     @seasons.any(season => season.months.has(month) and season.min <= value <= season.max)
   }
 
+  claim (result is :failed) == @excludes(month, value)
+
   season = @seasons.first_where(season => season.months.has(month)) else return :not_enough_data
   passed_if(season.min <= value <= season.max)
+}
+
+// A saved recipe has at most one season for a month.
+spec fn Range.excludes(self, month: time.Month, value: Value) -> Bool {
+  @seasons.first_where(season => season.months.has(month)) is some(season)
+    and (value < season.min or value > season.max)
 }
 
 // A spike stands above both of the samples beside it, or below both. So a step isn't one, and nor
@@ -65,22 +96,39 @@ fn Range.judge(self, month: time.Month, value: Value) -> Outcome {
 fn Spike.judge(self, at: Moment, value: Value, previous: Sample?, next: Sample?) -> Outcome {
   claim (result is not :not_enough_data)
     == (is_usable(previous, at, @max_gap_seconds) and is_usable(next, at, @max_gap_seconds))
+  claim if result is not :not_enough_data {
+    (result is :failed) == @stands_out(value, previous, next)
+  }
 
   before = value_near(previous, at, @max_gap_seconds) else return :not_enough_data
   after = value_near(next, at, @max_gap_seconds) else return :not_enough_data
   passed_if(min(before, after) - @threshold <= value <= max(before, after) + @threshold)
 }
 
+spec fn Spike.stands_out(self, value: Value, previous: Sample?, next: Sample?) -> Bool {
+  before = previous?.value else return false
+  after = next?.value else return false
+  (value - before > @threshold and value - after > @threshold)
+    or (before - value > @threshold and after - value > @threshold)
+}
+
 // A value is stuck if it ends a run of `count` samples that are all within the tolerance of each
 // other.
 fn Stuck.judge(self, at: Moment, value: Value, earlier: [Sample]) -> Outcome {
   claim (result is not :not_enough_data) == is_unbroken(earlier, @count - 1, at, @max_gap_seconds)
+  claim if result is not :not_enough_data { (result is :failed) == @is_flat(value, earlier) }
 
   if earlier.size < @count - 1 { return :not_enough_data }
+  prove in_run(value, earlier, 0) == value
   var lowest = value, highest = value
   for back in 0..@count - 1 {
+    invariant every i in 0..=back { lowest <= in_run(value, earlier, i) <= highest }
+    invariant any i in 0..=back { in_run(value, earlier, i) == lowest }
+    invariant any i in 0..=back { in_run(value, earlier, i) == highest }
+
     following = if back == 0 { at } else { earlier[back - 1].time }
     seen = value_near(earlier[back], following, @max_gap_seconds) else return :not_enough_data
+    prove seen == in_run(value, earlier, back + 1)
     lowest = min(lowest, seen)
     highest = max(highest, seen)
   }
@@ -88,11 +136,29 @@ fn Stuck.judge(self, at: Moment, value: Value, earlier: [Sample]) -> Outcome {
   passed_if(highest - lowest > @tolerance)
 }
 
+spec fn Stuck.is_flat(self, value: Value, earlier: [Sample]) -> Bool {
+  every i in 0..@count {
+    every j in 0..@count {
+      in_run(value, earlier, i) - in_run(value, earlier, j) <= @tolerance
+    }
+  }
+}
+
+// The value that's `back` samples before `value`. An unbroken run has them all.
+spec fn in_run(value: Value, earlier: [Sample], back: Int) -> Value {
+  earlier.get(back - 1)?.value else value
+}
+
 fn Neighbor.judge(self, at: Moment, value: Value, nearest: Sample?) -> Outcome {
   claim (result is not :not_enough_data) == is_usable(nearest, at, @max_gap_seconds)
+  claim if result is not :not_enough_data { (result is :failed) == @disagrees(value, nearest) }
 
   other = value_near(nearest, at, @max_gap_seconds) else return :not_enough_data
   passed_if(other - @max_difference <= value <= other + @max_difference)
+}
+
+spec fn Neighbor.disagrees(self, value: Value, nearest: Sample?) -> Bool {
+  nearest?.value is some(other) and max(value - other, other - value) > @max_difference
 }
 
 fn passed_if(is_fine: Bool) -> Outcome {
