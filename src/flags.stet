@@ -62,9 +62,62 @@ pub type Cause = failed | not_enough_data | no_checks | conflict | undefined | r
 pub data Mark { series: Text, cause: Cause, check: Text? = none, flag: Flag }
 pub Mark is Json
 
+// What a finding says of its own series, wherever that stands in a lineage.
+pub spec data Facts {
+  series: Text,
+  is_channel: Bool,
+  value: Value?,
+  checks: List<CheckResult>,
+  ruling: Ruling?,
+}
+
+pub spec fn Finding.facts(self) -> Facts {
+  is_channel = @inputs.is_empty()
+  Facts { series: @series, is_channel, value: @value, checks: @checks, ruling: @ruling }
+}
+
+// This is README.md's table of marks.
+pub spec fn Facts.call_for(self, mark: Mark) -> Bool {
+  ruled = @ruling?.verdict.flag
+  is_left_to_checks = @value is not none and ruled is none
+  mark.series == @series and match (mark.cause, mark.check) {
+    (:conflict, none) => @value is none and @is_channel and mark.flag is :bad
+    (:undefined, none) => @value is none and not @is_channel and mark.flag is :bad
+    (:ruling, none) => @value is not none and ruled == mark.flag
+    (:no_checks, none) =>
+      is_left_to_checks and @is_channel and @checks.is_empty() and mark.flag is :unchecked
+    (_, some(_)) => is_left_to_checks and @checks.any(check => check.calls_for(mark))
+    (_, none) => false
+  }
+}
+
+spec fn CheckResult.calls_for(self, mark: Mark) -> Bool {
+  mark.check == @name and match (@outcome, @severity) {
+    (:passed, _) => false
+    (:not_enough_data, _) => mark.cause is :not_enough_data and mark.flag is :unchecked
+    (:failed, :suspect) => mark.cause is :failed and mark.flag is :suspect
+    (:failed, :bad) => mark.cause is :failed and mark.flag is :bad
+  }
+}
+
+// The flag before any inputs' are counted.
+pub spec fn Facts.flag(self) -> Flag {
+  if @value is none { return :bad }
+  if @ruling?.verdict.flag is some(ruled) { return ruled }
+  if @checks.any(check => check.outcome is :failed and check.severity is :bad) { return :bad }
+  if @checks.any(check => check.outcome is :failed) { return :suspect }
+  if @checks.any(check => check.outcome is :not_enough_data) { return :unchecked }
+  if @is_channel and @checks.is_empty() { :unchecked } else { :good }
+}
+
 // A ruling takes the place of the point's own checks, but can't give it a value. A derived value
 // needs no checks of its own to be good, since its inputs have had theirs.
 pub fn Finding.marks(self) -> List<Mark> {
+  claim every mark in result { @facts().call_for(mark) }
+  claim every mark: Mark {
+    if @facts().call_for(mark) { result.has(mark) }
+  }
+
   if @value is none {
     cause: Cause = if @is_channel() { :conflict } else { :undefined }
     return [Mark { series: @series, cause, flag: :bad }]
@@ -79,6 +132,10 @@ pub fn Finding.marks(self) -> List<Mark> {
 }
 
 fn CheckResult.mark(self, series: Str) -> Mark? {
+  claim every mark: Mark {
+    (result == mark) == (mark.series == series and @calls_for(mark))
+  }
+
   match @outcome {
     :passed => none
     :not_enough_data => Mark { series, cause: :not_enough_data, check: @name, flag: :unchecked }
@@ -96,6 +153,8 @@ fn Finding.own_flag(self) -> Flag {
   claim if @value is none { result is :bad }
   claim if @value is not none and @ruled_flag() is some(flag) { result == flag }
   claim if @value is not none and @ruled_flag() is none { (result is :good) == @has_passed() }
+  claim result == @facts().flag()
+  claim result is :good or @facts().explain(result)
 
   worst(@marks().map(mark => mark.flag))
 }
@@ -114,8 +173,15 @@ pub fn rate(lineage: [Finding]) -> List<Flag> {
     every input in lineage[at].inputs { input < at and result[at].doubt >= result[input].doubt }
   }
 
+  // A flag that isn't good comes from a mark.
+  claim every flag in result { flag is :good or is_explained(flag, lineage) }
+
   var flags = List<Flag>()
-  for finding in lineage { flags.push(finding.flag_after(flags)) }
+  for finding in lineage {
+    invariant every flag in flags { flag is :good or is_explained(flag, lineage) }
+
+    flags.push(finding.flag_after(flags))
+  }
 
   flags
 }
@@ -123,13 +189,22 @@ pub fn rate(lineage: [Finding]) -> List<Flag> {
 fn Finding.flag_after(self, earlier: [Flag]) -> Flag {
   require @inputs.all(input => input < earlier.size)
   claim is_rated(self, result, earlier)
+  claim result is :good or earlier.has(result) or @facts().explain(result)
 
   worst([@own_flag(), worst(@inputs.map(input => earlier[input]))])
 }
 
 // `flag` is exactly the worst of the finding's own flag and its inputs'.
-spec fn is_rated(finding: Finding, flag: Flag, earlier: [Flag]) -> Bool {
+pub spec fn is_rated(finding: Finding, flag: Flag, earlier: [Flag]) -> Bool {
   finding.inputs.all(input => input < earlier.size and earlier[input].doubt <= flag.doubt)
-    and finding.own_flag().doubt <= flag.doubt
-    and (flag == finding.own_flag() or finding.inputs.any(input => earlier[input] == flag))
+    and finding.facts().flag().doubt <= flag.doubt
+    and (flag == finding.facts().flag() or finding.inputs.any(input => earlier[input] == flag))
+}
+
+pub spec fn is_explained(flag: Flag, lineage: [Finding]) -> Bool {
+  any finding in lineage { finding.facts().explain(flag) }
+}
+
+spec fn Facts.explain(self, flag: Flag) -> Bool {
+  any mark: Mark { @call_for(mark) and mark.flag == flag }
 }
