@@ -31,13 +31,27 @@ pub fn Recipe.has_channel(self, name: Str) -> Bool {
 
 // Fails with the first mistake that the fields' types can't rule out.
 pub fn Recipe.validate(self) {
+  claim if succeeds {
+    every derived in @derived { @formula_of(derived.name) is not none }
+  }
+
   var defined = Set<Text>()
   for at, channel in @channels {
+    invariant every name: Text {
+      defined.has(name) == any i in 0..at { @channels[i].name == name }
+    }
+
     define(edit defined, channel.name, "channels[{at}].name")
     validate_checks(channel.checks, "channels[{at}].checks")
   }
 
   for at, derived in @derived {
+    invariant every name: Text {
+      defined.has(name) == (@position_of(name) is some(i) and i < @channels.size + at)
+    }
+
+    invariant every i in 0..at { @formula_of(@derived[i].name) is not none }
+
     validate_formula(derived.formula, defined, "derived[{at}].formula")
     define(edit defined, derived.name, "derived[{at}].name")
     validate_checks(derived.checks, "derived[{at}].checks")
@@ -113,6 +127,12 @@ pub data Series {
 // The named series and all that it's derived from. Each comes after its inputs, so the named one is
 // last. It's none if the recipe has no such series.
 pub fn Recipe.lineage(self, name: Str) -> List<Series>? {
+  claim (result is not none) == (@position_of(name) is not none)
+  claim if result is some(found) { @describes(found) and found.last()?.name == name }
+  claim if result is some(found) {
+    every series in found { @draws_on(name, series.name) }
+  }
+
   if not @has_channel(name) and not @derived.any(derived => derived.name == name) { return none }
   var lineage = List<Series>()
   _ = @place(name, edit lineage)
@@ -121,18 +141,108 @@ pub fn Recipe.lineage(self, name: Str) -> List<Series>? {
 
 // Adds a series to the lineage unless it's there already, and returns its position.
 fn Recipe.place(self, name: Str, edit lineage: List<Series>) -> Size {
+  proved require @describes(lineage)
+  claim @describes(lineage) and result < lineage.size and lineage[result].name == name
+  claim lineage.size >= old lineage.size
+  claim every at in 0..old lineage.size { lineage[at].name == (old lineage)[at].name }
+  claim every at in old lineage.size..lineage.size { @draws_on(name, lineage[at].name) }
+  claim result == lineage.size - 1 or lineage.size == old lineage.size
+
   if lineage.find_where(series => series.name == name) is some(at) { return at }
   if @channels.first_where(each => each.name == name) is some(channel) {
     lineage.push(Series { name, unit: channel.unit, checks: channel.checks })
   } else {
     derived = @derived.first_where(each => each.name == name)
       else panic("a saved recipe defines each input")
-    formula = formulas.parse(derived.formula) catch _ { panic("a saved recipe's formulas parse") }
+    formula = derived.parsed() else panic("a saved recipe's formulas parse")
+    if not @may_derive(name, formula) { panic("a saved formula uses the names before its own") }
+    prove identical(@formula_of(name), some(formula))
 
-    // allow(may-not-terminate): `validate` lets a formula use only the names before its own.
-    inputs = formula.inputs.map(input => @place(input, edit lineage))
+    var inputs = List<Size>()
+    for done, input in formula.inputs {
+      invariant @describes(lineage) and lineage.size >= old lineage.size
+      invariant every at in 0..old lineage.size { lineage[at].name == (old lineage)[at].name }
+      invariant every at in old lineage.size..lineage.size { @draws_on(name, lineage[at].name) }
+      invariant inputs.size == done
+      invariant every i in 0..done {
+        inputs[i] < lineage.size and lineage[inputs[i]].name == formula.inputs[i]
+      }
+
+      // allow(may-not-terminate): each input comes before this name in the recipe.
+      inputs.push(@place(input, edit lineage))
+    }
+
     lineage.push(Series { name, unit: derived.unit, checks: derived.checks, formula, inputs })
   }
 
   lineage.size - 1
+}
+
+fn Derived.parsed(self) -> Formula? {
+  formulas.parse(@formula) catch _ { return none }
+}
+
+// The channels come first, and then the derived values.
+pub fn Recipe.position_of(self, name: Str) -> Size? {
+  @channels.find_where(channel => channel.name == name)
+    else (@channels.size + try @derived.find_where(derived => derived.name == name))
+}
+
+fn Recipe.may_derive(self, name: Str, formula: Formula) -> Bool {
+  claim result == @is_defined_after(name, formula.inputs)
+
+  own = @position_of(name) else return false
+  not formula.inputs.is_empty()
+    and formula.inputs.all(input => @position_of(input) is some(at) and at < own)
+}
+
+pub spec fn Recipe.is_defined_after(self, name: Str, inputs: [Text]) -> Bool {
+  inputs.size > 0
+    and @position_of(name) is some(own)
+    and every input in inputs { @position_of(input) is some(at) and at < own }
+}
+
+// It's none for a channel.
+pub spec fn Recipe.formula_of(self, name: Str) -> Formula? {
+  claim if result is some(found) { @is_defined_after(name, found.inputs) }
+
+  if @has_channel(name) { return none }
+  formula = try (try @derived.first_where(derived => derived.name == name)).parsed()
+  if @is_defined_after(name, formula.inputs) { formula } else { none }
+}
+
+pub spec fn Recipe.inputs_of(self, name: Str) -> [Text] {
+  claim result.is_empty() == (@formula_of(name) is none)
+  claim every input in result { (@position_of(input) else 0) < (@position_of(name) else 0) }
+
+  if @formula_of(name) is some(formula) { formula.inputs } else { [] }
+}
+
+// Whether `source` is the named series, or one that it's derived from in any number of steps.
+pub spec fn Recipe.draws_on(self, name: Str, source: Str) -> Bool {
+  decreases @position_of(name) else 0
+
+  name == source or any input in @inputs_of(name) { @draws_on(input, source) }
+}
+
+pub spec fn Recipe.checks_of(self, name: Str) -> [Check] {
+  if @channels.first_where(each => each.name == name) is some(channel) { return channel.checks }
+  if @derived.first_where(each => each.name == name) is some(derived) { derived.checks } else { [] }
+}
+
+// Each series has the checks and the formula that the recipe gives its name, and comes after the
+// inputs that its formula names.
+pub spec fn Recipe.describes(self, lineage: [Series]) -> Bool {
+  every at in 0..lineage.size {
+    @defines(lineage[at]) and every i in 0..lineage[at].inputs.size {
+      lineage[at].inputs[i] < at
+        and lineage[lineage[at].inputs[i]].name == @inputs_of(lineage[at].name)[i]
+    }
+  }
+}
+
+spec fn Recipe.defines(self, series: Series) -> Bool {
+  series.checks == @checks_of(series.name)
+    and identical(series.formula, @formula_of(series.name))
+    and series.inputs.size == @inputs_of(series.name).size
 }
