@@ -6,6 +6,7 @@ import ./access { Role }
 import ./flags { Ruling }
 import ./names { Name }
 import ./recipes { Recipe }
+import ./records { Records, is_about }
 import ./samples { Value }
 
 // The holder is a person, or for the role `buoy`, the buoy itself.
@@ -16,6 +17,8 @@ pub data Sensor { sensor_type: Name, buoy: Name, neighbor: Name? }
 
 // A raw reading: its sensor, channel, time and value.
 pub type Reading = (Text, Text, Moment, Value)
+
+pub type RulingKey = (Text, Text, Moment, Int)
 
 pub type State {
   // By the key's hash, in hex.
@@ -49,18 +52,50 @@ pub fn State.record(edit self, bunch: [Reading]) {
   for reading in bunch { @readings.put(reading, ()) }
 }
 
-spec fn State.has_reading(self, reading: Reading) -> Bool { @readings.row(reading) is not none }
+pub spec fn State.has_reading(self, reading: Reading) -> Bool { @readings.row(reading) is not none }
 
 pub fn State.add_ruling(edit self, sensor: Str, series: Str, time: Moment, take ruling: Ruling) {
-  number = @rulings.count_under((sensor, series, time))
+  // It becomes that point's latest ruling, and no other point's changes.
+  claim @records().latest_ruling(sensor, series, time) == old ruling
+  claim every other: (Text, Text, Moment) {
+    (other.0 == sensor and other.1 == series and other.2 == time)
+      or @records().latest_ruling(other.0, other.1, other.2)
+        == (old self).records().latest_ruling(other.0, other.1, other.2)
+  }
+
+  number = if @last_ruling_key(sensor, series, time) is some(key) { key.3 + 1 } else { 0 }
   @rulings.insert((sensor, series, time, number), ruling)
 }
 
 // A point's latest ruling, unless that's a withdrawal.
 pub fn State.standing_ruling(self, sensor: Str, series: Str, time: Moment) -> Ruling? {
-  row = try @rulings.all().under((sensor, series, time)).reversed().first()
-  latest = row.value()
+  claim result == @records().standing_ruling(sensor, series, time)
+
+  latest = try @rulings.get(try @last_ruling_key(sensor, series, time))
   if latest.verdict is :withdrawn { none } else { latest }
+}
+
+fn State.last_ruling_key(self, sensor: Str, series: Str, time: Moment) -> RulingKey? {
+  claim if result is some(last) {
+    @rulings.row(last) is not none and is_about(last, sensor, series, time)
+  }
+
+  claim every key: RulingKey {
+    if @rulings.row(key) is not none and is_about(key, sensor, series, time) {
+      result is some(last) and key.3 <= last.3
+    }
+  }
+
+  (try @rulings.all().under((sensor, series, time)).reversed().first()).key()
+}
+
+pub spec fn State.records(self) -> Records {
+  opaque
+
+  claim every reading: Reading { result.readings.has((reading, ())) == @has_reading(reading) }
+  claim identical(result.rulings, @rulings.entries())
+
+  Records { readings: @readings.entries(), rulings: @rulings.entries() }
 }
 
 pub State is saved_state.Stored {

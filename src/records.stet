@@ -1,0 +1,24 @@
+// The stored readings and rulings, as claims see them. Nothing here runs.
+import ./flags { Ruling }
+import ./state { Reading, RulingKey }
+
+// Each list has a table's rows, in the order of their keys.
+pub spec data Records { readings: List<(Reading, ())>, rulings: List<(RulingKey, Ruling)> }
+
+pub spec fn is_about<T: Exact>(
+  key: (Text, Text, Moment, T),
+  sensor: Str,
+  series: Str,
+  time: Moment,
+) -> Bool {
+  key.0 == sensor and key.1 == series and key.2 == time
+}
+
+pub spec fn Records.latest_ruling(self, sensor: Str, series: Str, time: Moment) -> Ruling? {
+  @rulings.last_where(row => is_about(row.0, sensor, series, time))?.1
+}
+
+pub spec fn Records.standing_ruling(self, sensor: Str, series: Str, time: Moment) -> Ruling? {
+  latest = try @latest_ruling(sensor, series, time)
+  if latest.verdict is :good | :suspect | :bad { latest } else { none }
+}
