@@ -1,5 +1,6 @@
 // The stored readings and rulings, as claims see them. Nothing here runs.
 import ./flags { Ruling }
+import ./samples { Value }
 import ./state { Reading, RulingKey }
 
 // Each list has a table's rows, in the order of their keys.
@@ -21,4 +22,19 @@ pub spec fn Records.latest_ruling(self, sensor: Str, series: Str, time: Moment) 
 pub spec fn Records.standing_ruling(self, sensor: Str, series: Str, time: Moment) -> Ruling? {
   latest = try @latest_ruling(sensor, series, time)
   if latest.verdict is :good | :suspect | :bad { latest } else { none }
+}
+
+pub spec fn Records.is_measured(self, sensor: Str, channel: Str, time: Moment) -> Bool {
+  @readings.any(row => is_about(row.0, sensor, channel, time))
+}
+
+// The one value that was sent for a time. If several were, it's the one that a technician chose.
+pub spec fn Records.measured(self, sensor: Str, channel: Str, time: Moment) -> Value? {
+  (sent, _) = try @readings.first_where(row => is_about(row.0, sensor, channel, time))
+  if @readings.all(row => row.0 == sent or not is_about(row.0, sensor, channel, time)) {
+    return sent.3
+  }
+
+  ruling = try @latest_ruling(sensor, channel, time)
+  if ruling.verdict is :good | :suspect { ruling.value } else { none }
 }

@@ -20,5 +20,16 @@ pub const all_time = Period {
   to: Moment.from_ms(time.max_millis + 1),
 }
 
+// The times from `start` through `end`, in that order. `end` may be the earlier.
+pub data Span { start: Moment, end: Moment }
+
+pub fn Span.is_backward(self) -> Bool { @end < @start }
+
+pub fn Span.covers(self, at: Moment) -> Bool { min(@start, @end) <= at <= max(@start, @end) }
+
+pub spec fn Span.has_in_order(self, first: Moment, second: Moment) -> Bool {
+  if @is_backward() { second <= first } else { first <= second }
+}
+
 // A series at one time. It has no value if its readings conflict or its formula has no answer.
 pub data Sample { time: Moment, value: Value? }

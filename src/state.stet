@@ -7,7 +7,7 @@ import ./flags { Ruling }
 import ./names { Name }
 import ./recipes { Recipe }
 import ./records { Records, is_about }
-import ./samples { Value }
+import ./samples { Sample, Span, Value }
 
 // The holder is a person, or for the role `buoy`, the buoy itself.
 pub data ApiKey { holder: Name, role: Role }
@@ -53,6 +53,69 @@ pub fn State.record(edit self, bunch: [Reading]) {
 }
 
 pub spec fn State.has_reading(self, reading: Reading) -> Bool { @readings.row(reading) is not none }
+
+// The first of a channel's samples that a span reaches.
+pub fn State.first_sample(self, sensor: Str, channel: Str, span: Span) -> Sample? {
+  claim if result is some(found) {
+    span.covers(found.time)
+      and @records().is_measured(sensor, channel, found.time)
+      and found.value == @records().measured(sensor, channel, found.time)
+  }
+
+  claim every other: Moment {
+    if span.covers(other) and @records().is_measured(sensor, channel, other) {
+      result is some(found) and span.has_in_order(found.time, other)
+    }
+  }
+
+  keys = @first_two_readings(sensor, channel, span)
+  (_, _, time, value) = try keys.first()
+  if keys.get(1)?.2 != time { return Sample { time, value } }
+  Sample { time, value: @standing_ruling(sensor, channel, time)?.chosen_value() }
+}
+
+// The second shows whether the first has a rival at its time.
+fn State.first_two_readings(self, sensor: Str, channel: Str, span: Span) -> List<Reading> {
+  claim result.size <= 2
+  claim every key in result { @has_reading(key) and is_within(key, sensor, channel, span) }
+  claim if result.size == 2 {
+    result[0] != result[1] and span.has_in_order(result[0].2, result[1].2)
+  }
+
+  claim every key: Reading {
+    if @has_reading(key) and is_within(key, sensor, channel, span) {
+      result.has(key) or (result.size == 2 and span.has_in_order(result[1].2, key.2))
+    }
+  }
+
+  low = readings_at(sensor, channel, min(span.start, span.end))
+  high = readings_at(sensor, channel, max(span.start, span.end))
+  rows = @readings.all().under((sensor, channel)).from(low).through(high)
+  prove every key: Reading {
+    (rows.plan.rows.get(key) is not none)
+      == (@has_reading(key) and is_within(key, sensor, channel, span))
+  } by {
+    keys_go_by_time(sensor, channel, min(span.start, span.end), key)
+    keys_go_by_time(sensor, channel, max(span.start, span.end), key)
+  }
+
+  (if span.is_backward() { rows.reversed() } else { rows }).limit(2).keys()
+}
+
+fn readings_at(sensor: Str, channel: Str, time: Moment) -> store.Prefix<Reading> {
+  (sensor, channel, time)
+}
+
+proof fn keys_go_by_time(sensor: Str, channel: Str, time: Moment, key: Reading) {
+  claim if key.0 == sensor and key.1 == channel {
+    readings_at(sensor, channel, time).follows(key) == (key.2 < time)
+      and readings_at(sensor, channel, time).covers(key) == (key.2 == time)
+  }
+}
+
+spec fn is_within(reading: Reading, sensor: Str, channel: Str, span: Span) -> Bool {
+  reading.0 == sensor and reading.1 == channel and span.covers(reading.2)
+}
 
 pub fn State.add_ruling(edit self, sensor: Str, series: Str, time: Moment, take ruling: Ruling) {
   // It becomes that point's latest ruling, and no other point's changes.

@@ -3,7 +3,7 @@
 import ./flags { Ruling }
 import ./formulas { Formula }
 import ./recipes { Series }
-import ./samples { Sample }
+import ./samples { Sample, Span }
 import ./state { State }
 
 // The smallest step from one Moment to another.
@@ -15,12 +15,8 @@ const store_search_work = 40
 // A series' position in the lineage.
 pub type SeriesId = Size
 
-// For the sample nearest to `start`, among those from there to `end`. `end` may be the earlier.
-data Search { series: SeriesId, start: Moment, end: Moment }
-
-fn Search.is_backward(self) -> Bool { @end < @start }
-
-fn Search.covers(self, time: Moment) -> Bool { min(@start, @end) <= time <= max(@start, @end) }
+// For the first of a series' samples that a span reaches.
+data Search { series: SeriesId, span: Span }
 
 pub type Timeline {
   state: read State,
@@ -44,7 +40,7 @@ pub fn Timeline.next_time(edit self, start: Moment, end: Moment) -> Moment? {
   var reached = start
   for series in 0..@lineage.size {
     if @lineage[series].formula is none {
-      reached = try @find(Search { series, start: reached, end })?.time
+      reached = try @find(series, Span { start: reached, end })?.time
     }
   }
 
@@ -52,11 +48,11 @@ pub fn Timeline.next_time(edit self, start: Moment, end: Moment) -> Moment? {
 }
 
 pub fn Timeline.at(edit self, series: SeriesId, time: Moment) -> Sample? {
-  @find(Search { series, start: time, end: time })
+  @find(series, Span { start: time, end: time })
 }
 
 pub fn Timeline.after(edit self, series: SeriesId, time: Moment, max_gap: Duration) -> Sample? {
-  @find(Search { series, start: time + tick, end: time + max_gap })
+  @find(series, Span { start: time + tick, end: time + max_gap })
 }
 
 // Up to `count` samples, the latest first. It stops at a gap that's over `max_gap`.
@@ -69,7 +65,7 @@ pub fn Timeline.before(
 ) -> List<Sample> {
   var samples = List<Sample>(), reached = time
   while samples.size < count {
-    sample = @find(Search { series, start: reached - tick, end: reached - max_gap }) else break
+    sample = @find(series, Span { start: reached - tick, end: reached - max_gap }) else break
     samples.push(sample)
     reached = sample.time
   }
@@ -80,25 +76,26 @@ pub fn Timeline.before(
 // Of two that are equally near, it's the earlier.
 pub fn Timeline.nearest(edit self, series: SeriesId, time: Moment, max_gap: Duration) -> Sample? {
   later = @after(series, time, max_gap)
-  earlier = @find(Search { series, start: time, end: time - max_gap }) else return later
+  earlier = @find(series, Span { start: time, end: time - max_gap }) else return later
   if later is some(sample) and sample.time - time < time - earlier.time { later } else { earlier }
 }
 
-fn Timeline.find(edit self, search: Search) -> Sample? {
+fn Timeline.find(edit self, id: SeriesId, span: Span) -> Sample? {
   @work += 1
-  heading = (search.series, search.start, search.is_backward())
+  heading = (id, span.start, span.is_backward())
   if @found.get(heading) is some(known) {
-    return if search.covers(known.time) { known } else { none }
+    return if span.covers(known.time) { known } else { none }
   }
 
+  search = Search { series: id, span }
   if @fruitless.has(search) { return none }
 
   lineage = @lineage
-  series = lineage[search.series]
+  series = lineage[id]
   sample = match series.formula {
-    none => @find_reading(series.name, search)
+    none => @find_reading(series.name, span)
     // allow(may-not-terminate): a series' inputs come before it in the lineage.
-    some(formula) => @find_derived(formula, series.inputs, search)
+    some(formula) => @find_derived(formula, series.inputs, span)
   }
 
   if sample is some(hit) { @found[heading] = hit } else { @fruitless.add(search) }
@@ -106,15 +103,10 @@ fn Timeline.find(edit self, search: Search) -> Sample? {
 }
 
 // A derived value has a sample at each time that all of its inputs do.
-fn Timeline.find_derived(
-  edit self,
-  formula: Formula,
-  inputs: [SeriesId],
-  search: Search,
-) -> Sample? {
-  var time = search.start, matched = List<Sample>()
+fn Timeline.find_derived(edit self, formula: Formula, inputs: [SeriesId], span: Span) -> Sample? {
+  var time = span.start, matched = List<Sample>()
   while matched.size < inputs.size {
-    sample = try @find(Search { series: inputs[matched.size], start: time, end: search.end })
+    sample = try @find(inputs[matched.size], Span { start: time, end: span.end })
     is_match = matched.is_empty() or sample.time == time
     if is_match { matched.push(sample) } else { matched.clear() }
     time = sample.time
@@ -124,18 +116,9 @@ fn Timeline.find_derived(
   Sample { time, value: if values.size == inputs.size { formula.evaluate(values) } else { none } }
 }
 
-fn Timeline.find_reading(edit self, channel: Str, search: Search) -> Sample? {
+fn Timeline.find_reading(edit self, channel: Str, span: Span) -> Sample? {
   @work += store_search_work
-  Search { start, end, .. } = search
-  rows = @state.readings.all()
-    .from((@sensor, channel, min(start, end)))
-    .through((@sensor, channel, max(start, end)))
-
-  // The second row shows whether the first has a rival at its time.
-  keys = (if search.is_backward() { rows.reversed() } else { rows }).limit(2).keys()
-  (_, _, time, value) = try keys.first()
-  if keys.get(1)?.2 != time { return Sample { time, value } }
-  Sample { time, value: @state.standing_ruling(@sensor, channel, time)?.chosen_value() }
+  @state.first_sample(@sensor, channel, span)
 }
 
 pub fn Timeline.ruling_at(self, series: SeriesId, time: Moment) -> Ruling? {
