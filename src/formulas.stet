@@ -20,6 +20,12 @@ pub fn Formula.evaluate(self, values: [Value]) -> Value? {
   Value.of(try Number.from_float(try @root.evaluate(values), :half_even))
 }
 
+// It's also none if an input has no value.
+pub fn Formula.evaluate_if_known(self, values: [Value?]) -> Value? {
+  known = values.filter_map(value => value)
+  if known.size == @inputs.size { @evaluate(known) } else { none }
+}
+
 fn Term.evaluate(self, values: [Value]) -> F64? {
   answer = match self {
     :number(number) => number

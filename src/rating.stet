@@ -2,7 +2,7 @@
 // nothing to bring up to date.
 import ./checks { Check, Evidence, Outcome, Rule }
 import ./flags { CheckResult, Finding, Flag, Mark }
-import ./recipes { Series }
+import ./recipes { Recipe, Series }
 import ./samples { Period, Sample }
 import ./state { State }
 import ./timeline { SeriesId, Timeline, tick }
@@ -10,6 +10,7 @@ import ./timeline { SeriesId, Timeline, tick }
 pub data Query {
   sensor: Text,
   neighbor: Text?,
+  recipe: Recipe,
   lineage: List<Series>,
   period: Period,
   quality: Flag,  // the worst that's wanted
@@ -31,6 +32,7 @@ const work_per_check = 20
 // A page ends early once it has taken `max_work`, so that neither a costly recipe nor a long
 // stretch with no wanted points can overrun a request's time.
 pub fn page(state: State, query: Query, max_work: Int = work_per_page) -> Page {
+  proved require query.recipe.describes(query.lineage)
   claim every point in result.points { point.flag.doubt <= query.quality.doubt }
 
   var rater = Rater(state, query), points = List<Point>()
@@ -51,11 +53,13 @@ pub fn page(state: State, query: Query, max_work: Int = work_per_page) -> Page {
 type Rater { lineage: [Series], own: Timeline, neighbor: Timeline?, checks_run: Int = 0 }
 
 fn Rater.new(state: State, query: Query) -> Rater {
+  proved require query.recipe.describes(query.lineage)
+
   Rater {
     lineage: query.lineage,
-    own: Timeline(state, query.sensor, query.lineage),
+    own: Timeline(state, query.sensor, query.recipe, query.lineage),
     neighbor: match query.neighbor {
-      some(name) => Timeline(state, name, query.lineage)
+      some(name) => Timeline(state, name, query.recipe, query.lineage)
       none => none
     },
   }

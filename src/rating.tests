@@ -77,9 +77,17 @@ fn state_for(world: World, edit rng: random.Rng) -> State {
 }
 
 fn query_for(series: Str, settings: Settings = Settings {}) -> Query {
-  lineage = json.decode<Recipe>(model.recipe_json(settings)).lineage(series)
-    else panic("it's in the recipe")
-  Query { sensor: "a", neighbor: "b", lineage, period: all_time, quality: :bad, limit: 1_000 }
+  recipe = json.decode<Recipe>(model.recipe_json(settings))
+  lineage = recipe.lineage(series) else panic("it's in the recipe")
+  Query {
+    sensor: "a",
+    neighbor: "b",
+    recipe,
+    lineage,
+    period: all_time,
+    quality: :bad,
+    limit: 1_000,
+  }
 }
 
 fn all_pages(state: State, take query: Query, max_work: Int) -> List<Point> {

@@ -152,10 +152,11 @@ fn Recipe.place(self, name: Str, edit lineage: List<Series>) -> Size {
   if @channels.first_where(each => each.name == name) is some(channel) {
     lineage.push(Series { name, unit: channel.unit, checks: channel.checks })
   } else {
-    derived = @derived.first_where(each => each.name == name)
-      else panic("a saved recipe defines each input")
+    position =
+      @derived.find_where(each => each.name == name) else panic("a saved recipe defines each input")
+    derived = @derived[position]
     formula = derived.parsed() else panic("a saved recipe's formulas parse")
-    if not @may_derive(name, formula) { panic("a saved formula uses the names before its own") }
+    if not @may_derive(position, formula) { panic("a saved formula uses the names before its own") }
     prove identical(@formula_of(name), some(formula))
 
     var inputs = List<Size>()
@@ -182,18 +183,19 @@ fn Derived.parsed(self) -> Formula? {
   formulas.parse(@formula) catch _ { return none }
 }
 
-// The channels come first, and then the derived values.
-pub fn Recipe.position_of(self, name: Str) -> Size? {
-  @channels.find_where(channel => channel.name == name)
-    else (@channels.size + try @derived.find_where(derived => derived.name == name))
+// Whether a formula uses at least one name, and only those before the derived value at `at`.
+fn Recipe.may_derive(self, at: Size, formula: Formula) -> Bool {
+  not formula.inputs.is_empty() and formula.inputs.all(input => {
+    @has_channel(input) or @derived[..at].any(earlier => earlier.name == input)
+  })
 }
 
-fn Recipe.may_derive(self, name: Str, formula: Formula) -> Bool {
-  claim result == @is_defined_after(name, formula.inputs)
+// The channels come first, and then the derived values.
+pub spec fn Recipe.position_of(self, name: Str) -> Int? {
+  claim if result is some(at) { at >= 0 }
 
-  own = @position_of(name) else return false
-  not formula.inputs.is_empty()
-    and formula.inputs.all(input => @position_of(input) is some(at) and at < own)
+  @channels.find_where(channel => channel.name == name)
+    else (@channels.size + try @derived.find_where(derived => derived.name == name))
 }
 
 pub spec fn Recipe.is_defined_after(self, name: Str, inputs: [Text]) -> Bool {
@@ -204,9 +206,11 @@ pub spec fn Recipe.is_defined_after(self, name: Str, inputs: [Text]) -> Bool {
 
 // It's none for a channel.
 pub spec fn Recipe.formula_of(self, name: Str) -> Formula? {
+  opaque
+
   claim if result is some(found) { @is_defined_after(name, found.inputs) }
 
-  if @has_channel(name) { return none }
+  if @channels.any(channel => channel.name == name) { return none }
   formula = try (try @derived.first_where(derived => derived.name == name)).parsed()
   if @is_defined_after(name, formula.inputs) { formula } else { none }
 }

@@ -2,8 +2,9 @@
 // remembers what it has found. It lasts for one read of one State, so that's never stale.
 import ./flags { Ruling }
 import ./formulas { Formula }
-import ./recipes { Series }
-import ./samples { Sample, Span }
+import ./history { History }
+import ./recipes { Recipe, Series }
+import ./samples { Sample, Span, Value }
 import ./state { State }
 
 // The smallest step from one Moment to another.
@@ -21,24 +22,52 @@ data Search { series: SeriesId, span: Span }
 pub type Timeline {
   state: read State,
   sensor: Str,
-  lineage: [Series],
+  pub readonly lineage: [Series],
   // By series, start and whether it went backward, so that checks with different gaps share these.
   found: Map<(SeriesId, Moment, Bool), Sample> = Map(),
   fruitless: Set<Search> = Set(),
   pub readonly work: Int = 0,
+  pub readonly history: ProofOnly<History>,
 }
+  claim identical(@history.records, @state.records()) and @history.sensor == @sensor
+  claim @history.recipe.describes(@lineage)
+  // All that it remembers is true.
+  claim every (id, start, is_backward), sample in @found {
+    id < @lineage.size
+      and (if is_backward { sample.time <= start } else { start <= sample.time })
+      and @history.is_first(@lineage[id].name, Span { start, end: sample.time }, sample)
+  }
+  claim every search in @fruitless {
+    search.series < @lineage.size
+      and @history.is_first(@lineage[search.series].name, search.span, none)
+  }
 
-pub fn Timeline.new(state: State, sensor: Str, lineage: [Series]) -> Timeline {
-  Timeline { state, sensor, lineage }
+pub fn Timeline.new(state: State, sensor: Str, recipe: Recipe, lineage: [Series]) -> Timeline {
+  proved require recipe.describes(lineage)
+
+  spec history = History { records: state.records(), recipe, sensor }
+  Timeline { state, sensor, lineage, history: proof_only(history) }
 }
 
 // The first time from `start` through `end` at which every channel of the lineage might have a
 // reading. It takes one search for each channel, so the caller can give up on channels that go a
 // long way without coinciding.
 pub fn Timeline.next_time(edit self, start: Moment, end: Moment) -> Moment? {
+  claim if result is some(time) { start <= time <= end }
+  claim every time: Moment {
+    if start <= time <= end and @history.has_points(@lineage, time) {
+      result is some(first) and first <= time
+    }
+  }
+
   if end < start { return none }
   var reached = start
   for series in 0..@lineage.size {
+    invariant start <= reached <= end
+    invariant every time: Moment {
+      if start <= time <= end and @history.has_points(@lineage, time) { reached <= time }
+    }
+
     if @lineage[series].formula is none {
       reached = try @find(series, Span { start: reached, end })?.time
     }
@@ -48,10 +77,19 @@ pub fn Timeline.next_time(edit self, start: Moment, end: Moment) -> Moment? {
 }
 
 pub fn Timeline.at(edit self, series: SeriesId, time: Moment) -> Sample? {
+  require series < @lineage.size
+  claim (result is not none) == @history.has_point(@lineage[series].name, time)
+  claim if result is some(sample) {
+    sample.time == time and sample.value == @history.value(@lineage[series].name, time)
+  }
+
   @find(series, Span { start: time, end: time })
 }
 
 pub fn Timeline.after(edit self, series: SeriesId, time: Moment, max_gap: Duration) -> Sample? {
+  require series < @lineage.size
+  claim result == @history.after(@lineage[series].name, time, max_gap)
+
   @find(series, Span { start: time + tick, end: time + max_gap })
 }
 
@@ -63,8 +101,14 @@ pub fn Timeline.before(
   max_gap: Duration,
   count: Int,
 ) -> List<Sample> {
+  require series < @lineage.size
+  claim result == @history.before(@lineage[series].name, time, max_gap, count)
+
   var samples = List<Sample>(), reached = time
   while samples.size < count {
+    invariant @history.before(@lineage[series].name, time, max_gap, count)
+      == samples + @history.before(@lineage[series].name, reached, max_gap, count - samples.size)
+
     sample = @find(series, Span { start: reached - tick, end: reached - max_gap }) else break
     samples.push(sample)
     reached = sample.time
@@ -75,12 +119,18 @@ pub fn Timeline.before(
 
 // Of two that are equally near, it's the earlier.
 pub fn Timeline.nearest(edit self, series: SeriesId, time: Moment, max_gap: Duration) -> Sample? {
+  require series < @lineage.size
+  claim result == @history.nearest(@lineage[series].name, time, max_gap)
+
   later = @after(series, time, max_gap)
   earlier = @find(series, Span { start: time, end: time - max_gap }) else return later
   if later is some(sample) and sample.time - time < time - earlier.time { later } else { earlier }
 }
 
 fn Timeline.find(edit self, id: SeriesId, span: Span) -> Sample? {
+  require id < @lineage.size
+  claim result == @history.first(@lineage[id].name, span)
+
   @work += 1
   heading = (id, span.start, span.is_backward())
   if @found.get(heading) is some(known) {
@@ -95,25 +145,45 @@ fn Timeline.find(edit self, id: SeriesId, span: Span) -> Sample? {
   sample = match series.formula {
     none => @find_reading(series.name, span)
     // allow(may-not-terminate): a series' inputs come before it in the lineage.
-    some(formula) => @find_derived(formula, series.inputs, span)
+    some(formula) => @find_derived(id, formula, span)
   }
 
+  prove @history.is_first(series.name, span, sample)
   if sample is some(hit) { @found[heading] = hit } else { @fruitless.add(search) }
   sample
 }
 
 // A derived value has a sample at each time that all of its inputs do.
-fn Timeline.find_derived(edit self, formula: Formula, inputs: [SeriesId], span: Span) -> Sample? {
-  var time = span.start, matched = List<Sample>()
-  while matched.size < inputs.size {
-    sample = try @find(inputs[matched.size], Span { start: time, end: span.end })
-    is_match = matched.is_empty() or sample.time == time
-    if is_match { matched.push(sample) } else { matched.clear() }
+fn Timeline.find_derived(edit self, id: SeriesId, formula: Formula, span: Span) -> Sample? {
+  require id < @lineage.size
+  proved require identical(@lineage[id].formula, some(formula))
+  claim @history.is_first(@lineage[id].name, span, result)
+
+  lineage = @lineage
+  inputs = lineage[id].inputs
+  spec name = lineage[id].name
+  spec input_names = @history.recipe.inputs_of(name)
+  var time = span.start, values = List<Value?>()
+  while values.size < inputs.size {
+    invariant span.covers(time) and values.size <= inputs.size
+    invariant every i in 0..values.size { @history.has_point(input_names[i], time) }
+    invariant identical(values, @history.input_values(name, time, values.size))
+    invariant every other: Moment {
+      if span.covers(other) and @history.has_point(name, other) { span.has_in_order(time, other) }
+    }
+
+    prove lineage[inputs[values.size]].name == input_names[values.size]
+    prove every other: Moment {
+      if @history.has_point(name, other) { @history.has_point(input_names[values.size], other) }
+    }
+
+    sample = try @find(inputs[values.size], Span { start: time, end: span.end })
+    is_match = values.is_empty() or sample.time == time
+    if is_match { values.push(sample.value) } else { values.clear() }
     time = sample.time
   }
 
-  values = matched.filter_map(sample => sample.value)
-  Sample { time, value: if values.size == inputs.size { formula.evaluate(values) } else { none } }
+  Sample { time, value: formula.evaluate_if_known(values) }
 }
 
 fn Timeline.find_reading(edit self, channel: Str, span: Span) -> Sample? {
@@ -122,5 +192,8 @@ fn Timeline.find_reading(edit self, channel: Str, span: Span) -> Sample? {
 }
 
 pub fn Timeline.ruling_at(self, series: SeriesId, time: Moment) -> Ruling? {
+  require series < @lineage.size
+  claim result == @history.records.standing_ruling(@history.sensor, @lineage[series].name, time)
+
   @state.standing_ruling(@sensor, @lineage[series].name, time)
 }

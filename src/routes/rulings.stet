@@ -73,7 +73,7 @@ fn value_ruled_on(state: State, name: Str, new: NewRuling) -> Value? {
 
   (_, recipe) = sensor_types.find(state, sensor.sensor_type, none)
   lineage = error.found(recipe.lineage(new.series))
-  var timeline = Timeline(state, name, lineage)
+  var timeline = Timeline(state, name, recipe, lineage)
   current = error.found(timeline.at(lineage.size - 1, new.time)).value
   if new.value is some(sent) {
     if sent == current or state.readings.has((name, new.series, new.time, sent)) { return sent }

@@ -68,6 +68,7 @@ fn show(_: Person, request: Request, name: Name, series: SeriesName, wanted: Wan
     query = rating.Query {
       sensor: name,
       neighbor: sensor.neighbor,
+      recipe,
       lineage,
       period,
       quality: wanted.quality,
