@@ -131,6 +131,14 @@ pub fn Finding.marks(self) -> List<Mark> {
   @checks.filter_map(check => check.mark(@series))
 }
 
+pub fn marks_of(lineage: [Finding]) -> List<Mark> {
+  claim every mark: Mark {
+    result.has(mark) == any finding in lineage { finding.facts().call_for(mark) }
+  }
+
+  lineage.flat_map(finding => finding.marks())
+}
+
 fn CheckResult.mark(self, series: Str) -> Mark? {
   claim every mark: Mark {
     (result == mark) == (mark.series == series and @calls_for(mark))

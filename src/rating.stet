@@ -1,11 +1,15 @@
 // Rates a series when it's asked for. No flag is ever stored, so a late reading or a new recipe has
 // nothing to bring up to date.
 import ./checks { Check, Evidence, Outcome, Rule }
+import ./expected { Expected }
 import ./flags { CheckResult, Finding, Flag, Mark }
+import ./history { History }
 import ./recipes { Recipe, Series }
 import ./samples { Period, Sample }
 import ./state { State }
 import ./timeline { SeriesId, Timeline, tick }
+
+part proofs/rating
 
 pub data Query {
   sensor: Text,
@@ -17,11 +21,38 @@ pub data Query {
   limit: Int,
 }
 
+// It has the lineage that its recipe gives for one series.
+pub spec fn Query.is_valid(self) -> Bool { @recipe.has_lineage(@series(), @lineage) }
+
+pub spec fn Query.series(self) -> Str { last_name(@lineage) }
+
+spec fn last_name(lineage: [Series]) -> Str { lineage.last()?.name else "" }
+
+pub spec fn Query.expected(self, state: State) -> Expected {
+  own = History { records: state.records(), recipe: @recipe, sensor: @sensor }
+  Expected {
+    own,
+    neighbor: if @neighbor is some(sensor) { History { ..own, sensor } } else { none },
+  }
+}
+
+// Whether there's a point at that time, of the quality that's asked for.
+pub spec fn Query.wants(self, state: State, time: Moment) -> Bool {
+  @expected(state).own.has_point(@series(), time) and any flag: Flag {
+    @expected(state).has_flag(@series(), time, flag) and flag.doubt <= @quality.doubt
+  }
+}
+
 // `marks` has those of everything that it's derived from, and then its own.
 pub data Point { time: Moment, flag: Flag, finding: Finding, marks: List<Mark> }
 
 // `next` is the time to go on from, if there may be more.
 pub data Page { points: List<Point>, next: Moment? }
+
+// Whether a time is in the part of the query's period that this page answers for.
+pub spec fn Page.covers(self, query: Query, time: Moment) -> Bool {
+  query.period.from <= time < (@next else query.period.to)
+}
 
 // About a tenth of a second, in the units of `Timeline.work`.
 const work_per_page = 1_000_000
@@ -32,13 +63,53 @@ const work_per_check = 20
 // A page ends early once it has taken `max_work`, so that neither a costly recipe nor a long
 // stretch with no wanted points can overrun a request's time.
 pub fn page(state: State, query: Query, max_work: Int = work_per_page) -> Page {
-  proved require query.recipe.describes(query.lineage)
+  proved require query.is_valid()
   claim every point in result.points { point.flag.doubt <= query.quality.doubt }
 
+  // Each point has the value, the outcomes, the ruling, the flag and the marks that it should.
+  claim every point in result.points { query.expected(state).has(query.series(), point) }
+
+  // It has each wanted point in its part of the period, once and in order, and none from outside.
+  claim every point in result.points { result.covers(query, point.time) }
+  claim every at in 1..result.points.size { result.points[at - 1].time < result.points[at].time }
+  claim every time: Moment {
+    if result.covers(query, time) and query.wants(state, time) {
+      result.points.any(point => point.time == time)
+    }
+  }
+
+  // Paging moves forward within the period, so it ends.
+  claim if result.next is some(time) { query.period.from < time < query.period.to }
+  claim result.points.size <= max(query.limit, 1)
+
+  if query.period.to <= query.period.from { return Page { points: [], next: none } }
   var rater = Rater(state, query), points = List<Point>()
+  prove every time: Moment {
+    if query.wants(state, time) { rater.own.history.has_points(query.lineage, time) }
+  } by {
+    lineage_has_points(rater.own.history, query.lineage, time)
+  }
+
   last = query.period.to - tick
   var next = rater.own.next_time(query.period.from, last)
   while next is some(time) {
+    invariant identical(rater.expected(), query.expected(state))
+      and identical(rater.lineage, query.lineage)
+    invariant if next is some(ahead) { query.period.from <= ahead < query.period.to }
+    invariant points.size < max(query.limit, 1)
+    invariant every point in points { point.flag.doubt <= query.quality.doubt }
+    invariant every point in points { query.expected(state).has(query.series(), point) }
+    invariant every point in points {
+      query.period.from <= point.time < (next else query.period.to)
+    }
+
+    invariant every at in 1..points.size { points[at - 1].time < points[at].time }
+    invariant every done: Moment {
+      if query.period.from <= done < (next else query.period.to) and query.wants(state, done) {
+        points.any(point => point.time == done)
+      }
+    }
+
     if rater.point_at(time) is some(point) and point.flag.is_as_good_as(query.quality) {
       points.push(point)
     }
@@ -51,9 +122,22 @@ pub fn page(state: State, query: Query, max_work: Int = work_per_page) -> Page {
 }
 
 type Rater { lineage: [Series], own: Timeline, neighbor: Timeline?, checks_run: Int = 0 }
+  claim identical(@own.lineage, @lineage)
+  claim if @neighbor is some(other) { identical(other.lineage, @lineage) }
+  claim @own.history.recipe.has_lineage(last_name(@lineage), @lineage)
+  claim every method { identical(@expected(), (old self).expected()) }
+
+spec fn Rater.expected(self) -> Expected {
+  Expected {
+    own: @own.history,
+    neighbor: if @neighbor is some(other) { some(other.history) } else { none },
+  }
+}
 
 fn Rater.new(state: State, query: Query) -> Rater {
-  proved require query.recipe.describes(query.lineage)
+  proved require query.is_valid()
+  claim identical(result.expected(), query.expected(state))
+    and identical(result.lineage, query.lineage)
 
   Rater {
     lineage: query.lineage,
@@ -70,16 +154,48 @@ fn Rater.work(self) -> Int {
 }
 
 fn Rater.point_at(edit self, time: Moment) -> Point? {
-  var samples = List<Sample>()
-  for series in 0..@lineage.size { samples.push(try @own.at(series, time)) }
+  claim (result is not none) == @own.history.has_point(last_name(@lineage), time)
+  claim if result is some(point) {
+    point.time == time and @expected().has(last_name(@lineage), point)
+  }
 
-  findings = List.filled_by(samples.size, series => @examine(series, samples[series]))
+  proof lineage_has_points(@own.history, @lineage, time)
+  var samples = List<Sample>()
+  for series in 0..@lineage.size {
+    invariant identical(@expected(), (old self).expected()) and samples.size == series
+    invariant every id in 0..series {
+      samples[id].time == time and @own.history.has_sample(@lineage[id].name, samples[id])
+    }
+
+    samples.push(try @own.at(series, time))
+  }
+
+  var findings = List<Finding>()
+  for series, sample in samples {
+    invariant identical(@expected(), (old self).expected()) and findings.size == series
+    invariant every id in 0..series { is_finding(@expected(), @lineage[id], time, findings[id]) }
+
+    findings.push(@examine(series, sample))
+  }
+
+  rated = flags.rate(findings)
   wanted = findings.size - 1
-  marks = findings.flat_map(finding => finding.marks())
-  Point { time, flag: flags.rate(findings)[wanted], finding: findings[wanted], marks }
+  marks = flags.marks_of(findings)
+  proof flags_are_expected(@expected(), @lineage, time, findings, rated, wanted)
+  prove every mark: Mark {
+    marks.has(mark) == @expected().has_mark(last_name(@lineage), time, mark)
+  } by {
+    marks_are_expected(@expected(), @lineage, time, findings, mark)
+  }
+
+  Point { time, flag: rated[wanted], finding: findings[wanted], marks }
 }
 
 fn Rater.examine(edit self, id: SeriesId, sample: Sample) -> Finding {
+  require id < @lineage.size
+  proved require @own.history.has_sample(@lineage[id].name, sample)
+  claim is_finding(@expected(), @lineage[id], sample.time, result)
+
   lineage = @lineage
   series = lineage[id]
   results = series.checks.map(check => @run(check, id, sample))
@@ -93,6 +209,10 @@ fn Rater.examine(edit self, id: SeriesId, sample: Sample) -> Finding {
 }
 
 fn Rater.run(edit self, check: Check, series: SeriesId, sample: Sample) -> CheckResult {
+  require series < @lineage.size
+  proved require @own.history.has_sample(@lineage[series].name, sample)
+  claim result == @expected().result_of(check, @lineage[series].name, sample.time)
+
   outcome: Outcome = match sample.value {
     none => :not_enough_data
     some(value) => {
@@ -106,6 +226,9 @@ fn Rater.run(edit self, check: Check, series: SeriesId, sample: Sample) -> Check
 }
 
 fn Rater.evidence_for(edit self, rule: Rule, series: SeriesId, time: Moment) -> Evidence {
+  require series < @lineage.size
+  claim result == @expected().evidence(rule, @lineage[series].name, time)
+
   match rule {
     :range(_) => Evidence {}
     :spike(spike) => {

@@ -128,10 +128,7 @@ pub data Series {
 // last. It's none if the recipe has no such series.
 pub fn Recipe.lineage(self, name: Str) -> List<Series>? {
   claim (result is not none) == (@position_of(name) is not none)
-  claim if result is some(found) { @describes(found) and found.last()?.name == name }
-  claim if result is some(found) {
-    every series in found { @draws_on(name, series.name) }
-  }
+  claim if result is some(found) { @has_lineage(name, found) }
 
   if not @has_channel(name) and not @derived.any(derived => derived.name == name) { return none }
   var lineage = List<Series>()
@@ -232,6 +229,12 @@ pub spec fn Recipe.draws_on(self, name: Str, source: Str) -> Bool {
 pub spec fn Recipe.checks_of(self, name: Str) -> [Check] {
   if @channels.first_where(each => each.name == name) is some(channel) { return channel.checks }
   if @derived.first_where(each => each.name == name) is some(derived) { derived.checks } else { [] }
+}
+
+pub spec fn Recipe.has_lineage(self, name: Str, lineage: [Series]) -> Bool {
+  @describes(lineage)
+    and lineage.last()?.name == name
+    and every series in lineage { @draws_on(name, series.name) }
 }
 
 // Each series has the checks and the formula that the recipe gives its name, and comes after the
