@@ -216,3 +216,20 @@ pub spec fn is_explained(flag: Flag, lineage: [Finding]) -> Bool {
 spec fn Facts.explain(self, flag: Flag) -> Bool {
   any mark: Mark { @call_for(mark) and mark.flag == flag }
 }
+
+pub proof fn flag_has_a_mark(facts: Facts, series: Text) {
+  require facts.series == series
+  claim facts.flag() is :good or facts.explain(facts.flag())
+
+  flag = facts.flag()
+  prove every cause: Cause {
+    if facts.call_for(Mark { series, cause, flag }) { facts.explain(flag) }
+  }
+
+  prove every check in facts.checks {
+    if facts.call_for(Mark { series, cause: :failed, check: check.name, flag })
+        or facts.call_for(Mark { series, cause: :not_enough_data, check: check.name, flag }) {
+      facts.explain(flag)
+    }
+  }
+}

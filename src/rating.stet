@@ -6,10 +6,10 @@ import ./flags { CheckResult, Finding, Flag, Mark }
 import ./history { History }
 import ./recipes { Recipe, Series }
 import ./samples { Period, Sample }
-import ./state { State }
+import ./state { Reading, State }
 import ./timeline { SeriesId, Timeline, tick }
 
-part proofs/rating
+part promises, proofs/rating
 
 pub data Query {
   sensor: Text,

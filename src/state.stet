@@ -161,6 +161,15 @@ pub spec fn State.records(self) -> Records {
   Records { readings: @readings.entries(), rulings: @rulings.entries() }
 }
 
+// A table's rows are in the order of their keys, so they don't show which came first.
+pub proof fn State.has_same_records(self, other: State) {
+  require every reading: Reading { @has_reading(reading) == other.has_reading(reading) }
+  require identical(@rulings, other.rulings)
+  claim identical(@records(), other.records())
+
+  same_members_sorted(@readings.entries(), other.readings.entries(), (a, b) => a.0 < b.0)
+}
+
 pub State is saved_state.Stored {
   // A key may be revoked while a request that used it is still running.
   fn check_caller(self, user: saved_state.AppUser, _now: Moment) {
