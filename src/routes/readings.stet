@@ -45,6 +45,17 @@ fn post(buoy: Buoy, request: Request, name: Name, bunch: Bunch) -> Response {
 }
 
 fn readings_in(bunch: Bunch, sensor: Str, recipe: Recipe) -> List<Reading> {
+  claim succeeds == every scan in bunch.readings {
+    every channel, _ in scan.values { recipe.has_channel(channel) }
+  }
+
+  // They're just the readings that were sent, as they were sent.
+  claim if succeeds {
+    every reading: Reading {
+      result.has(reading) == (reading.0 == sensor and bunch.readings.any(scan => scan.has(reading)))
+    }
+  }
+
   var readings = List<Reading>()
   for at, scan in bunch.readings {
     for channel, value in scan.values {
@@ -57,6 +68,11 @@ fn readings_in(bunch: Bunch, sensor: Str, recipe: Recipe) -> List<Reading> {
   }
 
   readings
+}
+
+spec fn Scan.has(self, reading: Reading) -> Bool {
+  reading.2 == @time
+    and any channel, value in @values { reading.1 == channel and reading.3 == value }
 }
 
 data Wanted is http.Query { from: Moment?, to: Moment?, cursor: Text = "", limit: PageSize = 1_000 }

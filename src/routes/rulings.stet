@@ -6,7 +6,9 @@ import server/http { Request, Response }
 import server/verbs { Verbs }
 import ../access { Person, Technician }
 import ../flags { Ruling, Verdict }
+import ../history { History }
 import ../names { Name, SeriesName }
+import ../records { is_about }
 import ../samples { Instant, Value }
 import ../state { State, database }
 import ../timeline { Timeline }
@@ -64,6 +66,16 @@ fn rule(technician: Technician, request: Request, name: Name, new: NewRuling) ->
 
 // Fails if there's nothing that this ruling could be about.
 fn value_ruled_on(state: State, name: Str, new: NewRuling) -> Value? {
+  claim if succeeds and new.verdict is not :withdrawn {
+    state.sensors.get(name) is some(ruled)
+      and state.current_recipe(ruled.sensor_type) is some((_, latest))
+      and is_ruled_on(
+        History { records: state.records(), recipe: latest, sensor: name },
+        new,
+        result,
+      )
+  }
+
   sensor = error.found(state.sensors.get(name))
   if new.verdict is :withdrawn {
     standing = state.standing_ruling(name, new.series, new.time)
@@ -85,6 +97,18 @@ fn value_ruled_on(state: State, name: Str, new: NewRuling) -> Value? {
   }
 
   current
+}
+
+// The point exists, and `value` is its value, or the one of its readings that the technician named.
+spec fn is_ruled_on(own: History, new: NewRuling, value: Value?) -> Bool {
+  current = own.value(new.series, new.time)
+  is_sent = own.records.readings.any(
+    row => is_about(row.0, own.sensor, new.series, new.time) and row.0.3 == value
+  )
+  own.has_point(new.series, new.time)
+    and value == (new.value else current)
+    and (value == current or is_sent)
+    and (value is not none or new.verdict is :bad)
 }
 
 fn list(_: Person, request: Request, name: Name, paging: Paging) -> Listing<RulingView> {

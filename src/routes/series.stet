@@ -5,11 +5,12 @@ import server/http { Request }
 import server/verbs { Verbs }
 import ../access { Person }
 import ../checks { Outcome }
+import ../expected { Expected }
 import ../flags { Flag, Mark }
 import ../names { Name, SeriesName }
-import ../rating { Point }
-import ../samples { Value }
-import ../state { database }
+import ../rating { Point, Query }
+import ../samples { Value, all_time }
+import ../state { State, database }
 import ./rulings { RulingView }
 import ./sensor_types
 import ./wire { PageSize }
@@ -59,23 +60,80 @@ fn view(point: Point) -> PointView {
 }
 
 fn show(_: Person, request: Request, name: Name, series: SeriesName, wanted: Wanted) -> SeriesView {
-  period = wire.period(wanted.cursor else wanted.from, wanted.to)
   database.read(request, state => {
-    sensor = error.found(state.sensors.get(name))
-    (version, recipe) = sensor_types.find(state, sensor.sensor_type, wanted.version)
-    lineage = error.found(recipe.lineage(series))
-    unit = lineage[lineage.size - 1].unit
-    query = rating.Query {
-      sensor: name,
-      neighbor: sensor.neighbor,
-      recipe,
-      lineage,
-      period,
-      quality: wanted.quality,
-      limit: wanted.limit,
-    }
-
-    page = rating.page(state, query)
-    SeriesView { unit, version, items: page.points.map(view), next: page.next }
+    (version, query) = query_for(state, name, series, wanted)
+    answer(state, version, query)
   })
+}
+
+fn query_for(state: State, name: Str, series: Str, wanted: Wanted) -> (Int, Query) {
+  claim if succeeds { result.1.is_valid() and result.1.series() == series }
+  claim if succeeds { is_for_sensor(result.1, state, name, result.0) }
+  claim if succeeds { is_as_wanted(result.1, wanted, result.0) }
+  claim if succeeds and wanted.version is none {
+    state.sensors.get(name) is some(its) and state.current_recipe(its.sensor_type)?.0 == result.0
+  }
+
+  period = wire.period(wanted.cursor else wanted.from, wanted.to)
+  sensor = error.found(state.sensors.get(name))
+  (version, recipe) = sensor_types.find(state, sensor.sensor_type, wanted.version)
+  lineage = error.found(recipe.lineage(series))
+  query = Query {
+    sensor: name,
+    neighbor: sensor.neighbor,
+    recipe,
+    lineage,
+    period,
+    quality: wanted.quality,
+    limit: wanted.limit,
+  }
+
+  (version, query)
+}
+
+spec fn is_for_sensor(query: Query, state: State, name: Str, version: Int) -> Bool {
+  query.sensor == name
+    and state.sensors.row(query.sensor) is some(sensor)
+    and query.neighbor == sensor.neighbor
+    and state.has_version(sensor.sensor_type, version, query.recipe)
+}
+
+spec fn is_as_wanted(query: Query, wanted: Wanted, version: Int) -> Bool {
+  query.quality == wanted.quality
+    and query.limit == wanted.limit
+    and version == (wanted.version else version)
+    and query.period.from == (wanted.cursor else wanted.from else all_time.from)
+    and query.period.to == (wanted.to else all_time.to)
+}
+
+fn answer(state: State, version: Int, query: Query) -> SeriesView {
+  proved require query.is_valid()
+
+  // The reply has just the wanted points from the period's start up to `next`, as they should be.
+  claim every item in result.items {
+    is_expected(item, query.expected(state), query.series())
+      and item.flag.doubt <= query.quality.doubt
+      and query.period.from <= item.time < (result.next else query.period.to)
+  }
+
+  claim every time: Moment {
+    if query.period.from <= time < (result.next else query.period.to) and query.wants(state, time) {
+      result.items.any(item => item.time == time)
+    }
+  }
+
+  claim if result.next is some(time) { query.period.from < time < query.period.to }
+
+  page = rating.page(state, query)
+  unit = query.lineage[query.lineage.size - 1].unit
+  SeriesView { unit, version, items: page.points.map(view), next: page.next }
+}
+
+spec fn is_expected(item: PointView, rules: Expected, series: Str) -> Bool {
+  rules.own.has_point(series, item.time)
+    and item.value == rules.own.value(series, item.time)
+    and rules.has_flag(series, item.time, item.flag)
+    and every mark: Mark {
+      item.marked_by.has(mark) == rules.has_mark(series, item.time, mark)
+    }
 }
