@@ -66,8 +66,6 @@ pub Buoy is verbs.Caller<Text> {
   }
 }
 
-pub fn Buoy.is_named(self, name: Str) -> Bool { @caller.id == Role.buoy.caller_id(name) }
-
 pub check Technician { pub readonly caller: SignedIn<Text> }
 
 pub Technician is verbs.Caller<Text> {

@@ -103,6 +103,8 @@ fn validate_seasons(seasons: [Season], path: Str) {
 // readings, and another unit would change what they say. A channel with a derived value's old name
 // would inherit rulings that weren't about it.
 pub fn Recipe.validate_after(self, earlier: Recipe) {
+  claim succeeds == @keeps_meaning_of(earlier)
+
   for was in earlier.channels {
     if not @channels.any(channel => channel.name == was.name and channel.unit == was.unit) {
       fail Mistake { field: "channels", reason: "must keep each earlier channel, with its unit" }
@@ -112,6 +114,12 @@ pub fn Recipe.validate_after(self, earlier: Recipe) {
   if earlier.derived.any(was => @has_channel(was.name)) {
     fail Mistake { field: "channels", reason: "can't take the name of an earlier derived value" }
   }
+}
+
+// Each earlier channel is still a channel, in the same unit, and no earlier derived value is one.
+pub fn Recipe.keeps_meaning_of(self, earlier: Recipe) -> Bool {
+  earlier.channels.all(was => @channels.any(now => now.name == was.name and now.unit == was.unit))
+    and earlier.derived.all(was => @channels.all(now => now.name != was.name))
 }
 
 // A channel, or if it has a formula, a derived value. `inputs` has the position in its lineage of

@@ -184,6 +184,20 @@ pub proof fn State.has_same_records(self, other: State) {
   same_members_sorted(@readings.entries(), other.readings.entries(), (a, b) => a.0 < b.0)
 }
 
+fn State.accepts_version(self, sensor_type: Str, recipe: Recipe) -> Bool {
+  claim result == @keeps_all_meanings(sensor_type, recipe)
+
+  @recipes.all().under(sensor_type).all(row => recipe.keeps_meaning_of(row.value()))
+}
+
+pub spec fn State.keeps_all_meanings(self, sensor_type: Str, recipe: Recipe) -> Bool {
+  every key: (Text, Int) {
+    if key.0 == sensor_type and @recipes.row(key) is some(earlier) {
+      recipe.keeps_meaning_of(earlier)
+    }
+  }
+}
+
 pub State is saved_state.Stored {
   // A key may be revoked while a request that used it is still running.
   fn check_caller(self, user: saved_state.AppUser, _now: Moment) {
@@ -207,6 +221,13 @@ pub State is saved_state.Stored {
     kept_versions = tx.keeps_rule("a recipe's version is never altered", versions_stay)
     proved require kept_versions
 
+    versions_follow = recipes.all_changes(before.recipes, ((sensor_type, _), _, now) => {
+      now is some(recipe) and before.accepts_version(sensor_type, recipe)
+    })
+
+    kept_meanings = tx.keeps_rule("a new version keeps what each name meant", versions_follow)
+    proved require kept_meanings
+
     types_stay = sensors.all_changes(before.sensors, (_, was, now) => {
       was is none or was?.sensor_type == now?.sensor_type
     })
@@ -214,8 +235,23 @@ pub State is saved_state.Stored {
     kept_types = tx.keeps_rule("a sensor keeps its type", types_stay)
     proved require kept_types
 
+    neighbors_match = sensors.all_changes(before.sensors, (name, _, now) => {
+      neighbor = now?.neighbor else return true
+      neighbor != name and sensors.get(neighbor)?.sensor_type == now?.sensor_type
+    })
+
+    kept_neighbors = tx.keeps_rule("a neighbor is another sensor of that type", neighbors_match)
+    proved require kept_neighbors
+
     by_buoy = readings.all_changes(before.readings, (_, _, _) => tx.role == Role.buoy.code)
     tx.guard_rule("only a buoy adds readings", by_buoy)
+
+    by_its_buoy = readings.all_changes(before.readings, ((name, _, _, _), _, _) => {
+      sensors.get(name) is some(sensor) and tx.user_id == Role.buoy.caller_id(sensor.buoy)
+    })
+
+    kept_to_own = tx.keeps_rule("a buoy posts only for its own sensors", by_its_buoy)
+    proved require kept_to_own
 
     readings_stay = readings.all_old_rows(before.readings, _ => false)
     kept_readings = tx.keeps_rule("a raw reading is never altered", readings_stay)

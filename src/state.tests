@@ -1,6 +1,6 @@
 // These tests break each rule in `State.rules` on purpose. The routes never do, so nothing else
 // would notice if a rule were weakened or removed.
-import ./recipes { Channel }
+import ./recipes { Channel, Derived }
 
 fn measuring_in(unit: Str) -> Recipe { Recipe { channels: [Channel { name: "temp", unit }] } }
 
@@ -17,16 +17,21 @@ const fouled = Ruling {
 }
 
 // Returns whether the rules let someone in `role` make this edit to a State with a row in each
-// table.
+// table. They're named north, as sensor a's buoy is.
 fn is_allowed(role: Role, make_edit: fn(edit State)) -> Bool {
   var before = State {}
   before.keys.put("hash", ApiKey { holder: "sam", role: :scientist })
   before.recipes.put(("ctd", 1), measuring_in("C"))
+  chill = Derived { name: "chill", unit: "C", formula: "temp" }
+  before.recipes.put(("air", 1), Recipe { ..measuring_in("C"), derived: [chill] })
+  before.recipes.put(("air", 2), measuring_in("C"))
+  before.sensors.put("far", Sensor { ..sensor_of("air"), buoy: "south" })
   before.sensors.put("a", sensor_of("ctd"))
   before.record([temp_of(10)])
   before.add_ruling("a", "temp", Moment.epoch(), fouled)
 
-  var after = copy before, tx = saved_state.fake_tx("someone", Moment.epoch(), role.code)
+  var after = copy before
+  var tx = saved_state.fake_tx(role.caller_id("north"), Moment.epoch(), role.code)
   make_edit(edit after)
   saved_state.run_rules(before, after, edit tx)
   tx.broken_rule is none
@@ -69,4 +74,25 @@ test "only a technician adds a ruling, and nobody alters one" {
   }))
 
   expect not is_allowed(role, state => state.rulings.remove(("a", "temp", time, 0)))
+}
+
+test "a new version keeps each channel and its unit, and makes no derived value a channel" {
+  (temp, chill) = (Channel { name: "temp", unit: "C" }, Channel { name: "chill", unit: "C" })
+  both = Recipe { channels: [temp, chill] }
+  expect is_allowed(:manager, state => state.recipes.put(("ctd", 2), both))
+  expect not is_allowed(:manager, state => state.recipes.put(("air", 3), both))
+  for changed in [measuring_in("F"), Recipe { channels: [chill] }] {
+    expect not is_allowed(:manager, state => state.recipes.put(("ctd", 2), changed))
+  }
+}
+
+test "a neighbor is another sensor of the same type" {
+  neighbor: Name = each("a", "b", "far", "missing")
+  sensor = Sensor { ..sensor_of("ctd"), neighbor }
+  expect is_allowed(:manager, state => state.sensors.put("b", sensor)) == (neighbor == "a")
+}
+
+test "a buoy adds no reading for another buoy's sensor, or for one that doesn't exist" {
+  reading: Reading = (each("far", "missing"), "temp", Moment.epoch(), 10)
+  expect not is_allowed(:buoy, state => state.record([temp_of(11), reading]))
 }

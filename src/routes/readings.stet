@@ -3,7 +3,7 @@ import error
 import json { Json }
 import server/http { Request, Response }
 import server/verbs { Verbs }
-import ../access { Buoy, Person }
+import ../access { Buoy, Person, Role }
 import ../names { Name, SeriesName }
 import ../recipes { Recipe }
 import ../samples { Instant, Value }
@@ -32,9 +32,9 @@ fn post(buoy: Buoy, request: Request, name: Name, bunch: Bunch) -> Response {
     fail error.new(413, "send at most {max_values_per_bunch} values at once")
   }
 
-  database.write(request, buoy.caller, (state, _) => {
+  database.write(request, buoy.caller, (state, tx) => {
     sensor = error.found(state.sensors.get(name))
-    if not buoy.is_named(sensor.buoy) {
+    if tx.user_id != Role.buoy.caller_id(sensor.buoy) {
       fail error.forbidden("that sensor is on another buoy", code: "wrong_buoy")
     }
 

@@ -25,16 +25,21 @@ fn define(manager: Manager, request: Request, name: Name, recipe: Recipe) -> Res
       return http.json_of(200, TypeView { name, version, recipe })
     }
 
-    for earlier in state.recipes.all().under(name) {
-      recipe.validate_after(earlier.value()) catch Mistake(mistake) {
-        fail error.with_field(error.conflict(mistake.reason), mistake.field)
-      }
-    }
-
+    check_against_earlier(state, name, recipe)
     version = state.recipes.count_under(name) + 1
     state.recipes.insert((name, version), recipe)
     http.json_of(if version == 1 { 201 } else { 200 }, TypeView { name, version, recipe })
   })
+}
+
+fn check_against_earlier(state: State, name: Str, recipe: Recipe) {
+  claim succeeds == state.keeps_all_meanings(name, recipe)
+
+  for earlier in state.recipes.all().under(name) {
+    recipe.validate_after(earlier.value()) catch Mistake(mistake) {
+      fail error.with_field(error.conflict(mistake.reason), mistake.field)
+    }
+  }
 }
 
 // The version that a client asked for, or else the latest. Fails with 404 if there's none.
