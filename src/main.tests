@@ -4,6 +4,7 @@ import tasks
 import server/access_test { Customer }
 import server/request_search
 import server/scenarios { anonymous }
+import server/two_worlds
 import ./access { Role }
 import ./model
 import ./scenes { admin, bunch, client, flags_of, network, with_server }
@@ -38,6 +39,21 @@ test "each route admits its roles and no others" {
         expect if admitted.has(role) { status is 200 | 400 | 404 } else { status == 403 }
       }
     }
+  })
+}
+
+test "a buoy or a stranger can't tell what another buoy has posted" {
+  two_worlds.run(with_server, worlds => {
+    net = network(model.recipe_json())
+    readings = bunch("x", [(0, 1)])
+    _ = worlds.secretly(
+      owner: net.sam,
+      outsiders: [net.south, anonymous()],
+      () => net.north.post("/sensors/a/readings", readings),
+    )
+
+    expect net.south.post("/sensors/a/readings", readings).status() == 403
+    expect net.south.post("/sensors/b/readings", readings).status() == 200
   })
 }
 

@@ -29,6 +29,18 @@ test "a key is listed without its secret, and stops working once it's revoked" {
   })
 }
 
+test "a key is never written to the disk or the log" {
+  with_server(() => {
+    since = scenarios.checkpoint()
+    issued = issue_key("sam", :scientist)
+    key = issued.text_at("key")
+    expect with_key("sam", key).get("/types").status() == 200
+    expect with_key("sam", key).get("/keys").status() == 403
+    expect scenarios.count_writes_containing(issued.text_at("id")) > 0
+    expect scenarios.count_writes_containing(key) == 0 and since.places_reached(key).is_empty()
+  })
+}
+
 // The disk is slow, so each write signs in before the revocation has been synced.
 test "a key that's revoked during its request saves nothing" {
   recipe = `{"channels":[{"name":"temp","unit":"C"}]}`

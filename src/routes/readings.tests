@@ -39,6 +39,15 @@ test "a buoy posts only for its own sensors" {
   })
 }
 
+test "a sensor that's moved takes readings from its new buoy alone" {
+  with_server(() => {
+    net = network(temp_only)
+    expect net.mia.put("/sensors/a", `{"type":"ctd","buoy":"south"}`).status() == 200
+    expect net.north.post("/sensors/a/readings", bunch("temp", [(0, 10)])).status() == 403
+    expect net.south.post("/sensors/a/readings", bunch("temp", [(0, 10)])).status() == 200
+  })
+}
+
 test "a bunch with one fault is refused whole" {
   with_server(() => {
     net = network(temp_only)
@@ -46,6 +55,7 @@ test "a bunch with one fault is refused whole" {
       `{"time":"2027-01-01T00:10:00Z","values":{"wind":1}}`,
       `{"time":"2027-01-01T00:10:00Z","values":{"temp":1e13}}`,
       `{"time":"2027-01-01T00:10:00Z","values":{"temp":0.1234567}}`,
+      `{"time":"2027-01-01T00:10:00Z","values":{"temp":null}}`,
       `{"time":"9999-12-31T23:00:00-10:00","values":{"temp":1}}`,
     ] {
       body = `{"readings":[{"time":"2027-01-01T00:00:00Z","values":{"temp":1}},` + faulty + "]}"
