@@ -119,7 +119,6 @@ fn Stuck.judge(self, at: Moment, value: Value, earlier: [Sample]) -> Outcome {
   claim if result is not :not_enough_data { (result is :failed) == @is_flat(value, earlier) }
 
   if earlier.size < @count - 1 { return :not_enough_data }
-  prove in_run(value, earlier, 0) == value
   var lowest = value, highest = value
   for back in 0..@count - 1 {
     invariant every i in 0..=back { lowest <= in_run(value, earlier, i) <= highest }
@@ -128,7 +127,6 @@ fn Stuck.judge(self, at: Moment, value: Value, earlier: [Sample]) -> Outcome {
 
     following = if back == 0 { at } else { earlier[back - 1].time }
     seen = value_near(earlier[back], following, @max_gap_seconds) else return :not_enough_data
-    prove seen == in_run(value, earlier, back + 1)
     lowest = min(lowest, seen)
     highest = max(highest, seen)
   }

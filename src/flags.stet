@@ -185,11 +185,7 @@ pub fn rate(lineage: [Finding]) -> List<Flag> {
   claim every flag in result { flag is :good or is_explained(flag, lineage) }
 
   var flags = List<Flag>()
-  for finding in lineage {
-    invariant every flag in flags { flag is :good or is_explained(flag, lineage) }
-
-    flags.push(finding.flag_after(flags))
-  }
+  for finding in lineage { flags.push(finding.flag_after(flags)) }
 
   flags
 }

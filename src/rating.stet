@@ -96,14 +96,7 @@ pub fn page(state: State, query: Query, max_work: Int = work_per_page) -> Page {
     invariant identical(rater.expected(), query.expected(state))
       and identical(rater.lineage, query.lineage)
     invariant if next is some(ahead) { query.period.from <= ahead < query.period.to }
-    invariant points.size < max(query.limit, 1)
-    invariant every point in points { point.flag.doubt <= query.quality.doubt }
-    invariant every point in points { query.expected(state).has(query.series(), point) }
-    invariant every point in points {
-      query.period.from <= point.time < (next else query.period.to)
-    }
 
-    invariant every at in 1..points.size { points[at - 1].time < points[at].time }
     invariant every done: Moment {
       if query.period.from <= done < (next else query.period.to) and query.wants(state, done) {
         points.any(point => point.time == done)

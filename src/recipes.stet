@@ -166,9 +166,7 @@ fn Recipe.place(self, name: Str, edit lineage: List<Series>) -> Size {
 
     var inputs = List<Size>()
     for done, input in formula.inputs {
-      invariant @describes(lineage) and lineage.size >= old lineage.size
       invariant every at in 0..old lineage.size { lineage[at].name == (old lineage)[at].name }
-      invariant every at in old lineage.size..lineage.size { @draws_on(name, lineage[at].name) }
       invariant inputs.size == done
       invariant every i in 0..done {
         inputs[i] < lineage.size and lineage[inputs[i]].name == formula.inputs[i]

@@ -63,7 +63,6 @@ pub fn Timeline.next_time(edit self, start: Moment, end: Moment) -> Moment? {
   if end < start { return none }
   var reached = start
   for series in 0..@lineage.size {
-    invariant start <= reached <= end
     invariant every time: Moment {
       if start <= time <= end and @history.has_points(@lineage, time) { reached <= time }
     }
@@ -172,7 +171,7 @@ fn Timeline.find_derived(edit self, id: SeriesId, formula: Formula, span: Span) 
       if span.covers(other) and @history.has_point(name, other) { span.has_in_order(time, other) }
     }
 
-    prove lineage[inputs[values.size]].name == input_names[values.size]
+    // So skipping to this input's next sample passes none of the derived value's.
     prove every other: Moment {
       if @history.has_point(name, other) { @history.has_point(input_names[values.size], other) }
     }

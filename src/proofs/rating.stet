@@ -64,9 +64,6 @@ proof fn marks_are_expected(
 
   if rules.has_mark(last_name(lineage), time, mark) {
     lineage_has_source(rules.own.recipe, lineage, lineage.size - 1, mark.series)
-    if lineage.find_where(series => series.name == mark.series) is some(at) {
-      prove findings[at].facts().call_for(mark)
-    }
   }
 }
 
