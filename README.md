@@ -85,14 +85,30 @@ From best to worst they're `good`, `unchecked`, `suspect` and `bad`. Each point 
 
 ## What's proved, and what's tested
 
-Proved, taking the store library's word for how tables work:
-- No route changes or removes a raw reading, a ruling or a recipe's version, or changes a sensor's type.
-- Saving a bunch leaves exactly the readings that were there and those in the bunch, so what's stored doesn't depend on the order of arrival. That the flags then come out the same is tested.
-- A point's flag is the worst of its own and those of the inputs that were found for it, whatever a technician has ruled. Finding a formula's inputs is only tested.
-- Each check says "not enough data" exactly when the samples that it's given fall short, as in the table above. Finding those samples, and telling a pass from a failure, is only tested.
-- Before its inputs are counted, a point with no value is bad, and a ruled point has its ruling's flag. Any other is good exactly when all its checks passed and, if it's a channel, it has some.
-- A page has no point that's worse than the quality asked for. That it leaves out no others is only tested.
+The proofs take the store library's word for how tables work, and are about requests that finish. They don't rule out a panic or a timeout.
 
-Checked on every change: each kind of data is written only by its own role.
+**Proved of every series that's served.** src/records.stet, src/history.stet and src/expected.stet define what each point should be, from the stored readings and rulings and the recipe. The code is proved to give just that, from its searches of the store and its cache up to the reply's times, values, flags and marks. src/promises.stet draws the first four of these from that:
+- The same readings, in any order, in any bunches and with any repeats, give the same points, flags and marks, under the same recipe, neighbor and rulings.
+- A derived value is never rated better than an input that its formula names, whatever a technician has ruled, and it shows all of that input's marks.
+- If a point is good, every check of it and of all that it's derived from had enough data and passed, except on a series whose point a technician ruled good.
+- A point's flag is the worst of its marks, so one that isn't good names what marked it. Its marks are exactly those in the table above.
+- Each check passes, fails or lacks data exactly as its table says, on the nearest samples within its gap.
+- A page has every point of the wanted quality from its `cursor`, or else `from`, up to its `next`, and no others. `next` always moves forward within the period, so paging ends.
+- A page uses its sensor's neighbor, and the version of its recipe that was asked for, or else the latest.
 
-Only tested: formulas, marks, paging, JSON, who may read, that a buoy posts only for its own sensors, and what survives crashes, disk faults and races. Ratings are compared with a plain model (src/model.tests) on shuffled readings. test/run.py gives the built server a year of readings, and the largest recipe and bunch.
+Those proofs stop at formulas. They use the code's own parser and arithmetic, so which names a formula's text has, and what it works out to, is only tested. So is the route's handler, which passes the request to the proved functions and sends what they return.
+
+**Proved of every route that writes:**
+- None changes or removes a raw reading, a ruling or a recipe's version, or changes a sensor's type.
+- Only a sensor's own buoy adds readings to it. That a key signs in the right buoy is only tested.
+- A new version of a recipe keeps the channels and units of every earlier one, and makes none of their derived values a channel.
+- A sensor's neighbor is another sensor of its type.
+
+**Proved of the functions that those routes call,** where it's only tested that they call them:
+- A bunch becomes just the readings that were sent, and saving them adds those and no others.
+- A new ruling becomes its point's latest, and changes no other point's. Unless it's a withdrawal, it's about a point that exists, and records that point's value or the reading that the technician named.
+- In a recipe that passes validation, each formula parses and uses only the names before its own.
+
+**Checked on every change:** each kind of data is written only by its own role, and not with a key that has been revoked.
+
+**Only tested:** formulas; JSON, including a point's `checks` and `ruling`; the rest of what's refused, and that valid requests are accepted; the other lists and their paging; who may read; that keys stay off the disk and out of the log; that a buoy can't tell what another has posted; and what survives crashes, disk faults and races. Ratings and marks are also compared with a plain model (src/model.tests), on shuffled readings and varied checks. test/run.py gives the built server a year of readings, and the largest recipe and bunch.
