@@ -159,6 +159,17 @@ test "a page gives up on inputs that never coincide, and says where to go on" {
   expect found.points.is_empty() and found.next is some(time) and at(0) < time < at(100)
 }
 
+test "a neighbor whose channels are out of step doesn't cut every page to one point" {
+  var state = State {}
+  for minute in 0..500 {
+    state.record([("a", "x", at(minute), 1), ("a", "y", at(minute), 1)])
+    state.record([("b", "x", at(minute), 1), ("b", "y", at(minute) + 1s, 1)])
+  }
+
+  query = Query { ..query_for("sum", Settings { neighbor_gap: 500 }), limit: 10 }
+  expect page(state, query, max_work: 20_000).points.size == 10
+}
+
 test "the first and last times and the largest values can be rated" {
   var state = State {}
   for time in [all_time.from, all_time.to - tick * 3] {
