@@ -170,6 +170,47 @@ test "a neighbor whose channels are out of step doesn't cut every page to one po
   expect page(state, query, max_work: 20_000).points.size == 10
 }
 
+// Each channel has its own pace, and may slip out of step for a long stretch.
+fn random_cadences(edit rng: random.Rng, minutes: Int) -> List<Reading> {
+  var readings = List<Reading>()
+  for sensor in ["a", "b"] {
+    for channel in ["x", "y"] {
+      pace = [1, 1, 1, 2, 7][rng.below(5)]
+      slip_start = rng.below(minutes / 4)
+      slip_end = [0, 0, minutes / 2, minutes][rng.below(4)]
+      for step in 0..minutes / pace {
+        minute = step * pace
+        lag = if slip_start <= minute < slip_end { 1s } else { 0s }
+        readings.push((sensor, channel, at(minute) + lag, value_of(rng.below(5))))
+      }
+    }
+  }
+
+  readings
+}
+
+// Every page but the last takes at least `max_work`, so a count of pages bounds the work.
+test "the pages that a series takes grow with the readings, however far its checks look" (
+  seed: u32,
+) {
+  minutes = 1_000
+  max_work = 20_000
+  work_per_reading = 500
+
+  var rng = random.new(seed), state = State {}
+  readings = random_cadences(edit rng, minutes)
+  state.record(readings)
+  gaps = List.filled_by(3, _ => [2, minutes / 4, minutes][rng.below(3)])
+  settings = Settings { spike_gap: gaps[0], stuck_gap: gaps[1], neighbor_gap: gaps[2] }
+
+  var query = query_for(["x", "sum", "twice"][rng.below(3)], settings), pages = 1
+  while page(state, query, max_work).next is some(time) {
+    query.period.from = time
+    pages += 1
+    expect pages <= readings.size * work_per_reading / max_work
+  }
+}
+
 test "the first and last times and the largest values can be rated" {
   var state = State {}
   for time in [all_time.from, all_time.to - tick * 3] {
