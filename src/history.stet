@@ -49,6 +49,13 @@ pub spec fn History.is_first(self, series: Str, span: Span, found: Sample?) -> B
     }
 }
 
+// The series has no point between the span's ends, though it may have one at either.
+pub spec fn History.has_none_inside(self, series: Str, span: Span) -> Bool {
+  every time: Moment {
+    if span.covers(time) and @has_point(series, time) { time == span.start or time == span.end }
+  }
+}
+
 pub spec fn History.first(self, series: Str, span: Span) -> Sample? {
   opaque
 

@@ -61,7 +61,8 @@ const work_per_page = 1_000_000
 const work_per_check = 20
 
 // A page ends early once it has taken `max_work`, so that neither a costly recipe nor a long
-// stretch with no wanted points can overrun a request's time.
+// stretch with no wanted points can overrun a request's time. Its costliest point isn't counted.
+// That one fills the timelines for the rest, and the next page would have to fill them again.
 pub fn page(state: State, query: Query, max_work: Int = work_per_page) -> Page {
   proved require query.is_valid()
   claim every point in result.points { point.flag.doubt <= query.quality.doubt }
@@ -91,7 +92,7 @@ pub fn page(state: State, query: Query, max_work: Int = work_per_page) -> Page {
   }
 
   last = query.period.to - tick
-  var next = rater.own.next_time(query.period.from, last)
+  var next = rater.own.next_time(query.period.from, last), costliest = 0
   while next is some(time) {
     invariant identical(rater.expected(), query.expected(state))
       and identical(rater.lineage, query.lineage)
@@ -103,12 +104,14 @@ pub fn page(state: State, query: Query, max_work: Int = work_per_page) -> Page {
       }
     }
 
+    work_before = rater.work()
     if rater.point_at(time) is some(point) and point.flag.is_as_good_as(query.quality) {
       points.push(point)
     }
 
+    costliest = max(costliest, rater.work() - work_before)
     next = rater.own.next_time(time + tick, last)
-    if points.size >= query.limit or rater.work() >= max_work { break }
+    if points.size >= query.limit or rater.work() - costliest >= max_work { break }
   }
 
   Page { points, next }

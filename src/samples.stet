@@ -27,6 +27,9 @@ pub fn Span.is_backward(self) -> Bool { @end < @start }
 
 pub fn Span.covers(self, at: Moment) -> Bool { min(@start, @end) <= at <= max(@start, @end) }
 
+// The time within it that's nearest to `at`.
+pub fn Span.clamp(self, at: Moment) -> Moment { min(max(at, min(@start, @end)), max(@start, @end)) }
+
 pub spec fn Span.has_in_order(self, first: Moment, second: Moment) -> Bool {
   if @is_backward() { second <= first } else { first <= second }
 }

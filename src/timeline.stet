@@ -26,6 +26,8 @@ pub type Timeline {
   // By series, start and whether it went backward, so that checks with different gaps share these.
   found: Map<(SeriesId, Moment, Bool), Sample> = Map(),
   fruitless: Set<Search> = Set(),
+  // By series and reach, the stretch that the latest search for a nearest sample passed over.
+  passed_over: Map<(SeriesId, Duration), Span> = Map(),
   pub readonly work: Int = 0,
   pub readonly history: ProofOnly<History>,
 }
@@ -40,6 +42,9 @@ pub type Timeline {
   claim every search in @fruitless {
     search.series < @lineage.size
       and @history.is_first(@lineage[search.series].name, search.span, none)
+  }
+  claim every (id, _), stretch in @passed_over {
+    id < @lineage.size and @history.has_none_inside(@lineage[id].name, stretch)
   }
 
 pub fn Timeline.new(state: State, sensor: Str, recipe: Recipe, lineage: [Series]) -> Timeline {
@@ -121,9 +126,29 @@ pub fn Timeline.nearest(edit self, series: SeriesId, time: Moment, max_gap: Dura
   require series < @lineage.size
   claim result == @history.nearest(@lineage[series].name, time, max_gap)
 
-  later = @after(series, time, max_gap)
-  earlier = @find(series, Span { start: time, end: time - max_gap }) else return later
+  later = @find_again(series, Span { start: time + tick, end: time + max_gap })
+  earlier = @find_again(series, Span { start: time, end: time - max_gap }) else return later
   if later is some(sample) and sample.time - time < time - earlier.time { later } else { earlier }
+}
+
+// The spans around one point and the next are almost the same, and may have any number of readings
+// that make no sample. So this skips what the last search with the same reach passed over.
+fn Timeline.find_again(edit self, id: SeriesId, span: Span) -> Sample? {
+  require id < @lineage.size
+  claim result == @history.first(@lineage[id].name, span)
+
+  key = (id, span.end - span.start)
+  known = @passed_over.get(key) else Span { start: span.start, end: span.start }
+  skipped = Span { start: span.clamp(known.start), end: span.clamp(known.end) }
+  sample = if skipped.start != skipped.end and skipped.is_backward() == span.is_backward() {
+    @find(id, Span { start: span.start, end: skipped.start })
+      else @find(id, Span { start: skipped.end, end: span.end })
+  } else {
+    @find(id, span)
+  }
+
+  @passed_over[key] = Span { start: span.start, end: sample?.time else span.end }
+  sample
 }
 
 fn Timeline.find(edit self, id: SeriesId, span: Span) -> Sample? {
