@@ -93,6 +93,19 @@ test "a technician settles a conflict by naming one of its values" {
   })
 }
 
+test "a withdrawal that names one value doesn't undo a ruling on another" {
+  with_server(() => {
+    net = network_with([10, 11])
+    expect send_ruling(net.tom, "temp", :good, 10).status() == 201
+    expect send_ruling(client("tia", :technician), "temp", :good, 11).status() == 201
+
+    expect send_ruling(net.tom, "temp", :withdrawn, each(10, 77)).status() == 409
+    expect flags_of(net.sam.get(temps)) == "good"
+    expect send_ruling(net.tom, "temp", :withdrawn, 11).status() == 201
+    expect flags_of(net.sam.get(temps)) == "bad"
+  })
+}
+
 test "a value that arrives after a ruling doesn't borrow its approval" {
   with_server(() => {
     net = network_with([31])
