@@ -66,6 +66,13 @@ fn rule(technician: Technician, request: Request, name: Name, new: NewRuling) ->
 
 // Fails if there's nothing that this ruling could be about.
 fn value_ruled_on(state: State, name: Str, new: NewRuling) -> Value? {
+  // A technician is never on record about a value other than the one that they named.
+  claim if succeeds and new.value is some(named) { result == named }
+  claim if succeeds and new.verdict is :withdrawn {
+    state.records().standing_ruling(name, new.series, new.time) is some(undone)
+      and result == undone.value
+  }
+
   claim if succeeds and new.verdict is not :withdrawn {
     state.sensors.get(name) is some(ruled)
       and state.current_recipe(ruled.sensor_type) is some((_, latest))
