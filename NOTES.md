@@ -24,6 +24,6 @@
 - Of two neighbor's points that are equally near, the earlier counts.
 - A neighbor is another sensor of the same type, and needn't name this one in return. A sensor's buoy and neighbor can change, but not its type. Sensors and types are never deleted.
 - A new version of a recipe keeps every channel and its unit. It may drop a derived value, whose rulings are still listed and apply again if it comes back. A derived value's name can't become a channel's. Saving an unchanged recipe adds no version.
-- A ruling is about one point that exists. If it sends a `value`, the point has to have that value.
+- A ruling is about one point that exists. If it sends a `value`, the point has to have that value. A withdrawal's `value` has to be that of the ruling that it withdraws.
 - Ruling a conflict `good` or `suspect` takes one of its values, which the point then has. Such a ruling also holds its value against a conflicting one that arrives later. A `bad` ruling chooses no value.
 - A ruling can make a point good though a check lacked data. That check still shows `not_enough_data`.

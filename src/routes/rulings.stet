@@ -87,6 +87,10 @@ fn value_ruled_on(state: State, name: Str, new: NewRuling) -> Value? {
   if new.verdict is :withdrawn {
     standing = state.standing_ruling(name, new.series, new.time)
       else fail error.conflict("that point has no ruling to withdraw")
+    if new.value is not none and new.value != standing.value {
+      fail error.conflict("that point's ruling is on another value")
+    }
+
     return standing.value
   }
 
