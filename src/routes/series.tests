@@ -68,6 +68,22 @@ test "paging through a period gives each of its points once, and ends" {
   })
 }
 
+test "a cursor from another period gives no point outside this one" {
+  with_server(() => {
+    net = network(temp_checked_by([season]))
+    _ = net.north.post("/sensors/a/readings", bunch("temp", [(0, 0), (10, 1), (20, 2), (30, 3)]))
+    for path in [temps, "/sensors/a/readings/temp"] {
+      query = "{path}?cursor={net.sam.get("{path}?limit=1").text_at("next")}"
+      later = net.sam.get("{query}&from={at_minute(30)}")
+      expect later.int_at("items.size") == 1 and later.json_at("items.0.value") == "3.000000"
+
+      earlier = net.sam.get("{query}&to={at_minute(5)}")
+      expect earlier.int_at("items.size") == 0 and earlier.json_at("next") == "null"
+      expect net.sam.get("{query}&from={at_minute(30)}&to={at_minute(20)}").status() == 400
+    }
+  })
+}
+
 test "a late reading changes the flags around it" {
   with_server(() => {
     net = network(temp_checked_by([flat]))
