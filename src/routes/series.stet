@@ -70,6 +70,10 @@ fn query_for(state: State, name: Str, series: Str, wanted: Wanted) -> (Int, Quer
   claim if succeeds { result.1.is_valid() and result.1.series() == series }
   claim if succeeds { is_for_sensor(result.1, state, name, result.0) }
   claim if succeeds { is_as_wanted(result.1, wanted, result.0) }
+
+  // Whatever the cursor is, nothing is served from outside the period that was asked for.
+  claim if succeeds and wanted.from is some(from) { from <= result.1.period.from }
+  claim if succeeds and wanted.to is some(to) { result.1.period.to <= to }
   claim if succeeds and wanted.version is none {
     state.sensors.get(name) is some(its) and state.current_recipe(its.sensor_type)?.0 == result.0
   }
