@@ -93,7 +93,7 @@ The proofs take the store library's word for how tables work, and are about requ
 - If a point is good, every check of it and of all that it's derived from had enough data and passed, except on a series whose point a technician ruled good.
 - A point's flag is the worst of its marks, so one that isn't good names what marked it. Its marks are exactly those in the table above.
 - Each check passes, fails or lacks data exactly as its table says, on the nearest samples within its gap.
-- A page has every point of the wanted quality from its `cursor`, or else `from`, up to its `next`, and no others. `next` always moves forward within the period, so paging ends.
+- A page has every point of the wanted quality from its `from` or its `cursor`, whichever is later, up to its `next`, and no others. `next` always moves forward within the period, so paging ends.
 - A page uses its sensor's neighbor, and the version of its recipe that was asked for, or else the latest.
 
 Those proofs stop at formulas. They use the code's own parser and arithmetic, so which names a formula's text has, and what it works out to, is only tested. So is the route's handler, which passes the request to the proved functions and sends what they return.

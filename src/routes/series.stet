@@ -78,7 +78,9 @@ fn query_for(state: State, name: Str, series: Str, wanted: Wanted) -> (Int, Quer
     state.sensors.get(name) is some(its) and state.current_recipe(its.sensor_type)?.0 == result.0
   }
 
-  period = wire.period(wanted.cursor else wanted.from, wanted.to)
+  var period = wire.period(wanted.from, wanted.to)
+  if wanted.cursor is some(cursor) { period.from = max(period.from, cursor) }
+
   sensor = error.found(state.sensors.get(name))
   (version, recipe) = sensor_types.find(state, sensor.sensor_type, wanted.version)
   lineage = error.found(recipe.lineage(series))
@@ -103,10 +105,11 @@ spec fn is_for_sensor(query: Query, state: State, name: Str, version: Int) -> Bo
 }
 
 spec fn is_as_wanted(query: Query, wanted: Wanted, version: Int) -> Bool {
+  from = wanted.from else all_time.from
   query.quality == wanted.quality
     and query.limit == wanted.limit
     and version == (wanted.version else version)
-    and query.period.from == (wanted.cursor else wanted.from else all_time.from)
+    and query.period.from == max(from, wanted.cursor else from)
     and query.period.to == (wanted.to else all_time.to)
 }
 
