@@ -10,6 +10,7 @@ import urllib.request
 ADMIN = "an-admin-token-for-this-script"
 MAX_VALUES = 10_000
 MAX_GAP = 31 * 86_400
+LONG_VALUE = 999_999_999_999.9999  # as many digits as a float keeps
 opener = urllib.request.build_opener(urllib.request.ProxyHandler({}))
 
 
@@ -114,6 +115,16 @@ def try_the_largest_recipe(keys):
     assert point["flag"] == "suspect" and len(point["marked_by"]) == 95 * 8 + 1
 
 
+def send_the_longest_bodies(keys):
+    seasons = [{"months": [month], "min": -LONG_VALUE, "max": LONG_VALUE} for month in range(1, 13)]
+    ranges = [{"name": f"r{i}", "rule": {"kind": "range", "seasons": seasons}} for i in range(16)]
+    rest = {"unit": "u", "checks": ranges}
+    call(keys["manager"], "PUT", "/types/ranges", {
+        "channels": [{"name": f"c{i}", **rest} for i in range(64)],
+        "derived": [{"name": f"d{i}", "formula": "c0", **rest} for i in range(32)],
+    }, 201)
+
+
 def main():
     server = start()
     try:
@@ -127,6 +138,7 @@ def main():
         server = start()
         read_the_year(keys)
         try_the_largest_recipe(keys)
+        send_the_longest_bodies(keys)
         server.terminate()
         assert server.wait(30) == 0, "the server didn't stop cleanly"
     finally:
