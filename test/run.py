@@ -21,9 +21,9 @@ def start():
     return server
 
 
-def call(key, method, path, body=None, status=200):
+def call(key, method, path, body=None, status=200, indent=None):
     headers = {"authorization": f"Bearer {key}", "content-type": "application/json"}
-    data = None if body is None else json.dumps(body).encode()
+    data = None if body is None else json.dumps(body, indent=indent).encode()
     request = urllib.request.Request(os.environ["URL"] + path, data, headers, method=method)
     began = time.monotonic()
     try:
@@ -116,13 +116,30 @@ def try_the_largest_recipe(keys):
 
 
 def send_the_longest_bodies(keys):
+    """Every list, name, text and number is as long as it may be, and the JSON is indented."""
+    def name(start):
+        return start.ljust(64, "_")
+
     seasons = [{"months": [month], "min": -LONG_VALUE, "max": LONG_VALUE} for month in range(1, 13)]
-    ranges = [{"name": f"r{i}", "rule": {"kind": "range", "seasons": seasons}} for i in range(16)]
-    rest = {"unit": "u", "checks": ranges}
-    call(keys["manager"], "PUT", "/types/ranges", {
-        "channels": [{"name": f"c{i}", **rest} for i in range(64)],
-        "derived": [{"name": f"d{i}", "formula": "c0", **rest} for i in range(32)],
-    }, 201)
+    rule = {"kind": "range", "seasons": seasons}
+    ranges = [{"name": name(f"r{i}"), "flag": "suspect", "rule": rule} for i in range(16)]
+    rest = {"unit": "u" * 64, "checks": ranges}
+    sensor, channel = name("long"), name("c0")
+    call(keys["manager"], "PUT", f"/types/{sensor}", {
+        "channels": [{"name": name(f"c{i}"), **rest} for i in range(64)],
+        "derived": [
+            {"name": name(f"d{i}"), "formula": channel.ljust(1000), **rest} for i in range(32)
+        ],
+    }, 201, indent=2)
+    call(keys["manager"], "PUT", f"/sensors/{sensor}", {"type": sensor, "buoy": "buoy"}, 201)
+
+    scans = [
+        {"time": stamp(i).replace("Z", ".000000+00:00"), "values": {channel: -LONG_VALUE}}
+        for i in range(MAX_VALUES)
+    ]
+    call(keys["buoy"], "POST", f"/sensors/{sensor}/readings", {"readings": scans}, indent=2)
+    ruling = {"series": channel, "time": stamp(0), "verdict": "suspect", "reason": "é" * 1000}
+    call(keys["technician"], "POST", f"/sensors/{sensor}/rulings", ruling, 201, indent=2)
 
 
 def main():
