@@ -9,9 +9,15 @@ import ../recipes { Mistake, Recipe }
 import ../state { State, database }
 import ./wire { Listing, Paging }
 
+// The longest recipe takes about 1.5 MB, and three times that if its JSON is indented.
+const max_recipe_bytes = 8 << 20
+
 pub fn add_routes(edit router: http.Router<Text>) {
   // allow(mass-assignment): a manager writes the whole recipe.
-  router.with(http.Options { max_body: 1 << 20 }, group => group.write("PUT /types/:name", define))
+  router.with(
+    http.Options { max_body: max_recipe_bytes },
+    group => group.write("PUT /types/:name", define),
+  )
   router.read("GET /types/:name", show)
   router.read("GET /types", list)
 }
