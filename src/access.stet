@@ -19,6 +19,11 @@ pub Role is Json
 // The role is part of a caller's id, so that a buoy and a person may have the same name.
 pub fn Role.caller_id(self, holder: Str) -> Text { "{@name}:{holder}" }
 
+// The rule that a buoy posts only for its own sensors compares these ids.
+pub proof fn buoys_have_their_own_ids(one: Str, other: Str) {
+  claim (Role.buoy.caller_id(one) == Role.buoy.caller_id(other)) == (one == other)
+}
+
 fn permit(caller: SignedIn<Text>, roles: [Role]) {
   if not roles.any(role => role.code == caller.role) {
     fail error.forbidden("your role may not do that", code: "wrong_role")

@@ -13,6 +13,9 @@ pub table Flag | doubt: Int {
 
 pub Flag is Json
 
+// The claims about flags all compare them by `doubt`.
+claim Flag.good.doubt < Flag.unchecked.doubt < Flag.suspect.doubt < Flag.bad.doubt
+
 pub fn Flag.is_as_good_as(self, other: Flag) -> Bool { @doubt <= other.doubt }
 
 fn worst(flags: [Flag]) -> Flag {
@@ -31,6 +34,9 @@ pub table Verdict | flag: Flag? {
 }
 
 pub Verdict is Json
+
+// The claims about rulings all go by `flag`, which is the one that the technician said.
+claim every verdict: Verdict { (verdict.flag?.name else "withdrawn") == verdict.name }
 
 // `value` is the one that the technician ruled on.
 pub data Ruling { verdict: Verdict, value: Value?, reason: Text, technician: Text, made_at: Moment }

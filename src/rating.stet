@@ -79,8 +79,10 @@ pub fn page(state: State, query: Query, max_work: Int = work_per_page) -> Page {
     }
   }
 
-  // Paging moves forward within the period, so it ends.
+  // Paging moves forward within the period, and only to the time of one of the sensor's readings.
+  // So each page after the first starts at a different reading.
   claim if result.next is some(time) { query.period.from < time < query.period.to }
+  claim if result.next is some(time) { query.expected(state).own.has_reading_at(time) }
   claim result.points.size <= max(query.limit, 1)
 
   if query.period.to <= query.period.from { return Page { points: [], next: none } }
@@ -97,6 +99,7 @@ pub fn page(state: State, query: Query, max_work: Int = work_per_page) -> Page {
     invariant identical(rater.expected(), query.expected(state))
       and identical(rater.lineage, query.lineage)
     invariant if next is some(ahead) { query.period.from <= ahead < query.period.to }
+    invariant if next is some(ahead) { query.expected(state).own.has_reading_at(ahead) }
 
     invariant every done: Moment {
       if query.period.from <= done < (next else query.period.to) and query.wants(state, done) {

@@ -14,11 +14,13 @@ pub type Instant = Moment
 // It includes `from`, but not `to`.
 pub data Period { from: Moment, to: Moment }
 
-// Every Instant is in this.
 pub const all_time = Period {
   from: Moment.from_ms(time.min_millis),
   to: Moment.from_ms(time.max_millis + 1),
 }
+
+// So a request that gives no period misses no reading.
+claim every at: Instant { all_time.from <= at < all_time.to }
 
 // The times from `start` through `end`, in that order. `end` may be the earlier.
 pub data Span { start: Moment, end: Moment }

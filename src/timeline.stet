@@ -59,6 +59,7 @@ pub fn Timeline.new(state: State, sensor: Str, recipe: Recipe, lineage: [Series]
 // long way without coinciding.
 pub fn Timeline.next_time(edit self, start: Moment, end: Moment) -> Moment? {
   claim if result is some(time) { start <= time <= end }
+  claim if result is some(time) and not @lineage.is_empty() { @history.has_reading_at(time) }
   claim every time: Moment {
     if start <= time <= end and @history.has_points(@lineage, time) {
       result is some(first) and first <= time
@@ -71,6 +72,8 @@ pub fn Timeline.next_time(edit self, start: Moment, end: Moment) -> Moment? {
     invariant every time: Moment {
       if start <= time <= end and @history.has_points(@lineage, time) { reached <= time }
     }
+
+    invariant series == 0 or @history.has_reading_at(reached)
 
     if @lineage[series].formula is none {
       reached = try @find(series, Span { start: reached, end })?.time
