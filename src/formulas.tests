@@ -1,3 +1,5 @@
+import random
+
 fn worth(text: Str, values: [Value] = []) -> Value? { parse(text).evaluate(values) }
 
 test "operators bind as they do on paper" {
@@ -45,4 +47,63 @@ type Piece = Int where 0 <= it < 15
 test "no formula panics, whatever its inputs are" (chosen: List<Piece>, value: Value) {
   formula = parse(chosen.map(piece => pieces[piece]).join("")) catch _ { return }
   _ = formula.evaluate(List.filled(formula.inputs.size, value))
+}
+
+// A formula's text, the names in it, and what it's worth. `binding` is 0 for a sum, 1 for a
+// product, 2 for a negation, 3 for a power and 4 for an operand.
+data Written { text: Text, binding: Int, names: List<Text> = [], worth: F64? }
+
+// Some are the start of another, or of a number's exponent, or are also a function's name.
+const worth_by_name: Map<Text, Value> =
+  Map.of_pairs([("e", 2), ("e1", -3), ("min", 0), ("t_2", 0.5)])
+
+fn Written.within(self, binding: Int) -> Text {
+  if @binding < binding { "({@text})" } else { @text }
+}
+
+fn Written.rounded(self) -> Value? { Value.of(try Number.from_float(try @worth, :half_even)) }
+
+fn finite(number: F64) -> F64? {
+  if number.is_finite() { number } else { none }
+}
+
+// It has only the parentheses that it would need on paper.
+fn random_formula(edit rng: random.Rng, depth: Int) -> Written {
+  if depth == 0 {
+    if rng.below(3) == 0 { return Written { text: "15e-1", binding: 4, worth: 1.5 } }
+    name = worth_by_name.keys()[rng.below(worth_by_name.size)]
+    return Written { text: name, binding: 4, names: [name], worth: F64(worth_by_name[name]) }
+  }
+
+  left = random_formula(edit rng, rng.below(depth))
+  if rng.below(6) == 0 {
+    return Written { ..left, text: "-{left.within(2)}", binding: 2, worth: left.worth.map(x => -x) }
+  }
+
+  right = random_formula(edit rng, rng.below(depth))
+  (x, y) = (left.worth else 0.0, right.worth else 0.0)
+  forms: List<(Text, Int, F64)> = [
+    ("{left.text}+{right.within(1)}", 0, x + y),
+    ("{left.text} - {right.within(1)}", 0, x - y),
+    ("{left.within(1)} * {right.within(2)}", 1, x * y),
+    ("{left.within(1)}/{right.within(2)}", 1, x / y),
+    ("{left.within(4)}^{right.within(2)}", 3, x.pow(y)),
+    ("min({left.text}, {right.text})", 4, min(x, y)),
+  ]
+
+  (text, binding, answer) = forms[rng.below(forms.size)]
+  is_known = left.worth is not none and right.worth is not none
+  names = left.names + right.names
+  Written { text, binding, names, worth: if is_known { finite(answer) } else { none } }
+}
+
+// A name that the parser missed would be an input whose flag isn't passed on.
+test "a formula has just the inputs that its text names, and is worth what it is on paper" (
+  seed: u32,
+) {
+  var rng = random.new(seed)
+  written = random_formula(edit rng, 6)
+  formula = parse(written.text)
+  expect formula.inputs == Set.of(written.names).keys()
+  expect formula.evaluate(formula.inputs.map(name => worth_by_name[name])) == written.rounded()
 }
