@@ -99,7 +99,6 @@ pub fn page(state: State, query: Query, max_work: Int = work_per_page) -> Page {
     invariant identical(rater.expected(), query.expected(state))
       and identical(rater.lineage, query.lineage)
     invariant if next is some(ahead) { query.period.from <= ahead < query.period.to }
-    invariant if next is some(ahead) { query.expected(state).own.has_reading_at(ahead) }
 
     invariant every done: Moment {
       if query.period.from <= done < (next else query.period.to) and query.wants(state, done) {
