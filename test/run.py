@@ -142,6 +142,12 @@ def send_the_longest_bodies(keys):
     call(keys["technician"], "POST", f"/sensors/{sensor}/rulings", ruling, 201, indent=2)
 
 
+def send_a_recipe_that_is_slow_to_read(keys):
+    rule = {"kind": "range", "seasons": [{"months": [1] * 2_700_000, "min": 0, "max": 1}]}
+    channel = {"name": "temp", "unit": "C", "checks": [{"name": "season", "rule": rule}]}
+    call(keys["manager"], "PUT", "/types/slow", {"channels": [channel]}, 400)
+
+
 def main():
     server = start()
     try:
@@ -156,6 +162,7 @@ def main():
         read_the_year(keys)
         try_the_largest_recipe(keys)
         send_the_longest_bodies(keys)
+        send_a_recipe_that_is_slow_to_read(keys)
         server.terminate()
         assert server.wait(30) == 0, "the server didn't stop cleanly"
     finally:

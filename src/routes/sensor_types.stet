@@ -15,7 +15,7 @@ const max_recipe_bytes = 8 << 20
 pub fn add_routes(edit router: http.Router<Text>) {
   // allow(mass-assignment): a manager writes the whole recipe.
   router.with(
-    http.Options { max_body: max_recipe_bytes },
+    http.Options { max_body: max_recipe_bytes, cpu: 5s },
     group => group.write("PUT /types/:name", define),
   )
   router.read("GET /types/:name", show)
