@@ -1,10 +1,12 @@
 # Notes
 
 ## Open questions
-- **Should a reading that's flagged or ruled bad still be evidence for other points?** Today it is: checks compare values and ignore their flags. So a broken neighbor marks a healthy sensor until a manager picks another neighbor.
-- **Should a ruling on a derived value lapse when that value changes,** as under a new formula? Today it stands, since the spec says that a recipe never alters a ruling. It shows the value that it was made on.
+- **Should a reading that's flagged or ruled bad still be evidence for other points?** Today it is: checks compare values and ignore their flags. So a broken neighbor marks a healthy sensor until a manager picks another neighbor, and a point can be `good` for agreeing with a reading that a technician ruled bad. The alternative is that such a check doesn't have enough data.
+- **Should a ruling on a derived value lapse when that value changes,** as under a new formula? Today it stands, since the spec says that a recipe never alters a ruling. It shows the value that it was made on. It also stands when a technician settles an input's conflict another way, so a `good` ruling made on 20 can serve 198 as `good`, though 198 fails its range check. The alternative is to keep the ruling on record, and apply it only while the point has the value that was ruled on.
 - **Should a new recipe or neighbor apply only from some date?** Today both apply to the whole history. `?version=` rates by an older recipe, with today's readings, rulings and neighbor.
 - **Is a second value for the same time a correction?** Today it's a conflict, because letting the first or the last win would make flags depend on the order of arrival.
+- **Should there be a limit on what one buoy posts, and a way to set its readings aside in bulk?** Today there's neither. A faulty or stolen buoy can fill the disk, or turn its whole history into conflicts that technicians have to settle one by one. And a check on a derived value goes through every reading within its gap until the inputs coincide. Some three million that don't, on the sensor or its neighbor, make that page time out until a manager changes the check or the neighbor. The alternatives are a quota, or a limit on how many readings a check looks through before it has not enough data.
+- **Should a sensor's old buoy still post its late readings after the sensor has moved?** Today it gets 403, and the buoy that the sensor is on now may post for any time. The alternative is to record when each move happened, and go by the reading's time.
 
 ## Rules that must always hold
 1. My flags come out the same whatever order, and in whatever bunches, the readings arrived.
@@ -17,7 +19,7 @@
 
 ## Other rules
 - A value has at most 6 decimal places and lies within ±10^12. Any other refuses its bunch, since rounding would alter a raw reading. So does a null or an unknown channel. A buoy leaves out a channel that it has no value for.
-- Times are kept to the microsecond, in the years 0 to 9999. No reading is refused for being late or in the future.
+- Times are kept to the microsecond, in the years 0 to 9999. Further digits are dropped, and a leap second counts as the second after it, so two such readings can conflict. No reading is refused for being late or in the future.
 - A derived value has a point only where all its inputs have one at exactly the same time. Its formula runs in floating point, and the result is rounded to 6 places.
 - A check that needs a point with no value doesn't have enough data. It doesn't skip to the next point.
 - A stuck check looks only backward, so it doesn't fail the first `count - 1` values of a flat run.

@@ -93,10 +93,10 @@ The proofs take the store library's word for how tables work, and are about requ
 - If a point is good, every check of it and of all that it's derived from had enough data and passed, except on a series whose point a technician ruled good.
 - A point's flag is the worst of its marks, so one that isn't good names what marked it. Its marks are exactly those in the table above.
 - Each check passes, fails or lacks data exactly as its table says, on the nearest samples within its gap.
-- A page has every point of the wanted quality from its `from` or its `cursor`, whichever is later, up to its `next`, and no others. `next` always moves forward within the period, so paging ends.
+- A page has every point of the wanted quality from its `from` or its `cursor`, whichever is later, up to its `next`, and no others. They're in order, each once, and at most `limit`. `next` always moves forward within the period, to the time of one of the sensor's readings, so paging ends.
 - A page uses its sensor's neighbor, and the version of its recipe that was asked for, or else the latest.
 
-Those proofs stop at formulas. They use the code's own parser and arithmetic, so which names a formula's text has, and what it works out to, is only tested. So is the route's handler, which passes the request to the proved functions and sends what they return.
+Those proofs stop at formulas. They use the code's own parser and arithmetic, so which names a formula's text has, and what it works out to, is only tested, on generated formulas. So is the route's handler, which passes the request to the proved functions and sends what they return.
 
 **Proved of every route that writes:**
 - None changes or removes a raw reading, a ruling or a recipe's version, or changes a sensor's type.
@@ -106,9 +106,9 @@ Those proofs stop at formulas. They use the code's own parser and arithmetic, so
 
 **Proved of the functions that those routes call,** where it's only tested that they call them:
 - A bunch becomes just the readings that were sent, and saving them adds those and no others.
-- A new ruling becomes its point's latest, and changes no other point's. Unless it's a withdrawal, it's about a point that exists, and records that point's value or the reading that the technician named.
+- A new ruling becomes its point's latest, and changes no other point's. It records any value that the technician named. A withdrawal undoes a standing ruling, and records that ruling's value. Any other is about a point that exists, and records that point's value or one of its readings.
 - In a recipe that passes validation, each formula parses and uses only the names before its own.
 
 **Checked on every change:** each kind of data is written only by its own role, and not with a key that has been revoked.
 
-**Only tested:** formulas; JSON, including a point's `checks` and `ruling`; the rest of what's refused, and that valid requests are accepted; the other lists and their paging; who may read; that keys stay off the disk and out of the log; that a buoy can't tell what another has posted; and what survives crashes, disk faults and races. Ratings and marks are also compared with a plain model (src/model.tests), on shuffled readings and varied checks. test/run.py gives the built server a year of readings, and the largest recipe and bunch.
+**Only tested:** formulas; JSON, including a point's `checks` and `ruling`; the rest of what's refused, and that valid requests are accepted; the other lists and their paging; that the work of fetching a series grows only with its readings; who may read; that keys stay off the disk and out of the log; that a buoy can't tell what another has posted; and what survives crashes, disk faults and races. Ratings and marks are also compared with a plain model (src/model.tests), on shuffled readings and varied checks. test/run.py gives the built server a year of readings, the recipe that's costliest to rate, and the longest recipe, bunch and ruling.
