@@ -111,4 +111,4 @@ Those proofs stop at formulas. They use the code's own parser and arithmetic, so
 
 **Checked on every change:** each kind of data is written only by its own role, and not with a key that has been revoked.
 
-**Only tested:** formulas; JSON, including a point's `checks` and `ruling`; the rest of what's refused, and that valid requests are accepted; the other lists and their paging; that the work of fetching a series grows only with its readings; who may read; that keys stay off the disk and out of the log; that a buoy can't tell what another has posted; and what survives crashes, disk faults and races. Ratings and marks are also compared with a plain model (src/model.tests), on shuffled readings and varied checks. test/run.py gives the built server a year of readings, the recipe that's costliest to rate, and the longest recipe, bunch and ruling.
+**Only tested:** formulas; JSON, including a point's `checks` and `ruling`; the rest of what's refused, and that valid requests are accepted; the other lists and their paging; that the number of pages in a series grows only with the readings; who may read; that keys stay off the disk and out of the log; that a buoy can't tell what another has posted; and what survives crashes, disk faults and races. Ratings and marks are also compared with a plain model (src/model.tests), on shuffled readings and varied checks. test/run.py gives the built server a year of readings, the recipe that's costliest to rate, and the longest recipe, bunch and ruling.

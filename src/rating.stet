@@ -60,9 +60,9 @@ const work_per_page = 1_000_000
 // This covers the mark that a check may add to the reply.
 const work_per_check = 20
 
-// A page ends early once it has taken `max_work`, so that neither a costly recipe nor a long
-// stretch with no wanted points can overrun a request's time. Its costliest point isn't counted.
-// That one fills the timelines for the rest, and the next page would have to fill them again.
+// A page ends early once it has taken `max_work`, as with a costly recipe or a long stretch with no
+// wanted points. Its costliest point isn't counted, since that one fills the timelines for the
+// rest, and the next page would have to fill them again. Nothing limits the work of one point.
 pub fn page(state: State, query: Query, max_work: Int = work_per_page) -> Page {
   proved require query.is_valid()
   claim every point in result.points { point.flag.doubt <= query.quality.doubt }

@@ -189,7 +189,6 @@ fn random_cadences(edit rng: random.Rng, minutes: Int) -> List<Reading> {
   readings
 }
 
-// Every page but the last takes at least `max_work`, so a count of pages bounds the work.
 test "the pages that a series takes grow with the readings, however far its checks look" (
   seed: u32,
 ) {
