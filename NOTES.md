@@ -3,10 +3,6 @@
 ## Open questions
 - **Should a reading that's flagged or ruled bad still be evidence for other points?** Today it is: checks compare values and ignore their flags. So a broken neighbor marks a healthy sensor until a manager picks another neighbor, and a point can be `good` for agreeing with a reading that a technician ruled bad. The alternative is that such a check doesn't have enough data.
 - **Should a ruling on a derived value lapse when that value changes,** as under a new formula? Today it stands, since the spec says that a recipe never alters a ruling. It shows the value that it was made on. It also stands when a technician settles an input's conflict another way, so a `good` ruling made on 20 can serve 198 as `good`, though 198 fails its range check. The alternative is to keep the ruling on record, and apply it only while the point has the value that was ruled on.
-- **Should a new recipe or neighbor apply only from some date?** Today both apply to the whole history. `?version=` rates by an older recipe, with today's readings, rulings and neighbor.
-- **Is a second value for the same time a correction?** Today it's a conflict, because letting the first or the last win would make flags depend on the order of arrival.
-- **Should there be a limit on what one buoy posts, and a way to set its readings aside in bulk?** Today there's neither. A faulty or stolen buoy can fill the disk, or turn its whole history into conflicts that technicians have to settle one by one. And a check on a derived value goes through every reading within its gap until the inputs coincide. Some three million that don't, on the sensor or its neighbor, make that page time out until a manager changes the check or the neighbor. The alternatives are a quota, or a limit on how many readings a check looks through before it has not enough data.
-- **Should a sensor's old buoy still post its late readings after the sensor has moved?** Today it gets 403, and the buoy that the sensor is on now may post for any time. The alternative is to record when each move happened, and go by the reading's time.
 
 ## Rules that must always hold
 1. My flags come out the same whatever order, and in whatever bunches, the readings arrived.
@@ -29,3 +25,8 @@
 - A ruling is about one point that exists. If it sends a `value`, the point has to have that value. A withdrawal's `value` has to be that of the ruling that it withdraws.
 - Ruling a conflict `good` or `suspect` takes one of its values, which the point then has. Such a ruling also holds its value against a conflicting one that arrives later. A `bad` ruling chooses no value.
 - A ruling can make a point good though a check lacked data. That check still shows `not_enough_data`.
+- A new recipe or neighbor applies to the whole history. `?version=` rates by an older recipe, with today's readings, rulings and neighbor.
+- A second value for one time is a conflict, and never a correction, because letting the first or the last win would make flags depend on the order of arrival.
+- Only a sensor's present buoy posts for it, and may do so for any time. Its old buoy gets 403, even for readings from before the move.
+- A buoy has no quota, and its readings are ruled on one by one. A check looks through its whole gap, however many readings that holds, on the sensor or its neighbor.
+- A new version is compared with every earlier one, so a type with hundreds of versions near the size limit may be refused another, with 422.

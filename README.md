@@ -83,6 +83,14 @@ From best to worst they're `good`, `unchecked`, `suspect` and `bad`. Each point 
 | `undefined`: a formula has no answer in range, or an input has no value | `bad`, with a null value |
 | `ruling`, in place of the marks of that series' own checks | The technician's |
 
+## Limits
+
+- A new recipe or neighbor applies to the whole history.
+- A second value for one time is a conflict, and never a correction.
+- Only a sensor's present buoy posts for it. If an instrument moves while its old buoy still has readings to send, register it as a new sensor.
+- A buoy has no quota, and a check looks through its whole gap. Millions of readings within one gap can time a page out. An admin stops a runaway buoy by revoking its key.
+- A type with hundreds of versions near the size limit may be refused another.
+
 ## What's proved, and what's tested
 
 The proofs take the store library's word for how tables work, and are about requests that finish. They don't rule out a panic or a timeout.
