@@ -1,5 +1,6 @@
 import tasks
 import server/scenarios { Reply, TestClient, power_loss, start }
+import ../flags { Mark }
 import ../scenes { Network, at_minute, bunch, client, flags_of, network, with_server }
 
 with scenarios
@@ -145,5 +146,84 @@ test "when two technicians rule at once, both rulings are kept and the later sta
     history = net.sam.get("/sensors/a/rulings")
     expect history.int_at("items.size") == 2
     expect flags_of(net.sam.get(temps)) == history.text_at("items.1.verdict")
+  })
+}
+
+// x has a range of 0 to 100, and d one of 0 to `d_max`. A value outside either is bad.
+fn with_d(formula: Str, d_max: Int = 15) -> Text {
+  range = `{"name":"range","flag":"bad","rule":{"kind":"range","seasons":[{"months":[1,2,3,4,5,6,7,8,9,10,11,12],"min":0,"max":MAX}]}}`
+  `{"channels":[{"name":"x","unit":"","checks":[X_RANGE]}],"derived":[{"name":"d","unit":"","formula":"FORMULA","checks":[D_RANGE]}]}`
+    .replace("X_RANGE", range.replace("MAX", "100"))
+    .replace("D_RANGE", range.replace("MAX", "{d_max}"))
+    .replace("FORMULA", formula)
+}
+
+// d is 20, and so fails its range.
+fn network_with_d() -> Network {
+  net = network(with_d("x * 2"))
+  _ = net.north.post("/sensors/a/readings", bunch("x", [(0, 10)]))
+  expect first_point(net, "d") == "20 bad: d failed bad"
+  net
+}
+
+// The value and flag of sensor a's first point, and then each mark's series, cause and flag.
+fn first_point(net: Network, series: Str) -> Text {
+  reply = net.sam.get("/sensors/a/series/{series}")
+  value = reply.json_at("items.0.value").without_trailing_zeros()
+  marks = json.decode<List<Mark>>(reply.json_at("items.0.marked_by"))
+    .map(mark => "{mark.series} {mark.cause.name} {mark.flag.name}")
+  rated = "{value} {reply.text_at("items.0.flag")}"
+  if marks.is_empty() { rated } else { "{rated}: {marks.sorted().join(", ")}" }
+}
+
+test "a good ruling doesn't vouch for the value that an input's settled conflict gives" {
+  with_server(() => {
+    net = network_with_d()
+    _ = send_ruling(net.tom, "d", :good)
+    expect first_point(net, "d") == "20 good: d ruling good"
+
+    _ = net.north.post("/sensors/a/readings", bunch("x", [(0, 99)]))
+    _ = send_ruling(net.tom, "x", :good, 99)
+    expect first_point(net, "d") == "198 bad: d failed bad, x ruling good"
+    expect net.sam.get("/sensors/a/series/d").json_at("items.0.ruling.value") == "20.000000"
+
+    _ = send_ruling(net.tom, "x", :good, 10)
+    expect first_point(net, "d") == "20 good: d ruling good, x ruling good"
+  })
+}
+
+test "a good ruling counts under just the versions that give the value it was made on" {
+  with_server(() => {
+    net = network_with_d()
+    _ = send_ruling(net.tom, "d", :good)
+    history = net.sam.get("/sensors/a/rulings").body
+    for (version, point) in [
+      (with_d("x * 2", d_max: 12), "20 good: d ruling good"),
+      (with_d("x * 1000"), "10000 bad: d failed bad"),
+      (with_d("x"), "10 good"),
+    ] {
+      expect net.mia.put("/types/ctd", version).status() == 200
+      expect first_point(net, "d") == point
+      expect first_point(net, "d?version=1") == "20 good: d ruling good"
+      expect net.sam.get("/sensors/a/rulings").body == history
+    }
+  })
+}
+
+test "a suspect or bad ruling on another value marks a point beside its checks" {
+  with_server(() => {
+    net = network_with_d()
+    _ = send_ruling(net.tom, "d", :suspect)
+    expect first_point(net, "d") == "20 suspect: d ruling suspect"
+    _ = net.mia.put("/types/ctd", with_d("x * 1000"))
+    expect first_point(net, "d") == "10000 bad: d failed bad, d ruling suspect"
+    _ = net.mia.put("/types/ctd", with_d("x"))
+    expect first_point(net, "d") == "10 suspect: d ruling suspect"
+
+    _ = send_ruling(net.tom, "d", :bad)
+    _ = net.mia.put("/types/ctd", with_d("x + 1"))
+    expect first_point(net, "d") == "11 bad: d ruling bad"
+    expect send_ruling(net.tom, "d", :withdrawn).json_at("value") == "10.000000"
+    expect first_point(net, "d") == "11 good"
   })
 }
