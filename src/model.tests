@@ -119,12 +119,18 @@ pub fn World.passes(self, series: Str, step: Int, check: Str) -> Bool? {
   }
 }
 
-fn World.own_flag(self, series: Str, step: Int) -> Int {
-  if @value("a", series, step) is none { return 3 }
-  if @last_ruling("a", series, step)?.flag is some(flag) { return flag }
+fn World.checked_flag(self, series: Str, step: Int) -> Int {
   if @passes(series, step, "range") == false { return 3 }
   others = ["spike", "stuck", "neighbor"].map(check => @passes(series, step, check))
   if others.has(false) { 2 } else if others.has(none) { 1 } else { 0 }
+}
+
+fn World.own_flag(self, series: Str, step: Int) -> Int {
+  value = @value("a", series, step) else return 3
+  checked = @checked_flag(series, step)
+  ruling = @last_ruling("a", series, step) else return checked
+  ruled = ruling.flag else return checked
+  if ruling.value == value { ruled } else { max(ruled, checked) }
 }
 
 pub fn World.flag(self, series: Str, step: Int) -> Int {
@@ -135,11 +141,17 @@ pub fn World.flag(self, series: Str, step: Int) -> Int {
 
 // Each mark is its series, its cause and any check's name.
 fn World.own_marks(self, series: Str, step: Int) -> List<Text> {
-  if @value("a", series, step) is none {
-    return [if series is "x" | "y" { "{series} conflict" } else { "{series} undefined" }]
-  }
+  value = @value("a", series, step)
+    else return [if series is "x" | "y" { "{series} conflict" } else { "{series} undefined" }]
 
-  if @last_ruling("a", series, step)?.flag is not none { return ["{series} ruling"] }
+  checked = @checked_marks(series, step)
+  ruling = @last_ruling("a", series, step) else return checked
+  ruled = ruling.flag else return checked
+  if ruling.value == value { return ["{series} ruling"] }
+  if ruled == 0 { checked } else { checked + ["{series} ruling"] }
+}
+
+fn World.checked_marks(self, series: Str, step: Int) -> List<Text> {
   ["range", "spike", "stuck", "neighbor"].filter_map(check => match @passes(series, step, check) {
     none => some("{series} not_enough_data {check}")
     some(false) => some("{series} failed {check}")

@@ -82,7 +82,7 @@ pub proof fn marks_explain_the_flag(rules: Expected, series: Text, point: Point)
 }
 
 // If a point is good, each check of it and of all that it's derived from had enough data and found
-// nothing wrong, unless a technician ruled that series' point good.
+// nothing wrong, unless a technician ruled good the very value that that series has.
 pub proof fn good_means_checked(
   rules: Expected,
   series: Text,
@@ -94,9 +94,37 @@ pub proof fn good_means_checked(
   require rules.own.recipe.draws_on(series, source), rules.own.recipe.checks_of(source).has(check)
 
   spec evidence = rules.evidence(check.rule, source, point.time)
-  claim rules.own.records.latest_ruling(rules.own.sensor, source, point.time)?.verdict
-      is some(:good)
-    or (rules.own.value(source, point.time) is some(value)
-      and check.rule.has_enough_data(point.time, evidence)
-      and not check.rule.is_broken(point.time, value, evidence))
+  spec latest = rules.own.records.latest_ruling(rules.own.sensor, source, point.time)
+  claim rules.own.value(source, point.time) is some(value)
+    and ((latest is some(ruling) and ruling.verdict is :good and ruling.value == value)
+      or (check.rule.has_enough_data(point.time, evidence)
+        and not check.rule.is_broken(point.time, value, evidence)))
+}
+
+// A ruling on another value takes no mark away, and leaves no point better than it would be without
+// that ruling.
+pub proof fn ruling_excuses_no_other_value(
+  rules: Expected,
+  series: Text,
+  point: Point,
+  source: Text,
+) {
+  require rules.has(series, point), rules.own.recipe.draws_on(series, source)
+  require rules.own.records.standing_ruling(rules.own.sensor, source, point.time) is some(ruling)
+    and ruling.value != rules.own.value(source, point.time)
+
+  spec unruled = flags.Facts { ..rules.facts(source, point.time), ruling: none }
+  claim point.flag.doubt >= unruled.flag().doubt
+  claim every mark: Mark {
+    if unruled.call_for(mark) { point.marks.has(mark) }
+  }
+}
+
+// Whatever the recipe, a point is no better than a standing ruling on it or on one of its sources.
+pub proof fn never_better_than_ruled(rules: Expected, series: Text, point: Point, source: Text) {
+  require rules.has(series, point), rules.own.recipe.draws_on(series, source)
+
+  spec verdict = rules.own.records.latest_ruling(rules.own.sensor, source, point.time)?.verdict
+  claim if verdict is some(:suspect) { point.flag is :suspect | :bad }
+  claim if verdict is some(:bad) { point.flag is :bad }
 }

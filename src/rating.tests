@@ -43,9 +43,10 @@ fn random_world(edit rng: random.Rng) -> World {
   }
 
   for _ in 0..rng.below(20) {
-    Posted { sensor, channel, step, value } = copy (rng.choice(world.posted) else break)
+    Posted { sensor, channel, step, value: sent } = copy (rng.choice(world.posted) else break)
     series: Str = [channel[..], channel[..], "sum", "twice"][rng.below(4)]
     flag = [some(0), some(0), some(2), some(3), none][rng.below(5)]
+    value = if rng.below(2) == 0 { sent } else { world.value(sensor, series, step) else sent }
     world.ruled.push(Ruled { sensor, series, step, flag, value })
   }
 
