@@ -2,7 +2,6 @@
 
 ## Open questions
 - **Should a reading that's flagged or ruled bad still be evidence for other points?** Today it is: checks compare values and ignore their flags. So a broken neighbor marks a healthy sensor until a manager picks another neighbor, and a point can be `good` for agreeing with a reading that a technician ruled bad. The alternative is that such a check doesn't have enough data.
-- **Should a ruling on a derived value lapse when that value changes,** as under a new formula? Today it stands, since the spec says that a recipe never alters a ruling. It shows the value that it was made on. It also stands when a technician settles an input's conflict another way, so a `good` ruling made on 20 can serve 198 as `good`, though 198 fails its range check. The alternative is to keep the ruling on record, and apply it only while the point has the value that was ruled on.
 
 ## Rules that must always hold
 1. My flags come out the same whatever order, and in whatever bunches, the readings arrived.
@@ -12,6 +11,8 @@
 5. A technician's ruling is never changed or lost, and stands until a technician replaces it.
 6. I get just the points of the quality that I asked for, and each that isn't good says what marked it.
 7. Only data managers define recipes, only technicians rule, and a buoy posts only for its own sensors.
+8. A ruling made on one value never makes another value's own flag better than its checks would.
+9. A point that stands ruled suspect or bad is never served as better than that, whatever happens to the recipe.
 
 ## Other rules
 - A value has at most 6 decimal places and lies within ±10^12. Any other refuses its bunch, since rounding would alter a raw reading. So does a null or an unknown channel. A buoy leaves out a channel that it has no value for.

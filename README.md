@@ -81,7 +81,9 @@ From best to worst they're `good`, `unchecked`, `suspect` and `bad`. Each point 
 | `not_enough_data`, or `no_checks` for a channel that has none | `unchecked` |
 | `conflict`: the buoy sent different values for one time | `bad`, with a null value |
 | `undefined`: a formula has no answer in range, or an input has no value | `bad`, with a null value |
-| `ruling`, in place of the marks of that series' own checks | The technician's |
+| `ruling` | The technician's |
+
+A ruling's mark takes the place of the marks of that series' own checks only while the point has exactly the value that was ruled on, under the version that's being read. While it has another value, its checks mark it as usual. A `good` ruling then adds no mark, and a `suspect` or `bad` one adds its mark beside theirs. Either way the ruling is shown with the point, and can be replaced or withdrawn. A point with no value gets no mark from its own ruling or checks.
 
 ## Limits
 
@@ -95,11 +97,13 @@ From best to worst they're `good`, `unchecked`, `suspect` and `bad`. Each point 
 
 The proofs take the store library's word for how tables work, and are about requests that finish. They don't rule out a panic or a timeout.
 
-**Proved of every series that's served.** src/records.stet, src/history.stet and src/expected.stet define what each point should be, from the stored readings and rulings and the recipe. The code is proved to give just that, from its searches of the store and its cache up to the reply's times, values, flags and marks. src/promises.stet draws the first four of these from that:
+**Proved of every series that's served.** src/records.stet, src/history.stet and src/expected.stet define what each point should be, from the stored readings and rulings and the recipe. The code is proved to give just that, from its searches of the store and its cache up to the reply's times, values, flags and marks. src/promises.stet draws the first six of these from that:
 - The same readings, in any order, in any bunches and with any repeats, give the same points, flags and marks, under the same recipe, neighbor and rulings.
 - A derived value is never rated better than an input that its formula names, whatever a technician has ruled, and it shows all of that input's marks.
-- If a point is good, every check of it and of all that it's derived from had enough data and passed, except on a series whose point a technician ruled good.
-- A point's flag is the worst of its marks, so one that isn't good names what marked it. Its marks are exactly those in the table above.
+- If a point is good, every check of it and of all that it's derived from had enough data and passed, except on a series whose present value a technician ruled good.
+- A ruling on another value takes no mark away, and leaves no point better than its checks would.
+- Under any recipe, a point is no better than a standing `suspect` or `bad` ruling on it or on anything that it's derived from.
+- A point's flag is the worst of its marks, so one that isn't good names what marked it. Its marks are exactly those that Flags, above, describes.
 - Each check passes, fails or lacks data exactly as its table says, on the nearest samples within its gap.
 - A page has every point of the wanted quality from its `from` or its `cursor`, whichever is later, up to its `next`, and no others. They're in order, each once, and at most `limit`. `next` always moves forward within the period, to the time of one of the sensor's readings, so paging ends.
 - A page uses its sensor's neighbor, and the version of its recipe that was asked for, or else the latest.

@@ -60,6 +60,9 @@ pub data Finding {
 
 fn Finding.ruled_flag(self) -> Flag? { (try @ruling).verdict.flag }
 
+// A ruling takes the place of the checks only on the value that the technician saw.
+fn Finding.is_overruled(self) -> Bool { @ruled_flag() is not none and @ruling?.value == @value }
+
 fn Finding.is_channel(self) -> Bool { @inputs.is_empty() }
 
 pub type Cause = failed | not_enough_data | no_checks | conflict | undefined | ruling
@@ -82,14 +85,18 @@ pub spec fn Finding.facts(self) -> Facts {
   Facts { series: @series, is_channel, value: @value, checks: @checks, ruling: @ruling }
 }
 
+spec fn Facts.is_ruled_value(self) -> Bool { @ruling is some(ruling) and ruling.value == @value }
+
 // This is README.md's table of marks.
 pub spec fn Facts.call_for(self, mark: Mark) -> Bool {
   ruled = @ruling?.verdict.flag
-  is_left_to_checks = @value is not none and ruled is none
+  is_left_to_checks = @value is not none and (ruled is none or not @is_ruled_value())
   mark.series == @series and match (mark.cause, mark.check) {
     (:conflict, none) => @value is none and @is_channel and mark.flag is :bad
     (:undefined, none) => @value is none and not @is_channel and mark.flag is :bad
-    (:ruling, none) => @value is not none and ruled == mark.flag
+    (:ruling, none) => @value is not none
+      and ruled == mark.flag
+      and (@is_ruled_value() or mark.flag is :suspect | :bad)
     (:no_checks, none) =>
       is_left_to_checks and @is_channel and @checks.is_empty() and mark.flag is :unchecked
     (_, some(_)) => is_left_to_checks and @checks.any(check => check.calls_for(mark))
@@ -109,15 +116,19 @@ spec fn CheckResult.calls_for(self, mark: Mark) -> Bool {
 // The flag before any inputs' are counted.
 pub spec fn Facts.flag(self) -> Flag {
   if @value is none { return :bad }
-  if @ruling?.verdict.flag is some(ruled) { return ruled }
+  checked = @checked_flag()
+  ruled = @ruling?.verdict.flag else return checked
+  if @is_ruled_value() or ruled.doubt > checked.doubt { ruled } else { checked }
+}
+
+spec fn Facts.checked_flag(self) -> Flag {
   if @checks.any(check => check.outcome is :failed and check.severity is :bad) { return :bad }
   if @checks.any(check => check.outcome is :failed) { return :suspect }
   if @checks.any(check => check.outcome is :not_enough_data) { return :unchecked }
   if @is_channel and @checks.is_empty() { :unchecked } else { :good }
 }
 
-// A ruling takes the place of the point's own checks, but can't give it a value. A derived value
-// needs no checks of its own to be good, since its inputs have had theirs.
+// A ruling can't give a point a value. One that was made on another value can only add doubt.
 pub fn Finding.marks(self) -> List<Mark> {
   claim every mark in result { @facts().call_for(mark) }
   claim every mark: Mark {
@@ -129,7 +140,14 @@ pub fn Finding.marks(self) -> List<Mark> {
     return [Mark { series: @series, cause, flag: :bad }]
   }
 
-  if @ruled_flag() is some(flag) { return [Mark { series: @series, cause: :ruling, flag }] }
+  flag = @ruled_flag() else return @marks_from_checks()
+  ruled = Mark { series: @series, cause: :ruling, flag }
+  if @is_overruled() { return [ruled] }
+  if flag is :good { @marks_from_checks() } else { @marks_from_checks() + [ruled] }
+}
+
+// A derived value needs no checks of its own to be good, since its inputs have had theirs.
+fn Finding.marks_from_checks(self) -> List<Mark> {
   if @is_channel() and @checks.is_empty() {
     return [Mark { series: @series, cause: :no_checks, flag: :unchecked }]
   }
@@ -165,7 +183,8 @@ table flag_for(severity: Severity) -> Flag {
 // The flag before its inputs' are counted. It's read off the marks, so that the two can't disagree.
 fn Finding.own_flag(self) -> Flag {
   claim if @value is none { result is :bad }
-  claim if @value is not none and @ruled_flag() is some(flag) { result == flag }
+  claim if @value is not none and @is_overruled() { result == @ruled_flag() }
+  claim if @ruled_flag() is some(flag) { result.doubt >= flag.doubt }
   claim if @value is not none and @ruled_flag() is none { (result is :good) == @has_passed() }
   claim result == @facts().flag()
   claim result is :good or @facts().explain(result)

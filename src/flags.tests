@@ -42,3 +42,10 @@ test "a ruling overrides a point's own checks, but not its inputs or a missing v
     == [:suspect, :suspect]
   expect rate([ruled(:good, Finding { ..failed, value: none })]) == [:bad]
 }
+
+test "a ruling on another value can make a point worse, but never better" {
+  verdicts: List<Verdict> = [:good, :suspect, :bad, :withdrawn]
+  moved = Finding { ..temp([(:not_enough_data, :bad)]), value: 10.000001 }
+  expect rate(verdicts.map(verdict => ruled(verdict, moved)))
+    == [:unchecked, :suspect, :bad, :unchecked]
+}

@@ -227,3 +227,14 @@ test "a suspect or bad ruling on another value marks a point beside its checks" 
     expect first_point(net, "d") == "11 good"
   })
 }
+
+test "a point that was ruled bad while it had no value stays bad once it has one" {
+  with_server(() => {
+    net = network_with_d()
+    _ = net.mia.put("/types/ctd", with_d("x / 0"))
+    expect send_ruling(net.tom, "d", :bad).json_at("value") == "null"
+    expect first_point(net, "d") == "null bad: d undefined bad"
+    _ = net.mia.put("/types/ctd", with_d("x * 2"))
+    expect first_point(net, "d") == "20 bad: d failed bad, d ruling bad"
+  })
+}
