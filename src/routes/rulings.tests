@@ -22,9 +22,13 @@ fn send_ruling(
   verdict: Verdict,
   value: Value? = none,
   reason: Str = "saw it",
+  sensor: Str = "a",
 ) -> Reply {
   point = json.object().put("series", series).put("time", at_minute(0)).put("value", value)
-  by.post("/sensors/a/rulings", point.put("verdict", verdict.name).put("reason", reason).finish())
+  by.post(
+    "/sensors/{sensor}/rulings",
+    point.put("verdict", verdict.name).put("reason", reason).finish(),
+  )
 }
 
 test "a ruling passes on to derived values until it's withdrawn, and its history stays" {
@@ -236,5 +240,56 @@ test "a point that was ruled bad while it had no value stays bad once it has one
     expect first_point(net, "d") == "null bad: d undefined bad"
     _ = net.mia.put("/types/ctd", with_d("x * 2"))
     expect first_point(net, "d") == "20 bad: d failed bad, d ruling bad"
+  })
+}
+
+// m is derived from x by way of k, and x and m have a neighbor check. Sensor a's x is 10.
+fn network_with_neighbor(values: [(Int, Int)]) -> Network {
+  buddy = `{"name":"buddy","rule":{"kind":"neighbor","max_difference":1,"max_gap_seconds":900}}`
+  chain = `{"channels":[{"name":"x","unit":"","checks":[BUDDY]}],"derived":[{"name":"k","unit":"","formula":"x + 273"},{"name":"m","unit":"","formula":"k + 1","checks":[BUDDY]}]}`
+  net = network(chain.replace("BUDDY", buddy))
+  _ = net.north.post("/sensors/a/readings", bunch("x", [(0, 10)]))
+  _ = net.south.post("/sensors/b/readings", bunch("x", values))
+  net
+}
+
+test "agreeing with a neighbor's reading that stands ruled bad doesn't make a point good" {
+  with_server(() => {
+    net = network_with_neighbor([(0, 10), (5, 10)])
+    expect first_point(net, "x") == "10 good"
+    for verdict in [Verdict.suspect, :withdrawn] {
+      expect send_ruling(net.tom, "x", :bad, sensor: "b").status() == 201
+      expect first_point(net, "x") == "10 unchecked: x not_enough_data unchecked"
+      expect net.sam.get("/sensors/a/series/x").text_at("items.0.checks.buddy") == "not_enough_data"
+
+      expect send_ruling(net.tom, "x", verdict, sensor: "b").status() == 201
+      expect first_point(net, "x") == "10 good"
+    }
+  })
+}
+
+test "a neighbor's point that's ruled bad accuses nobody, and nor does what's derived from it" {
+  with_server(() => {
+    net = network_with_neighbor([(0, -999)])
+    expect first_point(net, "m") == "284 suspect: m failed suspect, x failed suspect"
+    _ = send_ruling(net.tom, "x", :bad, sensor: "b")
+    expect first_point(net, "m")
+      == "284 unchecked: m not_enough_data unchecked, x not_enough_data unchecked"
+
+    _ = send_ruling(net.tom, "x", :withdrawn, sensor: "b")
+    _ = send_ruling(net.tom, "k", :bad, sensor: "b")
+    expect first_point(net, "m") == "284 suspect: m not_enough_data unchecked, x failed suspect"
+  })
+}
+
+test "confirming a spike doesn't cost the points around it" {
+  with_server(() => {
+    net = network(
+      `{"channels":[{"name":"x","unit":"","checks":[{"name":"jump","rule":{"kind":"spike","threshold":2,"max_gap_seconds":900}}]}]}`
+    )
+    readings = bunch("x", [(-20, 6), (-10, 6), (0, 20), (10, 6), (20, 6)])
+    _ = net.north.post("/sensors/a/readings", readings)
+    _ = send_ruling(net.tom, "x", :bad)
+    expect flags_of(net.sam.get("/sensors/a/series/x")) == "unchecked good bad good unchecked"
   })
 }
