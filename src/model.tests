@@ -114,6 +114,10 @@ pub fn World.passes(self, series: Str, step: Int, check: Str) -> Bool? {
         try @look("b", series, step, @settings.neighbor_gap, [-1, 1])
       }
 
+      if sources_of(series).any(source => @last_ruling("b", source, nearest)?.flag == 3) {
+        return none
+      }
+
       (value - try @value("b", series, nearest)).abs() <= @settings.max_difference
     }
   }
@@ -160,11 +164,13 @@ fn World.checked_marks(self, series: Str, step: Int) -> List<Text> {
 }
 
 pub fn World.sorted_marks(self, series: Str, step: Int) -> List<Text> {
-  sources: List<Str> = match series {
+  sources_of(series).flat_map(source => @own_marks(source, step)).sorted()
+}
+
+fn sources_of(series: Str) -> List<Str> {
+  match series {
     "sum" => ["x", "y", "sum"]
     "twice" => ["x", "y", "sum", "twice"]
     else => [series]
   }
-
-  sources.flat_map(source => @own_marks(source, step)).sorted()
 }

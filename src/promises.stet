@@ -128,3 +128,20 @@ pub proof fn never_better_than_ruled(rules: Expected, series: Text, point: Point
   claim if verdict is some(:suspect) { point.flag is :suspect | :bad }
   claim if verdict is some(:bad) { point.flag is :bad }
 }
+
+// A neighbor check that passes or fails was against a point with no standing bad ruling, either on
+// itself or on any of its sources.
+pub proof fn no_comparison_with_ruled_bad(
+  rules: Expected,
+  rule: checks.Neighbor,
+  series: Text,
+  time: Moment,
+  source: Text,
+) {
+  require rules.outcome(:neighbor(rule), series, time) is :passed | :failed
+  claim rules.neighbor is some(other)
+    and other.nearest(series, time, 1s * rule.max_gap_seconds) is some(compared)
+    and if other.recipe.draws_on(series, source) {
+      other.records.latest_ruling(other.sensor, source, compared.time)?.verdict is not some(:bad)
+    }
+}
