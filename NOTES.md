@@ -1,7 +1,7 @@
 # Notes
 
 ## Open questions
-- **Should a reading that's flagged or ruled bad still be evidence for other points?** Today it is: checks compare values and ignore their flags. So a broken neighbor marks a healthy sensor until a manager picks another neighbor, and a point can be `good` for agreeing with a reading that a technician ruled bad. The alternative is that such a check doesn't have enough data.
+None.
 
 ## Rules that must always hold
 1. My flags come out the same whatever order, and in whatever bunches, the readings arrived.
@@ -13,6 +13,7 @@
 7. Only data managers define recipes, only technicians rule, and a buoy posts only for its own sensors.
 8. A ruling made on one value never makes another value's own flag better than its checks would.
 9. A point that stands ruled suspect or bad is never served as better than that, whatever happens to the recipe.
+10. No neighbor check passes or fails against a point that stands ruled bad, or is derived from one.
 
 ## Other rules
 - A value has at most 6 decimal places and lies within ±10^12. Any other refuses its bunch, since rounding would alter a raw reading. So does a null or an unknown channel. A buoy leaves out a channel that it has no value for.

@@ -67,7 +67,9 @@ A recipe has up to 64 `channels` and 32 `derived` values, each with up to 16 `ch
 | `range` | `seasons: [{months: [12, 1, 2], min, max}]` | it's outside its month's range, in UTC | no season has its month |
 | `spike` | `threshold`, `max_gap_seconds` | it's more than `threshold` above both the value before and the value after, or below both | either is missing, or further away than the gap |
 | `stuck` | `count` (2 to 500), `tolerance` (0), `max_gap_seconds` | it's the last of `count` values that are all within `tolerance` of each other | there are fewer, or a longer gap comes between two |
-| `neighbor` | `max_difference`, `max_gap_seconds` | it differs by more than that from the neighbor's value that's nearest in time | there's no neighbor, or it has nothing within the gap |
+| `neighbor` | `max_difference`, `max_gap_seconds` | it differs by more than that from the neighbor's value that's nearest in time | there's no neighbor, it has nothing within the gap, or its nearest point is ruled bad |
+
+A neighbor's point counts as ruled bad if it, or anything that it's derived from, has a standing `bad` ruling at that time, on any value. The check doesn't skip to the next point. A `suspect` ruling, or a flag that only checks gave, has no such effect. Spike and stuck checks use values that were ruled bad, so that confirming one spike doesn't cost the points around it.
 
 A gap is at most 31 days. A `formula`, of up to 1,000 characters, may use channels, earlier derived values, numbers, `+ - * / ^ ( )`, the functions `abs sqrt exp ln log10 sin cos radians degrees` and, with two arguments, `min max mod pow atan2`.
 
@@ -97,12 +99,13 @@ A ruling's mark takes the place of the marks of that series' own checks only whi
 
 The proofs take the store library's word for how tables work, and are about requests that finish. They don't rule out a panic or a timeout.
 
-**Proved of every series that's served.** src/records.stet, src/history.stet and src/expected.stet define what each point should be, from the stored readings and rulings and the recipe. The code is proved to give just that, from its searches of the store and its cache up to the reply's times, values, flags and marks. src/promises.stet draws the first six of these from that:
+**Proved of every series that's served.** src/records.stet, src/history.stet and src/expected.stet define what each point should be, from the stored readings and rulings and the recipe. The code is proved to give just that, from its searches of the store and its cache up to the reply's times, values, flags and marks. src/promises.stet draws the first seven of these from that:
 - The same readings, in any order, in any bunches and with any repeats, give the same points, flags and marks, under the same recipe, neighbor and rulings.
 - A derived value is never rated better than an input that its formula names, whatever a technician has ruled, and it shows all of that input's marks.
 - If a point is good, every check of it and of all that it's derived from had enough data and passed, except on a series whose present value a technician ruled good.
 - A ruling on another value takes no mark away, and leaves no point better than its checks would.
 - Under any recipe, a point is no better than a standing `suspect` or `bad` ruling on it or on anything that it's derived from.
+- No neighbor check passes or fails against a point that stands ruled bad, or is derived from one.
 - A point's flag is the worst of its marks, so one that isn't good names what marked it. Its marks are exactly those that Flags, above, describes.
 - Each check passes, fails or lacks data exactly as its table says, on the nearest samples within its gap.
 - A page has every point of the wanted quality from its `from` or its `cursor`, whichever is later, up to its `next`, and no others. They're in order, each once, and at most `limit`. `next` always moves forward within the period, to the time of one of the sensor's readings, so paging ends.

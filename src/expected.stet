@@ -18,7 +18,7 @@ pub spec fn Expected.evidence(self, rule: Rule, series: Str, time: Moment) -> Ev
       earlier: @own.before(series, time, 1s * stuck.max_gap_seconds, stuck.count - 1),
     }
     :neighbor(neighbor) => Evidence {
-      neighbor: @neighbor?.nearest(series, time, 1s * neighbor.max_gap_seconds),
+      neighbor: @neighbor?.reference(series, time, 1s * neighbor.max_gap_seconds),
     }
   }
 }

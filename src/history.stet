@@ -103,3 +103,23 @@ pub spec fn History.nearest(self, series: Str, time: Moment, max_gap: Duration) 
     (earlier, later) => earlier else later
   }
 }
+
+// The series, or one that it's derived from, has a standing bad ruling, whatever value that's on.
+pub spec fn History.is_ruled_bad(self, series: Str, time: Moment) -> Bool {
+  any source: Text {
+    @recipe.draws_on(series, source)
+      and @records.standing_ruling(@sensor, source, time)?.verdict is some(:bad)
+  }
+}
+
+pub proof fn History.bad_rulings_pass_on(self, series: Text, time: Moment) {
+  claim @is_ruled_bad(series, time)
+    == (@records.standing_ruling(@sensor, series, time)?.verdict is some(:bad)
+      or any input in @recipe.inputs_of(series) { @is_ruled_bad(input, time) })
+}
+
+// What a neighbor check compares with.
+pub spec fn History.reference(self, series: Str, time: Moment, max_gap: Duration) -> Sample? {
+  sample = try @nearest(series, time, max_gap)
+  if @is_ruled_bad(series, sample.time) { none } else { sample }
+}

@@ -240,7 +240,7 @@ fn Rater.evidence_for(edit self, rule: Rule, series: SeriesId, time: Moment) -> 
     :neighbor(neighbor) => {
       gap = Duration.from_seconds(neighbor.max_gap_seconds)
       edit other = @neighbor else return Evidence {}
-      Evidence { neighbor: other.nearest(series, time, gap) }
+      Evidence { neighbor: other.reference(series, time, gap) }
     }
   }
 }

@@ -28,6 +28,8 @@ pub type Timeline {
   fruitless: Set<Search> = Set(),
   // By series and reach, the stretch that the latest search for a nearest sample passed over.
   passed_over: Map<(SeriesId, Duration), Span> = Map(),
+  // By series and time, since many formulas may lead to one input.
+  ruled_bad: Map<(SeriesId, Moment), Bool> = Map(),
   pub readonly work: Int = 0,
   pub readonly history: ProofOnly<History>,
 }
@@ -45,6 +47,9 @@ pub type Timeline {
   }
   claim every (id, _), stretch in @passed_over {
     id < @lineage.size and @history.has_none_inside(@lineage[id].name, stretch)
+  }
+  claim every (id, time), is_bad in @ruled_bad {
+    id < @lineage.size and is_bad == @history.is_ruled_bad(@lineage[id].name, time)
   }
 
 pub fn Timeline.new(state: State, sensor: Str, recipe: Recipe, lineage: [Series]) -> Timeline {
@@ -124,8 +129,42 @@ pub fn Timeline.before(
   samples
 }
 
+// What a neighbor check compares with. If the nearest sample is ruled bad, no other stands in.
+pub fn Timeline.reference(edit self, series: SeriesId, time: Moment, max_gap: Duration) -> Sample? {
+  require series < @lineage.size
+  claim result == @history.reference(@lineage[series].name, time, max_gap)
+
+  sample = try @nearest(series, time, max_gap)
+  if @is_ruled_bad(series, sample.time) { none } else { sample }
+}
+
+// A ruling on anything that the series is derived from counts too.
+fn Timeline.is_ruled_bad(edit self, id: SeriesId, time: Moment) -> Bool {
+  require id < @lineage.size
+  claim result == @history.is_ruled_bad(@lineage[id].name, time)
+
+  @work += 1
+  if @ruled_bad.get((id, time)) is some(known) { return known }
+
+  @work += store_search_work
+  lineage = @lineage
+  spec input_names = @history.recipe.inputs_of(lineage[id].name)
+  var has_bad_input = false
+  for done, input in lineage[id].inputs {
+    invariant has_bad_input == any i in 0..done { @history.is_ruled_bad(input_names[i], time) }
+
+    // allow(may-not-terminate): a series' inputs come before it in the lineage.
+    if @is_ruled_bad(input, time) { has_bad_input = true }
+  }
+
+  is_bad = has_bad_input or @ruling_at(id, time)?.verdict is some(:bad)
+  proof @history.bad_rulings_pass_on(lineage[id].name, time)
+  @ruled_bad[(id, time)] = is_bad
+  is_bad
+}
+
 // Of two that are equally near, it's the earlier.
-pub fn Timeline.nearest(edit self, series: SeriesId, time: Moment, max_gap: Duration) -> Sample? {
+fn Timeline.nearest(edit self, series: SeriesId, time: Moment, max_gap: Duration) -> Sample? {
   require series < @lineage.size
   claim result == @history.nearest(@lineage[series].name, time, max_gap)
 
