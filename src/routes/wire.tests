@@ -1,5 +1,5 @@
 import server/scenarios { anonymous }
-import ../scenes { network, with_server }
+import ../scenes { admin, network, with_server }
 
 with scenarios
 
@@ -19,5 +19,41 @@ test "a misspelled query name is refused, except by the health check" {
     }
 
     expect anonymous().get("/healthz?probe=1").status() == 200
+  })
+}
+
+test "each GET route takes its own query names, and refuses every other" (drawn: Text) {
+  routes = [
+    ("/keys", "cursor limit"),
+    ("/types", "cursor limit"),
+    ("/types/ctd", "version"),
+    ("/sensors", "cursor limit"),
+    ("/sensors/a", ""),
+    ("/sensors/a/readings/x", "from to cursor limit"),
+    ("/sensors/a/series/x", "quality version from to cursor limit"),
+    ("/sensors/a/rulings", "cursor limit"),
+  ]
+
+  params: List<(Text, Text)> = [
+    ("quality", "good"),
+    ("version", "1"),
+    ("from", "2027-01-07T10:00:00Z"),
+    ("to", "2027-01-08T10:00:00Z"),
+    ("cursor", ""),
+    ("limit", "1"),
+  ]
+
+  with_server(() => {
+    _ = network(recipe)
+    for (path, names) in routes {
+      own = params.filter(param => names.words().has(param.0))
+      target = "{path}?" + own.map(((name, value)) => "{name}={value}").join("&")
+      expect admin().get(target).status() == 200
+      for name in params.map(param => param.0) + [drawn] {
+        if names.words().has(name) { continue }
+        refused = admin().get("{target}&{name.percent_encode()}=")
+        expect refused.status() == 400 and refused.text_at("field") == name
+      }
+    }
   })
 }
