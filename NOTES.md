@@ -32,3 +32,4 @@ None.
 - Only a sensor's present buoy posts for it, and may do so for any time. Its old buoy gets 403, even for readings from before the move.
 - A buoy has no quota, and its readings are ruled on one by one. A check looks through its whole gap, however many readings that holds, on the sensor or its neighbor.
 - A new version is compared with every earlier one, so a type with hundreds of versions near the size limit may be refused another, with 422.
+- A query's names are case-sensitive, and an unknown one is refused even with no value. So is an empty name, as in `?=1`, whose 400 has no `field`.

@@ -56,7 +56,9 @@ api $SAM GET '/sensors/north-ctd/series/kelvin?quality=good'
 | `GET /sensors/:name/rulings` | people | Lists every ruling ever made |
 | `GET /healthz` | anyone | Says that it's up |
 
-A period includes `from` but not `to`. Lists are `{items, next}`, with at most `limit` (1,000) items. Send `next` back as `cursor` until it's null: a page of a series can be short, or even empty, and still have a `next`. Errors are `{error, message, field?}`.
+A period includes `from` but not `to`. Lists are `{items, next}`, with at most `limit` (1,000) items. Send `next` back as `cursor` until it's null: a page of a series can be short, or even empty, and still have a `next`.
+
+Errors are `{error, message, field?}`. Each GET route but `/healthz` refuses a query name that it doesn't take, with 400 and that name as `field`.
 
 ## Recipes
 
@@ -112,6 +114,8 @@ The proofs take the store library's word for how tables work, and are about requ
 - A page uses its sensor's neighbor, and the version of its recipe that was asked for, or else the latest.
 
 Those proofs stop at formulas. They use the code's own parser and arithmetic, so which names a formula's text has, and what it works out to, is only tested, on generated formulas. So is the route's handler, which passes the request to the proved functions and sends what they return.
+
+**Proved of every GET route but `/healthz`:** it succeeds only after checking its query's names. Which names that check lets through is only tested.
 
 **Proved of every route that writes:**
 - None changes or removes a raw reading, a ruling or a recipe's version, or changes a sensor's type.

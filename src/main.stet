@@ -14,7 +14,13 @@ import ./routes/sensors
 import ./routes/readings
 import ./routes/series
 import ./routes/rulings
+import ./routes/wire
 import ./state { database }
+
+// A route that doesn't write never succeeds without having checked the names in its query.
+claim before http.route_answers(_, _, answer) inside http.run_route {
+  answer is :refused(_) or saved_state.Database.write called or wire.refuse_unknown_names returned _
+}
 
 fn add_routes(edit router: http.Router<Text>) {
   api_keys.add_routes(edit router)

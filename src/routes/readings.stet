@@ -85,6 +85,7 @@ fn list(
   channel: SeriesName,
   wanted: Wanted,
 ) -> Listing<ReadingView> {
+  wire.refuse_unknown_names(request, wanted)
   period = wire.period(wanted.from, wanted.to)
   database.read(request, state => {
     sensor = error.found(state.sensors.get(name))

@@ -123,6 +123,7 @@ spec fn is_ruled_on(own: History, new: NewRuling, value: Value?) -> Bool {
 }
 
 fn list(_: Person, request: Request, name: Name, paging: Paging) -> Listing<RulingView> {
+  wire.refuse_unknown_names(request, paging)
   database.read(request, state => {
     if not state.sensors.has(name) { fail error.not_found() }
     rows = state.rulings.all().under(name)

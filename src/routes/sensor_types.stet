@@ -57,6 +57,7 @@ pub fn find(state: State, name: Str, wanted: Int?) -> (Int, Recipe) {
 data Wanted is http.Query { version: Int? }
 
 fn show(_: Person, request: Request, name: Name, wanted: Wanted) -> TypeView {
+  wire.refuse_unknown_names(request, wanted)
   (version, recipe) = database.read(request, state => find(state, name, wanted.version))
   TypeView { name, version, recipe }
 }
@@ -64,6 +65,7 @@ fn show(_: Person, request: Request, name: Name, wanted: Wanted) -> TypeView {
 data TypeSummary is Json { name: Text, version: Int }
 
 fn list(_: Person, request: Request, paging: Paging) -> Listing<TypeSummary> {
+  wire.refuse_unknown_names(request, paging)
   database.read(request, state => {
     Listing(state.recipes.all().page(paging.cursor, paging.limit, ((name, version), _) => {
       if version == state.recipes.count_under(name) { TypeSummary { name, version } } else { none }

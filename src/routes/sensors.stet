@@ -52,11 +52,13 @@ fn register(manager: Manager, request: Request, name: Name, sent: SentSensor) ->
   })
 }
 
-fn show(_: Person, name: Name) -> SensorView {
+fn show(_: Person, request: Request, name: Name) -> SensorView {
+  wire.refuse_unknown_names(request, ())
   view(name, error.found(database.state().sensors.get(name)))
 }
 
 fn list(_: Person, request: Request, paging: Paging) -> Listing<SensorView> {
+  wire.refuse_unknown_names(request, paging)
   database.read(request, state => {
     Listing(
       state.sensors.all().page(paging.cursor, paging.limit, (name, sensor) => view(name, sensor))

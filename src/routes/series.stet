@@ -60,6 +60,7 @@ fn view(point: Point) -> PointView {
 }
 
 fn show(_: Person, request: Request, name: Name, series: SeriesName, wanted: Wanted) -> SeriesView {
+  wire.refuse_unknown_names(request, wanted)
   database.read(request, state => {
     (version, query) = query_for(state, name, series, wanted)
     answer(state, version, query)

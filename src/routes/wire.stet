@@ -1,7 +1,8 @@
 // What several routes' requests and replies have in common.
 import error
 import json { Json }
-import server/http
+import url
+import server/http { Request }
 import server/store
 import ../samples { Period, all_time }
 
@@ -21,6 +22,20 @@ pub fn Listing.new(take page: store.Page<T>) -> Listing<T> {
 // A 400 that names the field at fault.
 pub fn invalid(field: Str, take reason: error.Sentence) -> error.Error {
   error.with_field(error.bad_request(reason), field)
+}
+
+// The library ignores a name that isn't one of the query's fields, so a misspelled filter would
+// give a client more than it asked for.
+pub fn refuse_unknown_names<Q: record of Owned>(request: Request, _query: Q) {
+  var known = Set<Text>()
+  for field in Q { known.add(field.name) }
+
+  (_, sent) = request.target().cut('?')
+  for param in url.parse_query(sent else "") {
+    if not known.has(param.name) {
+      fail invalid(param.name, "isn't a name that this route takes")
+    }
+  }
 }
 
 // The times from `from` up to but not including `to`. An end that's left out is open.

@@ -52,7 +52,9 @@ test "each GET route takes its own query names, and refuses every other" (drawn:
       for name in params.map(param => param.0) + [drawn] {
         if names.words().has(name) { continue }
         refused = admin().get("{target}&{name.percent_encode()}=")
-        expect refused.status() == 400 and refused.text_at("field") == name
+        field = json.parse(refused.body).at("field").opt_text()
+        expect refused.status() == 400
+        expect if name.is_empty() { field is none } else { field == name }
       }
     }
   })
