@@ -1,5 +1,5 @@
 import server/scenarios { anonymous }
-import ../scenes { admin, network, with_server }
+import ../scenes { admin, at_minute, bunch, network, with_server }
 
 with scenarios
 
@@ -56,6 +56,66 @@ test "each GET route takes its own query names, and refuses every other" (drawn:
         expect refused.status() == 400
         expect if name.is_empty() { field is none } else { field == name }
       }
+    }
+  })
+}
+
+const lists: List<Text> = [
+  "/keys",
+  "/types",
+  "/sensors",
+  "/sensors/a/readings/x",
+  "/sensors/a/readings/y",
+  "/sensors/b/readings/x",
+  "/sensors/a/rulings",
+  "/sensors/b/rulings",
+]
+
+// Gives each of `lists` at least two items.
+fn fill_lists() {
+  net = network(recipe)
+  _ = net.mia.put("/types/air", `{"channels":[{"name":"x","unit":""}]}`)
+  _ = net.mia.put("/types/air", recipe)
+  for (buoy, sensor) in [(net.north, "a"), (net.south, "b")] {
+    for channel in ["x", "y"] {
+      _ = buoy.post("/sensors/{sensor}/readings", bunch(channel, [(0, 1), (0, 2), (10, 1)]))
+      point = json.object().put("series", channel).put("time", at_minute(0))
+      ruling = point.put("verdict", "bad").put("reason", "fouled").finish()
+      _ = net.tom.post("/sensors/{sensor}/rulings", ruling)
+    }
+  }
+}
+
+fn expect_refused_cursor(path: Str, cursor: Str) {
+  refused = admin().get("{path}?cursor={cursor.percent_encode()}")
+  expect refused.status() == 400 and refused.text_at("field") == "cursor"
+}
+
+test "a list refuses a garbled cursor, even if it's empty, and takes a blank one as its start" {
+  with_server(() => {
+    if each(true, false) { fill_lists() } else { _ = network(recipe) }
+    for path in lists {
+      for cursor in ["garbled!", "zz"] { expect_refused_cursor(path, cursor) }
+      expect admin().get("{path}?cursor=").json_at("items") == admin().get(path).json_at("items")
+    }
+  })
+}
+
+test "following next gives each of a list's items once" {
+  with_server(() => {
+    fill_lists()
+    for path in lists {
+      whole = admin().get(path)
+      var page = admin().get("{path}?limit=1")
+      for at in 0..whole.int_at("items.size") {
+        if at > 0 {
+          page = admin().get("{path}?limit=1&cursor={page.text_at("next")}")
+        }
+
+        expect page.json_at("items") == "[{whole.json_at("items.{at}")}]"
+      }
+
+      expect whole.int_at("items.size") >= 2 and page.json_at("next") == "null"
     }
   })
 }
