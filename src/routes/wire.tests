@@ -1,3 +1,4 @@
+import random
 import server/scenarios { anonymous }
 import ../scenes { admin, at_minute, bunch, network, with_server }
 
@@ -116,6 +117,32 @@ test "following next gives each of a list's items once" {
       }
 
       expect whole.int_at("items.size") >= 2 and page.json_at("next") == "null"
+    }
+  })
+}
+
+// Cuts it short, or drops, adds or changes a character.
+fn garbled(cursor: Str, edit rng: random.Rng) -> Text {
+  at = rng.below(cursor.size)
+  added = ["", "", "A", "a", "0", "_", ".", " ", "é"][rng.below(9)]
+  rest = [at, at + 1, cursor.size][rng.below(3)]
+  "{cursor[..at]}{added}{cursor[rest..]}"
+}
+
+test "a list takes a cursor that it gave, and no damaged one or other list's" (
+  seed: u32,
+  drawn: Text,
+) {
+  with_server(() => {
+    var rng = random.new(seed)
+    fill_lists()
+    cursors = lists.map(path => admin().get("{path}?limit=1").text_at("next"))
+    for at, path in lists {
+      own = cursors[at]
+      expect admin().get("{path}?cursor={own}").status() == 200
+      for other in cursors + [garbled(own, edit rng), drawn] {
+        if other != own and not other.is_empty() { expect_refused_cursor(path, other) }
+      }
     }
   })
 }
