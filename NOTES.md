@@ -33,3 +33,4 @@ None.
 - A buoy has no quota, and its readings are ruled on one by one. A check looks through its whole gap, however many readings that holds, on the sensor or its neighbor.
 - A new version is compared with every earlier one, so a type with hundreds of versions near the size limit may be refused another, with 422.
 - A query's names are case-sensitive, and an unknown one is refused even with no value. So is an empty name, as in `?=1`, whose 400 has no `field`.
+- A cursor for keys, types, sensors, raw readings or rulings works only on the path that gave it, with any `from`, `to` and `limit`, and even if its last item has gone. A series' cursor is a time, and any time will do.

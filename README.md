@@ -58,7 +58,7 @@ api $SAM GET '/sensors/north-ctd/series/kelvin?quality=good'
 
 A period includes `from` but not `to`. Lists are `{items, next}`, with at most `limit` (1,000) items. Send `next` back as `cursor` until it's null: a page of a series can be short, or even empty, and still have a `next`.
 
-Errors are `{error, message, field?}`. Each GET route but `/healthz` refuses a query name that it doesn't take, with 400 and that name as `field`.
+Errors are `{error, message, field?}`. Each GET route but `/healthz` refuses a query name that it doesn't take, with 400 and that name as `field`. A list refuses a cursor that it can't read as one of its own, with 400 and `cursor` as `field`. An empty cursor means the start.
 
 ## Recipes
 
@@ -130,4 +130,4 @@ Those proofs stop at formulas. They use the code's own parser and arithmetic, so
 
 **Checked on every change:** each kind of data is written only by its own role, and not with a key that has been revoked.
 
-**Only tested:** formulas; JSON, including a point's `checks` and `ruling`; the rest of what's refused, and that valid requests are accepted; the other lists and their paging; that the number of pages in a series grows only with the readings; who may read; that keys stay off the disk and out of the log; that a buoy can't tell what another has posted; and what survives crashes, disk faults and races. Ratings and marks are also compared with a plain model (src/model.tests), on shuffled readings and varied checks. test/run.py gives the built server a year of readings, the recipe that's costliest to rate, and the longest recipe, bunch and ruling.
+**Only tested:** formulas; JSON, including a point's `checks` and `ruling`; the rest of what's refused, and that valid requests are accepted; the other lists, with their paging and cursors; that the number of pages in a series grows only with the readings; who may read; that keys stay off the disk and out of the log; that a buoy can't tell what another has posted; and what survives crashes, disk faults and races. Ratings and marks are also compared with a plain model (src/model.tests), on shuffled readings and varied checks. test/run.py gives the built server a year of readings, the recipe that's costliest to rate, and the longest recipe, bunch and ruling.

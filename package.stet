@@ -8,3 +8,5 @@ limits src/main.stet
   may edit ($DATA or data) including $MORE_DATA
   // So the rules that are proved in State.rules are proved of every route.
   nobody may use saved_state.Tx.skip_proof
+  // So that every list checks its cursor.
+  only src/routes/wire may use store.Iter.page

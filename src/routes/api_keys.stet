@@ -47,9 +47,9 @@ fn issue(admin: Admin, request: Request, new: NewKey) -> Response {
 fn list(_: Admin, request: Request, paging: Paging) -> Listing<KeyView> {
   wire.refuse_unknown_names(request, paging)
   database.read(request, state => {
-    Listing(state.keys.all().page(paging.cursor, paging.limit, (id, key) => {
+    wire.page(request, state.keys.all(), paging, (id, key) => {
       KeyView { id, holder: key.holder, role: key.role }
-    }))
+    })
   })
 }
 

@@ -9,7 +9,7 @@ import ../recipes { Recipe }
 import ../samples { Instant, Value }
 import ../state { Reading, database }
 import ./sensor_types
-import ./wire { Listing, PageSize }
+import ./wire { Listing, PageSize, Paging }
 
 // Other writers wait while a bunch is saved.
 const max_values_per_bunch = 10_000
@@ -94,9 +94,7 @@ fn list(
 
     rows =
       state.readings.all().from((name, channel, period.from)).before((name, channel, period.to))
-    Listing(rows.page(wanted.cursor, wanted.limit, ((_, _, time, value), _) => ReadingView {
-      time,
-      value,
-    }))
+    paging = Paging { cursor: wanted.cursor, limit: wanted.limit }
+    wire.page(request, rows, paging, ((_, _, time, value), _) => ReadingView { time, value })
   })
 }

@@ -127,12 +127,8 @@ fn list(_: Person, request: Request, name: Name, paging: Paging) -> Listing<Ruli
   database.read(request, state => {
     if not state.sensors.has(name) { fail error.not_found() }
     rows = state.rulings.all().under(name)
-    Listing(
-      rows.page(
-        paging.cursor,
-        paging.limit,
-        ((_, series, time, _), ruling) => RulingView(series, time, ruling),
-      )
-    )
+    wire.page(request, rows, paging, ((_, series, time, _), ruling) => {
+      RulingView(series, time, ruling)
+    })
   })
 }

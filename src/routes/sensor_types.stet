@@ -67,8 +67,8 @@ data TypeSummary is Json { name: Text, version: Int }
 fn list(_: Person, request: Request, paging: Paging) -> Listing<TypeSummary> {
   wire.refuse_unknown_names(request, paging)
   database.read(request, state => {
-    Listing(state.recipes.all().page(paging.cursor, paging.limit, ((name, version), _) => {
+    wire.page(request, state.recipes.all(), paging, ((name, version), _) => {
       if version == state.recipes.count_under(name) { TypeSummary { name, version } } else { none }
-    }))
+    })
   })
 }

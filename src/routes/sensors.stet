@@ -60,8 +60,6 @@ fn show(_: Person, request: Request, name: Name) -> SensorView {
 fn list(_: Person, request: Request, paging: Paging) -> Listing<SensorView> {
   wire.refuse_unknown_names(request, paging)
   database.read(request, state => {
-    Listing(
-      state.sensors.all().page(paging.cursor, paging.limit, (name, sensor) => view(name, sensor))
-    )
+    wire.page(request, state.sensors.all(), paging, (name, sensor) => view(name, sensor))
   })
 }

@@ -1,4 +1,5 @@
 // What several routes' requests and replies have in common.
+import crc
 import error
 import json { Json }
 import url
@@ -15,8 +16,28 @@ pub Paging is http.Query
 pub data Listing<T: Owned> { items: List<T>, next: Text? }
 pub Listing<T: Json> is Json { writes_null = true }
 
-pub fn Listing.new(take page: store.Page<T>) -> Listing<T> {
-  Listing { items: page.items, next: page.next }
+// The store starts again from the top if it can't read a position, and takes one from any list over
+// the same table. So a cursor is its position with a checksum, which also covers the list's path.
+pub fn page<K: store.SavedKey, V: Copy + Owned, In: store.Place<V>, T: Owned>(
+  request: Request,
+  take rows: store.Iter<K, V, In>,
+  paging: Paging,
+  to_item: fn(K, V) -> T?,
+) -> Listing<T> {
+  require not rows.has_started
+
+  (position, _) = paging.cursor.cut_last('.')
+  if not paging.cursor.is_empty() and paging.cursor != cursor_for(request.path, position) {
+    fail invalid("cursor", "isn't one that this list gave")
+  }
+
+  found = rows.page<T>(position, paging.limit, to_item)
+  Listing { items: found.items, next: found.next.map(next => cursor_for(request.path, next)) }
+}
+
+fn cursor_for(path: Str, position: Str) -> Text {
+  checksum = crc.crc32(0, "{path}?{position}")
+  "{position}.{checksum.hex(8)}"
 }
 
 // A 400 that names the field at fault.

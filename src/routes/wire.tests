@@ -146,3 +146,13 @@ test "a list takes a cursor that it gave, and no damaged one or other list's" (
     }
   })
 }
+
+test "a cursor still works after the key that it follows is revoked" {
+  with_server(() => {
+    _ = network(recipe)
+    (whole, first) = (admin().get("/keys"), admin().get("/keys?limit=1"))
+    expect admin().delete("/keys/{first.text_at("items.0.id")}").status() == 204
+    expect admin().get("/keys?cursor={first.text_at("next")}").json_at("items.0")
+      == whole.json_at("items.1")
+  })
+}
