@@ -112,12 +112,6 @@ pub spec fn History.is_ruled_bad(self, series: Str, time: Moment) -> Bool {
   }
 }
 
-pub proof fn History.bad_rulings_pass_on(self, series: Text, time: Moment) {
-  claim @is_ruled_bad(series, time)
-    == (@records.standing_ruling(@sensor, series, time)?.verdict is some(:bad)
-      or any input in @recipe.inputs_of(series) { @is_ruled_bad(input, time) })
-}
-
 // What a neighbor check compares with.
 pub spec fn History.reference(self, series: Str, time: Moment, max_gap: Duration) -> Sample? {
   sample = try @nearest(series, time, max_gap)

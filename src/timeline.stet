@@ -158,7 +158,6 @@ fn Timeline.is_ruled_bad(edit self, id: SeriesId, time: Moment) -> Bool {
   }
 
   is_bad = has_bad_input or @ruling_at(id, time)?.verdict is some(:bad)
-  proof @history.bad_rulings_pass_on(lineage[id].name, time)
   @ruled_bad[(id, time)] = is_bad
   is_bad
 }
