@@ -105,7 +105,7 @@ The proofs take the store library's word for how tables work, and are about requ
 - The same readings, in any order, in any bunches and with any repeats, give the same points, flags and marks, under the same recipe, neighbor and rulings.
 - A derived value is never rated better than an input that its formula names, whatever a technician has ruled, and it shows all of that input's marks.
 - If a point is good, every check of it and of all that it's derived from had enough data and passed, except on a series whose present value a technician ruled good.
-- A ruling on another value takes no mark away, and leaves no point better than its checks would.
+- A point whose ruling was made on another value keeps every mark that its checks give, and is no better than they make it.
 - Under any recipe, a point is no better than a standing `suspect` or `bad` ruling on it or on anything that it's derived from.
 - No neighbor check passes or fails against a point that stands ruled bad, or is derived from one.
 - A point's flag is the worst of its marks, so one that isn't good names what marked it. Its marks are exactly those that Flags, above, describes.
