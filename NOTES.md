@@ -13,7 +13,10 @@ None.
 7. Only data managers define recipes, only technicians rule, and a buoy posts only for its own sensors.
 8. A ruling made on one value never makes another value's own flag better than its checks would.
 9. A point that stands ruled suspect or bad is never served as better than that, whatever happens to the recipe.
-10. No neighbor check passes or fails against a point that stands ruled bad, or is derived from one.
+10. No neighbor check passes or fails against a point that stands ruled bad or is under a standing `bad` advisory, or is derived from one.
+11. A point that a standing advisory covers, or one derived from it, is never served as better than that verdict, and names that advisory, whatever the rulings, the recipe or the order of arrival.
+12. An advisory changes no value and takes no mark from its own sensor's points. Once it's withdrawn, every series is as if it had never been issued.
+13. Only technicians issue and revise advisories, and no revision is ever changed or lost.
 
 ## Other rules
 - A value has at most 6 decimal places and lies within ±10^12. Any other refuses its bunch, since rounding would alter a raw reading. So does a null or an unknown channel. A buoy leaves out a channel that it has no value for.
@@ -30,7 +33,10 @@ None.
 - A new recipe or neighbor applies to the whole history. `?version=` rates by an older recipe, with today's readings, rulings and neighbor.
 - A second value for one time is a conflict, and never a correction, because letting the first or the last win would make flags depend on the order of arrival.
 - Only a sensor's present buoy posts for it, and may do so for any time. Its old buoy gets 403, even for readings from before the move.
-- A buoy has no quota, and its readings are ruled on one by one. A check looks through its whole gap, however many readings that holds, on the sensor or its neighbor.
+- A buoy has no quota. A check looks through its whole gap, however many readings that holds, on the sensor or its neighbor.
 - A new version is compared with every earlier one, so a type with hundreds of versions near the size limit may be refused another, with 422.
 - A query's names are case-sensitive, and an unknown one is refused even with no value. So is an empty name, as in `?=1`, whose 400 has no `field`.
-- A cursor for keys, types, sensors, raw readings or rulings works only on the path that gave it, with any `from`, `to` and `limit`, and even if its last item has gone. A series' cursor is a time, and any time will do.
+- A cursor for keys, types, sensors, raw readings, rulings or advisories works only on the path that gave it, with any `from`, `to`, `standing` and `limit`, and even if its last item has gone. A series' cursor is a time, and any time will do.
+- In an advisory, a null `series` or time is the same as leaving it out, so a withdrawal may send null times. A revision refuses any `series`, even null or the one that it has.
+- A request about an advisory gets 400 for a bad field before 404, and 404 before 409. A revision that changes nothing is still saved.
+- A series' advisory marks come after its other marks, in order of id.
