@@ -14,6 +14,7 @@ import ./routes/sensors
 import ./routes/readings
 import ./routes/series
 import ./routes/rulings
+import ./routes/advisories
 import ./routes/wire
 import ./state { database }
 
@@ -29,6 +30,7 @@ fn add_routes(edit router: http.Router<Text>) {
   readings.add_routes(edit router)
   series.add_routes(edit router)
   rulings.add_routes(edit router)
+  advisories.add_routes(edit router)
   router.health("/healthz", () => true)
 }
 

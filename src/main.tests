@@ -28,6 +28,9 @@ test "each route admits its roles and no others" {
     ("GET", "/sensors/a/series/x", people),
     ("POST", "/sensors/a/rulings", [:technician]),
     ("GET", "/sensors/a/rulings", people),
+    ("POST", "/sensors/a/advisories", [:technician]),
+    ("GET", "/sensors/a/advisories/1", people),
+    ("GET", "/sensors/a/advisories", people),
   ]
 
   with_server(() => {
@@ -91,6 +94,9 @@ fn set_up_station(name: Str) -> Customer {
 
   ruling = `{"series":"x","time":"2027-01-01T00:01:00Z","verdict":"good","value":2,"reason":"seen"}`
   expect technician.post("/sensors/{name}/rulings", ruling).status() == 201
+  advisory =
+    `{"from":"2027-01-01T00:00:00Z","to":"2027-01-02T00:00:00Z","verdict":"bad","reason":"wet"}`
+  expect technician.post("/sensors/{name}/advisories", advisory).status() == 201
   expect manager.get("/sensors/{name}/series/twice").status() == 200
   expect manager.get("/sensors/{name}/readings/x").status() == 200
   Customer { people: [admin(), manager, technician, buoy] }

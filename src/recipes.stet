@@ -29,6 +29,10 @@ pub fn Recipe.has_channel(self, name: Str) -> Bool {
   @channels.any(channel => channel.name == name)
 }
 
+pub fn Recipe.has_series(self, name: Str) -> Bool {
+  @has_channel(name) or @derived.any(derived => derived.name == name)
+}
+
 // Fails with the first mistake that the fields' types can't rule out.
 pub fn Recipe.validate(self) {
   claim if succeeds {
@@ -138,7 +142,7 @@ pub fn Recipe.lineage(self, name: Str) -> List<Series>? {
   claim (result is not none) == (@position_of(name) is not none)
   claim if result is some(found) { @has_lineage(name, found) }
 
-  if not @has_channel(name) and not @derived.any(derived => derived.name == name) { return none }
+  if not @has_series(name) { return none }
   var lineage = List<Series>()
   _ = @place(name, edit lineage)
   lineage

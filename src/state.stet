@@ -3,6 +3,7 @@ import error
 import server/saved_state { Tx }
 import server/store
 import ./access { Role }
+import ./advisories { Advisory }
 import ./flags { Ruling }
 import ./names { Name }
 import ./recipes { Recipe }
@@ -20,6 +21,8 @@ pub type Reading = (Text, Text, Moment, Value)
 
 pub type RulingKey = (Text, Text, Moment, Int)
 
+pub type RevisionKey = (Text, Int, Int)
+
 pub type State {
   // By the key's hash, in hex.
   pub keys: store.Table<Text, ApiKey> = store.Table(),
@@ -32,6 +35,8 @@ pub type State {
   pub readings: store.Table<Reading, (), store.OnDisk> = store.Table(),
   // By sensor, series, time, and how many rulings that point had before.
   pub rulings: store.Table<(Text, Text, Moment, Int), Ruling> = store.Table(),
+  // By sensor, id and revision. Both numbers count from 1.
+  pub advisories: store.Table<RevisionKey, Advisory> = store.Table(),
 }
 
 pub State is store.Tables
@@ -166,6 +171,17 @@ fn State.last_ruling_key(self, sensor: Str, series: Str, time: Moment) -> Ruling
   (try @rulings.all().under((sensor, series, time)).reversed().first()).key()
 }
 
+pub fn State.next_advisory_id(self, sensor: Str) -> Int {
+  last = @advisories.all().under(sensor).reversed().first() else return 1
+  last.key().1 + 1
+}
+
+// The number of an advisory's latest revision, and that revision.
+pub fn State.latest_revision(self, sensor: Str, id: Int) -> (Int, Advisory)? {
+  row = try @advisories.all().under((sensor, id)).reversed().first()
+  (row.key().2, row.value())
+}
+
 pub spec fn State.records(self) -> Records {
   opaque
 
@@ -207,7 +223,7 @@ pub State is saved_state.Stored {
 
   fn rules(before: State, after: State, edit tx: Tx) {
     // A new table won't compile until it's listed here.
-    State { keys, recipes, sensors, readings, rulings } = after
+    State { keys, recipes, sensors, readings, rulings, advisories } = after
 
     by_admin = keys.all_changes(before.keys, (_, _, _) => tx.role == Role.admin.code)
     tx.guard_rule("only an admin changes keys", by_admin)
@@ -264,5 +280,13 @@ pub State is saved_state.Stored {
     rulings_stay = rulings.all_old_rows(before.rulings, _ => false)
     kept_rulings = tx.keeps_rule("a ruling is never altered", rulings_stay)
     proved require kept_rulings
+
+    advised_by_technician =
+      advisories.all_changes(before.advisories, (_, _, _) => tx.role == Role.technician.code)
+    tx.guard_rule("only a technician issues and revises advisories", advised_by_technician)
+
+    revisions_stay = advisories.all_old_rows(before.advisories, _ => false)
+    kept_revisions = tx.keeps_rule("an advisory's revision is never altered", revisions_stay)
+    proved require kept_revisions
   }
 }

@@ -16,6 +16,16 @@ const fouled = Ruling {
   made_at: Moment.epoch(),
 }
 
+const flooded = Advisory {
+  series: none,
+  from: Moment.epoch(),
+  to: none,
+  verdict: :bad,
+  reason: "flooded",
+  technician: "tom",
+  made_at: Moment.epoch(),
+}
+
 // Returns whether the rules let someone in `role` make this edit to a State with a row in each
 // table. They're named north, as sensor a's buoy is.
 fn is_allowed(role: Role, make_edit: fn(edit State)) -> Bool {
@@ -29,6 +39,7 @@ fn is_allowed(role: Role, make_edit: fn(edit State)) -> Bool {
   before.sensors.put("a", sensor_of("ctd"))
   before.record([temp_of(10)])
   before.add_ruling("a", "temp", Moment.epoch(), fouled)
+  before.advisories.put(("a", 1, 1), flooded)
 
   var after = copy before
   var tx = saved_state.fake_tx(role.caller_id("north"), Moment.epoch(), role.code)
@@ -74,6 +85,15 @@ test "only a technician adds a ruling, and nobody alters one" {
   }))
 
   expect not is_allowed(role, state => state.rulings.remove(("a", "temp", time, 0)))
+}
+
+test "only a technician adds an advisory or a revision, and nobody alters one" {
+  role = each(Role.all)
+  key: RevisionKey = each(("a", 2, 1), ("a", 1, 2))
+  milder = Advisory { ..flooded, verdict: :suspect }
+  expect is_allowed(role, state => state.advisories.put(key, milder)) == (role is :technician)
+  expect not is_allowed(role, state => state.advisories.put(("a", 1, 1), milder))
+  expect not is_allowed(role, state => state.advisories.remove(("a", 1, 1)))
 }
 
 test "a new version keeps each channel and its unit, and makes no derived value a channel" {

@@ -45,17 +45,22 @@ test "a key is never written to the disk or the log" {
 test "a key that's revoked during its request saves nothing" {
   recipe = `{"channels":[{"name":"temp","unit":"C"}]}`
   ruling = `{"series":"temp","time":"2027-01-01T00:00:00Z","verdict":"bad","reason":"fouled"}`
+  advisory = `{"from":"2027-01-01T00:00:00Z","verdict":"bad","reason":"flooded"}`
   writes: List<(Role, Str, Str, Text)> = [
     (:manager, "PUT", "/types/air", recipe),
     (:manager, "PUT", "/sensors/c", `{"type":"ctd","buoy":"north"}`),
     (:buoy, "POST", "/sensors/a/readings", bunch("temp", [(10, 11)])),
     (:technician, "POST", "/sensors/a/rulings", ruling),
+    (:technician, "POST", "/sensors/a/advisories", advisory),
   ]
 
   with_server(() => {
     net = network(recipe)
     _ = net.north.post("/sensors/a/readings", bunch("temp", [(0, 10)]))
-    lists = ["/types", "/sensors", "/sensors/a/readings/temp", "/sensors/a/rulings"]
+    lists = [
+      "/types", "/sensors", "/sensors/a/readings/temp", "/sensors/a/rulings",
+      "/sensors/a/advisories",
+    ]
     for (role, method, path, body) in writes {
       before = lists.map(list_path => net.sam.get(list_path).body)
       issued = issue_key("north", role)

@@ -1,7 +1,6 @@
 // Technicians' rulings. A point's rulings are only ever added to, and the latest one stands.
 import error
 import json { Json }
-import unicode
 import server/http { Request, Response }
 import server/verbs { Verbs }
 import ../access { Person, Technician }
@@ -13,15 +12,12 @@ import ../samples { Instant, Value }
 import ../state { State, database }
 import ../timeline { Timeline }
 import ./sensor_types
-import ./wire { Listing, Paging }
+import ./wire { Listing, Paging, Reason }
 
 pub fn add_routes(edit router: http.Router<Text>) {
   router.write("POST /sensors/:name/rulings", rule)
   router.read("GET /sensors/:name/rulings", list)
 }
-
-type Reason = Text
-  where it.size <= 2_000 and not unicode.trim(it).is_empty(), "must say why, in at most 2,000 bytes"
 
 data NewRuling is Json {
   series: SeriesName,

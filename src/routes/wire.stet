@@ -2,10 +2,14 @@
 import crc
 import error
 import json { Json }
+import unicode
 import url
 import server/http { Request }
 import server/store
 import ../samples { Period, all_time }
+
+pub type Reason = Text
+  where it.size <= 2_000 and not unicode.trim(it).is_empty(), "must say why, in at most 2,000 bytes"
 
 pub type PageSize = Int where 1 <= it <= 1_000
 

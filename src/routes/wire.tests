@@ -5,6 +5,7 @@ import ../scenes { admin, at_minute, bunch, network, with_server }
 with scenarios
 
 const recipe = `{"channels":[{"name":"x","unit":""},{"name":"y","unit":""}]}`
+const advisory = `{"from":"2027-01-01T00:00:00Z","verdict":"bad","reason":"flooded"}`
 
 test "a misspelled query name is refused, except by the health check" {
   with_server(() => {
@@ -33,6 +34,8 @@ test "each GET route takes its own query names, and refuses every other" (drawn:
     ("/sensors/a/readings/x", "from to cursor limit"),
     ("/sensors/a/series/x", "quality version from to cursor limit"),
     ("/sensors/a/rulings", "cursor limit"),
+    ("/sensors/a/advisories", "cursor limit"),
+    ("/sensors/a/advisories/1", ""),
   ]
 
   params: List<(Text, Text)> = [
@@ -45,7 +48,7 @@ test "each GET route takes its own query names, and refuses every other" (drawn:
   ]
 
   with_server(() => {
-    _ = network(recipe)
+    _ = network(recipe).tom.post("/sensors/a/advisories", advisory)
     for (path, names) in routes {
       own = params.filter(param => names.words().has(param.0))
       target = "{path}?" + own.map(((name, value)) => "{name}={value}").join("&")
@@ -70,6 +73,8 @@ const lists: List<Text> = [
   "/sensors/b/readings/x",
   "/sensors/a/rulings",
   "/sensors/b/rulings",
+  "/sensors/a/advisories",
+  "/sensors/b/advisories",
 ]
 
 // Gives each of `lists` at least two items.
@@ -83,6 +88,7 @@ fn fill_lists() {
       point = json.object().put("series", channel).put("time", at_minute(0))
       ruling = point.put("verdict", "bad").put("reason", "fouled").finish()
       _ = net.tom.post("/sensors/{sensor}/rulings", ruling)
+      _ = net.tom.post("/sensors/{sensor}/advisories", advisory)
     }
   }
 }
