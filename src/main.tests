@@ -29,6 +29,7 @@ test "each route admits its roles and no others" {
     ("POST", "/sensors/a/rulings", [:technician]),
     ("GET", "/sensors/a/rulings", people),
     ("POST", "/sensors/a/advisories", [:technician]),
+    ("POST", "/sensors/a/advisories/1", [:technician]),
     ("GET", "/sensors/a/advisories/1", people),
     ("GET", "/sensors/a/advisories", people),
   ]
@@ -97,6 +98,7 @@ fn set_up_station(name: Str) -> Customer {
   advisory =
     `{"from":"2027-01-01T00:00:00Z","to":"2027-01-02T00:00:00Z","verdict":"bad","reason":"wet"}`
   expect technician.post("/sensors/{name}/advisories", advisory).status() == 201
+  expect technician.post("/sensors/{name}/advisories/1", advisory).status() == 201
   expect manager.get("/sensors/{name}/series/twice").status() == 200
   expect manager.get("/sensors/{name}/readings/x").status() == 200
   Customer { people: [admin(), manager, technician, buoy] }

@@ -182,6 +182,11 @@ pub fn State.latest_revision(self, sensor: Str, id: Int) -> (Int, Advisory)? {
   (row.key().2, row.value())
 }
 
+pub fn State.is_replaced(self, key: RevisionKey) -> Bool {
+  (sensor, id, revision) = key
+  @advisories.has((sensor, id, revision + 1))
+}
+
 pub spec fn State.records(self) -> Records {
   opaque
 
@@ -288,5 +293,13 @@ pub State is saved_state.Stored {
     revisions_stay = advisories.all_old_rows(before.advisories, _ => false)
     kept_revisions = tx.keeps_rule("an advisory's revision is never altered", revisions_stay)
     proved require kept_revisions
+
+    revisions_follow = advisories.all_changes(before.advisories, ((name, id, revision), _, now) => {
+      previous = before.advisories.get((name, id, revision - 1)) else return revision == 1
+      previous.verdict is not :withdrawn and now is some(next) and next.series == previous.series
+    })
+
+    kept_order = tx.keeps_rule("a revision follows a standing one, on its series", revisions_follow)
+    proved require kept_order
   }
 }

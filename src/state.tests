@@ -40,6 +40,8 @@ fn is_allowed(role: Role, make_edit: fn(edit State)) -> Bool {
   before.record([temp_of(10)])
   before.add_ruling("a", "temp", Moment.epoch(), fouled)
   before.advisories.put(("a", 1, 1), flooded)
+  before.advisories.put(("far", 1, 1), flooded)
+  before.advisories.put(("far", 1, 2), Advisory { ..flooded, verdict: :withdrawn })
 
   var after = copy before
   var tx = saved_state.fake_tx(role.caller_id("north"), Moment.epoch(), role.code)
@@ -94,6 +96,17 @@ test "only a technician adds an advisory or a revision, and nobody alters one" {
   expect is_allowed(role, state => state.advisories.put(key, milder)) == (role is :technician)
   expect not is_allowed(role, state => state.advisories.put(("a", 1, 1), milder))
   expect not is_allowed(role, state => state.advisories.remove(("a", 1, 1)))
+}
+
+test "a revision can't skip a number, follow a withdrawal or change the series" {
+  for (key, advisory) in [
+    (("a", 1, 3), flooded),
+    (("a", 2, 2), flooded),
+    (("far", 1, 3), flooded),
+    (("a", 1, 2), Advisory { ..flooded, series: "temp" }),
+  ] {
+    expect not is_allowed(:technician, state => state.advisories.put(key, advisory))
+  }
 }
 
 test "a new version keeps each channel and its unit, and makes no derived value a channel" {

@@ -9,10 +9,11 @@ import ../names { Name, SeriesName }
 import ../samples { Instant }
 import ../state { database }
 import ./sensor_types
-import ./wire { Listing, Paging, Reason }
+import ./wire { Listing, PageSize, Paging, Reason }
 
 pub fn add_routes(edit router: http.Router<Text>) {
   router.write("POST /sensors/:name/advisories", issue)
+  router.write("POST /sensors/:name/advisories/:id", revise)
   router.read("GET /sensors/:name/advisories/:id", show)
   router.read("GET /sensors/:name/advisories", list)
 }
@@ -68,6 +69,51 @@ fn issue(technician: Technician, request: Request, name: Name, new: NewAdvisory)
   })
 }
 
+data NewRevision is Json { from: Instant?, to: Instant?, verdict: Verdict, reason: Reason }
+
+fn revise(
+  technician: Technician,
+  request: Request,
+  name: Name,
+  id: Int,
+  new: NewRevision,
+) -> Response {
+  new.check_times()
+  database.write(request, technician.caller, (state, tx) => {
+    (revision, previous) = error.found(state.latest_revision(name, id))
+    if previous.verdict is :withdrawn { fail error.conflict("that advisory has been withdrawn") }
+
+    (from, to) = if new.from is some(start) {
+      (start, new.to)
+    } else {
+      (previous.from, previous.to)
+    }
+
+    advisory = Advisory {
+      series: previous.series,
+      from,
+      to,
+      verdict: new.verdict,
+      reason: new.reason,
+      technician: technician.name(),
+      made_at: tx.now,
+    }
+
+    state.advisories.insert((name, id, revision + 1), advisory)
+    http.json_of(201, view(id, revision + 1, advisory))
+  })
+}
+
+// A withdrawal sends no times, and any other revision sends its whole period.
+fn NewRevision.check_times(self) {
+  if @verdict is not :withdrawn {
+    return check_period(@from else fail wire.invalid("from", "is needed"), @to)
+  }
+
+  if @from is not none { fail wire.invalid("from", "can't be sent with a withdrawal") }
+  if @to is not none { fail wire.invalid("to", "can't be sent with a withdrawal") }
+}
+
 fn check_period(from: Moment, to: Moment?) {
   if to is some(end) and end <= from { fail wire.invalid("to", "must be after from") }
 }
@@ -78,11 +124,20 @@ fn show(_: Person, request: Request, name: Name, id: Int) -> AdvisoryView {
   view(id, revision, advisory)
 }
 
-fn list(_: Person, request: Request, name: Name, paging: Paging) -> Listing<AdvisoryView> {
-  wire.refuse_unknown_names(request, paging)
+data Wanted is http.Query { standing: Bool = false, cursor: Text = "", limit: PageSize = 1_000 }
+
+fn list(_: Person, request: Request, name: Name, wanted: Wanted) -> Listing<AdvisoryView> {
+  wire.refuse_unknown_names(request, wanted)
   database.read(request, state => {
     if not state.sensors.has(name) { fail error.not_found() }
     rows = state.advisories.all().under(name)
-    wire.page(request, rows, paging, ((_, id, revision), advisory) => view(id, revision, advisory))
+    paging = Paging { cursor: wanted.cursor, limit: wanted.limit }
+    wire.page(request, rows, paging, (key, advisory) => {
+      if wanted.standing and (advisory.verdict is :withdrawn or state.is_replaced(key)) {
+        return none
+      }
+
+      view(key.1, key.2, advisory)
+    })
   })
 }

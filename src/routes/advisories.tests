@@ -1,5 +1,6 @@
-import server/scenarios { Reply }
-import ../scenes { Network, at_minute, bunch, network, with_server }
+import tasks
+import server/scenarios { Reply, power_loss, start }
+import ../scenes { Network, at_minute, bunch, client, network, with_server }
 
 with scenarios
 
@@ -93,5 +94,109 @@ test "an advisory that's refused says why, and uses no id" {
     for path in ["a/advisories/2", "a/advisories/one", "b/advisories/1", "c/advisories"] {
       expect net.sam.get("/sensors/{path}").status() == 404
     }
+  })
+}
+
+// Each item's id and revision, as in "1.1 1.2 2.1".
+fn numbers_in(listing: Reply) -> Text {
+  List
+    .filled_by(listing.int_at("items.size"), at => {
+      "{listing.int_at("items.{at}.id")}.{listing.int_at("items.{at}.revision")}"
+    })
+    .join(" ")
+}
+
+test "a revision replaces all but the series, a withdrawal is final, and the history stays" {
+  with_server(() => {
+    net = network_with_readings()
+    first = "{advisories_of_a}/1"
+    issued = net.tom.post(advisories_of_a, body("bad", 10, series: "x"))
+
+    revised = client("tia", :technician).post(first, body("suspect", 0, 20, reason: "only damp"))
+    expect_saved(revised, id: 1, revision: 2)
+    expect ["series", "verdict", "reason", "technician"].map(field => revised.text_at(field))
+      == ["x", "suspect", "only damp", "tia"]
+
+    withdrawn = net.tom.post(first, body("withdrawn"))
+    expect_saved(withdrawn, id: 1, revision: 3)
+    expect withdrawn.json_at("from") == json.encode(at_minute(0))
+    expect withdrawn.json_at("to") == json.encode(at_minute(20))
+    for sent in [body("bad", 0), body("withdrawn")] {
+      expect net.tom.post(first, sent).status() == 409
+    }
+
+    power_loss()
+    start([])
+    expect net.sam.get(advisories_of_a).json_at("items")
+      == "[{issued.body},{revised.body},{withdrawn.body}]"
+    expect net.sam.get("{advisories_of_a}?standing=true").json_at("items") == "[]"
+    expect net.sam.get(first).body == withdrawn.body
+  })
+}
+
+test "a revision that's refused says why, and one that leaves out its end has none" {
+  with_server(() => {
+    net = network_with_readings()
+    _ = net.tom.post(advisories_of_a, body("bad", 0, 10, "x"))
+    for (sent, field) in [
+      (body("bad", 0, series: "x"), "series"),
+      (body("good", 0), "verdict"),
+      (body("bad", to: 10), "from"),
+      (body("bad", 10, 10), "to"),
+      (body("withdrawn", 0), "from"),
+      (body("withdrawn", to: 10), "to"),
+      (body("withdrawn", reason: ""), "reason"),
+    ] {
+      expect_invalid(net.tom.post("{advisories_of_a}/1", sent), field)
+    }
+
+    for path in ["a/advisories/2", "a/advisories/0", "b/advisories/1", "c/advisories/1"] {
+      expect net.tom.post("/sensors/{path}", body("bad", 0)).status() == 404
+    }
+
+    endless = net.tom.post("{advisories_of_a}/1", body("bad", 0))
+    expect_saved(endless, id: 1, revision: 2)
+    expect endless.json_at("to") == "null"
+  })
+}
+
+test "the list goes by id and then revision, and can be narrowed to those that stand" {
+  with_server(() => {
+    net = network_with_readings()
+    for _ in 0..3 { _ = net.tom.post(advisories_of_a, body("bad", 0)) }
+    _ = net.tom.post("{advisories_of_a}/2", body("withdrawn"))
+    _ = net.tom.post("{advisories_of_a}/1", body("bad", 0))
+    expect numbers_in(net.sam.get("{advisories_of_a}?standing=false")) == "1.1 1.2 2.1 2.2 3.1"
+    expect_invalid(net.sam.get("{advisories_of_a}?standing=maybe"), "standing")
+
+    query = "{advisories_of_a}?standing=true&limit=1"
+    first = net.sam.get(query)
+    cursor = first.text_at("next")
+    second = net.sam.get("{query}&cursor={cursor}")
+    expect numbers_in(first) == "1.2" and numbers_in(second) == "3.1"
+    expect second.json_at("next") == "null"
+    expect numbers_in(net.sam.get("{advisories_of_a}?cursor={cursor}")) == "2.1 2.2 3.1"
+  })
+}
+
+test "of revisions that race, each that's saved is kept, and none follows the withdrawal" {
+  with_server(() => {
+    net = network_with_readings()
+    _ = net.tom.post(advisories_of_a, body("bad", 0))
+    tia = client("tia", :technician)
+    calls = [(net.tom, body("suspect", 0)), (tia, body("withdrawn")), (tia, body("bad", 10))]
+    replies = simulate(only: [], () => tasks.map_index(calls.size, i => {
+      calls[i].0.post("{advisories_of_a}/1", calls[i].1)
+    }))
+
+    expect replies.all(reply => reply.status() is 201 | 409)
+    saved = replies.filter(reply => reply.status() == 201)
+    history = net.sam.get(advisories_of_a)
+    expect history.int_at("items.size") == 1 + saved.size
+    for reply in saved {
+      expect history.json_at("items.{reply.int_at("revision") - 1}") == reply.body
+    }
+
+    expect net.sam.get("{advisories_of_a}/1").body == replies[1].body
   })
 }

@@ -14,6 +14,7 @@ test "a misspelled query name is refused, except by the health check" {
       ("/sensors/a/series/x?qualty=good", "qualty"),
       ("/sensors/a/readings/x?form=2027-01-07T10:00:00Z", "form"),
       ("/types/ctd?verison=1", "verison"),
+      ("/sensors/a/advisories?standng=true", "standng"),
       ("/sensors/a?x=1", "x"),
     ] {
       refused = net.sam.get(target)
@@ -34,7 +35,7 @@ test "each GET route takes its own query names, and refuses every other" (drawn:
     ("/sensors/a/readings/x", "from to cursor limit"),
     ("/sensors/a/series/x", "quality version from to cursor limit"),
     ("/sensors/a/rulings", "cursor limit"),
-    ("/sensors/a/advisories", "cursor limit"),
+    ("/sensors/a/advisories", "standing cursor limit"),
     ("/sensors/a/advisories/1", ""),
   ]
 
@@ -43,6 +44,7 @@ test "each GET route takes its own query names, and refuses every other" (drawn:
     ("version", "1"),
     ("from", "2027-01-07T10:00:00Z"),
     ("to", "2027-01-08T10:00:00Z"),
+    ("standing", "true"),
     ("cursor", ""),
     ("limit", "1"),
   ]
