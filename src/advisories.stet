@@ -1,5 +1,6 @@
 // An advisory marks down a period of a sensor's points, whether or not they've arrived yet.
 import json { Json }
+import ./checks { Severity }
 
 // Nobody can vouch for readings that they haven't seen, so there's no `good`.
 pub type Verdict = suspect | bad | withdrawn
@@ -17,3 +18,19 @@ pub data Advisory {
   technician: Text,
   made_at: Moment,
 }
+
+// What it takes to apply a standing advisory.
+pub data Notice { id: Int, series: Text?, from: Moment, to: Moment?, severity: Severity }
+
+// It's none for a withdrawal.
+pub fn Advisory.notice(self, id: Int) -> Notice? {
+  severity: Severity = match @verdict {
+    :suspect => :suspect
+    :bad => :bad
+    :withdrawn => return none
+  }
+
+  Notice { id, series: @series, from: @from, to: @to, severity }
+}
+
+pub fn Notice.has_ended(self, time: Moment) -> Bool { @to is some(end) and end <= time }

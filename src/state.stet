@@ -3,7 +3,7 @@ import error
 import server/saved_state { Tx }
 import server/store
 import ./access { Role }
-import ./advisories { Advisory }
+import ./advisories { Advisory, Notice }
 import ./flags { Ruling }
 import ./names { Name }
 import ./recipes { Recipe }
@@ -185,6 +185,19 @@ pub fn State.latest_revision(self, sensor: Str, id: Int) -> (Int, Advisory)? {
 pub fn State.is_replaced(self, key: RevisionKey) -> Bool {
   (sensor, id, revision) = key
   @advisories.has((sensor, id, revision + 1))
+}
+
+// One for each of the sensor's standing advisories, in order of id.
+pub fn State.notices(self, sensor: Str) -> List<Notice> {
+  var notices = List<Notice>(), done: Int? = none
+  for row in @advisories.all().under(sensor).reversed() {
+    id = row.key().1
+    if id != done and row.value().notice(id) is some(notice) { notices.push(notice) }
+    done = id
+  }
+
+  notices.reverse()
+  notices
 }
 
 pub spec fn State.records(self) -> Records {

@@ -7,9 +7,13 @@ import ../access { Person, Technician }
 import ../advisories { Advisory, Verdict }
 import ../names { Name, SeriesName }
 import ../samples { Instant }
-import ../state { database }
+import ../schedule { Schedule }
+import ../state { State, database }
 import ./sensor_types
 import ./wire { Listing, PageSize, Paging, Reason }
+
+// How many of a sensor's standing advisories may cover one time, whatever their series.
+const max_at_once = 16
 
 pub fn add_routes(edit router: http.Router<Text>) {
   router.write("POST /sensors/:name/advisories", issue)
@@ -64,6 +68,7 @@ fn issue(technician: Technician, request: Request, name: Name, new: NewAdvisory)
     }
 
     id = state.next_advisory_id(name)
+    check_room(state, name, id, advisory)
     state.advisories.insert((name, id, 1), advisory)
     http.json_of(201, view(id, 1, advisory))
   })
@@ -99,6 +104,7 @@ fn revise(
       made_at: tx.now,
     }
 
+    check_room(state, name, id, advisory)
     state.advisories.insert((name, id, revision + 1), advisory)
     http.json_of(201, view(id, revision + 1, advisory))
   })
@@ -116,6 +122,16 @@ fn NewRevision.check_times(self) {
 
 fn check_period(from: Moment, to: Moment?) {
   if to is some(end) and end <= from { fail wire.invalid("to", "must be after from") }
+}
+
+// The revision that this one replaces doesn't count against it.
+fn check_room(state: State, sensor: Str, id: Int, advisory: Advisory) {
+  if advisory.verdict is :withdrawn { return }
+  var others = state.notices(sensor)
+  others.retain(other => other.id != id)
+  if Schedule(others).most_at_once(advisory.from, advisory.to) >= max_at_once {
+    fail error.conflict("at most {max_at_once} standing advisories may cover one time")
+  }
 }
 
 fn show(_: Person, request: Request, name: Name, id: Int) -> AdvisoryView {

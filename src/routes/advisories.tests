@@ -200,3 +200,47 @@ test "of revisions that race, each that's saved is kept, and none follows the wi
     expect net.sam.get("{advisories_of_a}/1").body == replies[1].body
   })
 }
+
+test "at most 16 standing advisories of a sensor cover one time, whatever their series" {
+  with_server(() => {
+    net = network_with_readings()
+    for id in 1..=32 {
+      from = if id <= 16 { 0 } else { 10 }
+      expect_saved(
+        net.tom.post(advisories_of_a, body("bad", from, from + 10, "x")),
+        id,
+        revision: 1,
+      )
+    }
+
+    on_y = body("bad", 5, 15, "y")
+    for sent in [on_y, body("bad", -10)] {
+      expect net.tom.post(advisories_of_a, sent).status() == 409
+    }
+
+    expect net.tom.post("/sensors/b/advisories", on_y).status() == 201
+    expect net.tom.post("{advisories_of_a}/17", body("bad", 9, 20)).status() == 409
+    expect net.tom.post("{advisories_of_a}/1", body("bad", 0, 10, reason: "wet")).status() == 201
+
+    expect_saved(net.tom.post("{advisories_of_a}/1", body("withdrawn")), id: 1, revision: 3)
+    expect net.tom.post(advisories_of_a, on_y).status() == 409
+    expect_saved(net.tom.post("{advisories_of_a}/17", body("withdrawn")), id: 17, revision: 2)
+    expect_saved(net.tom.post(advisories_of_a, on_y), id: 33, revision: 1)
+  })
+}
+
+test "of advisories that race for the last two places, two are saved, each with its own id" {
+  with_server(() => {
+    net = network_with_readings()
+    for _ in 0..14 { _ = net.tom.post(advisories_of_a, body("bad", 0)) }
+    technicians = [net.tom, client("tia", :technician), client("ted", :technician)]
+    replies = simulate(only: [], () => tasks.map_index(technicians.size, i => {
+      technicians[i].post(advisories_of_a, body("bad", i))
+    }))
+
+    expect replies.map(reply => reply.status()).sorted() == [201, 201, 409]
+    for id in [15, 16] {
+      expect replies.map(reply => reply.body).has(net.sam.get("{advisories_of_a}/{id}").body)
+    }
+  })
+}
