@@ -34,3 +34,7 @@ pub fn Advisory.notice(self, id: Int) -> Notice? {
 }
 
 pub fn Notice.has_ended(self, time: Moment) -> Bool { @to is some(end) and end <= time }
+
+pub spec fn Notice.covers(self, time: Moment) -> Bool {
+  @from <= time and (if @to is some(end) { time < end })
+}

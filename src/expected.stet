@@ -1,11 +1,13 @@
 // How a sensor's points have to be rated, given the stored records and a recipe. Nothing here runs.
 // `rating.page` is proved to give exactly these.
+import ./advisories { Notice }
 import ./checks { Check, Evidence, Outcome, Rule }
 import ./flags { CheckResult, Facts, Flag, Mark }
 import ./history { History }
 import ./rating { Point }
 
-pub spec data Expected { own: History, neighbor: History? }
+// `notices` are the sensor's standing advisories.
+pub spec data Expected { own: History, notices: List<Notice>, neighbor: History? }
 
 pub spec fn Expected.evidence(self, rule: Rule, series: Str, time: Moment) -> Evidence {
   match rule {
@@ -42,6 +44,7 @@ pub spec fn Expected.facts(self, series: Str, time: Moment) -> Facts {
     value: @own.value(series, time),
     checks: @own.recipe.checks_of(series).map(check => @result_of(check, series, time)),
     ruling: @own.records.standing_ruling(@own.sensor, series, time),
+    advisories: @own.advisories_on(@notices, series, time),
   }
 }
 

@@ -1,5 +1,6 @@
 // How a point gets its flag from what was found out about it.
 import json { Json }
+import ./advisories { Notice }
 import ./checks { Outcome, Severity }
 import ./samples { Value }
 
@@ -56,6 +57,7 @@ pub data Finding {
   value: Value?,
   checks: List<CheckResult>,
   ruling: Ruling? = none,
+  advisories: List<Notice> = [],
 }
 
 fn Finding.ruled_flag(self) -> Flag? { (try @ruling).verdict.flag }
@@ -65,10 +67,10 @@ fn Finding.is_overruled(self) -> Bool { @ruled_flag() is not none and @ruling?.v
 
 fn Finding.is_channel(self) -> Bool { @inputs.is_empty() }
 
-pub type Cause = failed | not_enough_data | no_checks | conflict | undefined | ruling
+pub type Cause = failed | not_enough_data | no_checks | conflict | undefined | ruling | advisory
 
 // One reason for a point's flag.
-pub data Mark { series: Text, cause: Cause, check: Text? = none, flag: Flag }
+pub data Mark { series: Text, cause: Cause, check: Text? = none, advisory: Int? = none, flag: Flag }
 pub Mark is Json
 
 // What a finding says of its own series, wherever that stands in a lineage.
@@ -78,17 +80,32 @@ pub spec data Facts {
   value: Value?,
   checks: List<CheckResult>,
   ruling: Ruling?,
+  advisories: List<Notice>,
 }
 
 pub spec fn Finding.facts(self) -> Facts {
   is_channel = @inputs.is_empty()
-  Facts { series: @series, is_channel, value: @value, checks: @checks, ruling: @ruling }
+  Facts {
+    series: @series,
+    is_channel,
+    value: @value,
+    checks: @checks,
+    ruling: @ruling,
+    advisories: @advisories,
+  }
 }
 
 spec fn Facts.is_ruled_value(self) -> Bool { @ruling is some(ruling) and ruling.value == @value }
 
 // This is README.md's table of marks.
 pub spec fn Facts.call_for(self, mark: Mark) -> Bool {
+  if mark.advisory is some(id) {
+    return mark.series == @series
+      and mark.cause is :advisory
+      and mark.check is none
+      and @advisories.any(notice => notice.id == id and flag_for(notice.severity) == mark.flag)
+  }
+
   ruled = @ruling?.verdict.flag
   is_left_to_checks = @value is not none and (ruled is none or not @is_ruled_value())
   mark.series == @series and match (mark.cause, mark.check) {
@@ -115,6 +132,15 @@ spec fn CheckResult.calls_for(self, mark: Mark) -> Bool {
 
 // The flag before any inputs' are counted.
 pub spec fn Facts.flag(self) -> Flag {
+  if @advised_flag().doubt > @unadvised_flag().doubt { @advised_flag() } else { @unadvised_flag() }
+}
+
+spec fn Facts.advised_flag(self) -> Flag {
+  if @advisories.any(notice => notice.severity is :bad) { return :bad }
+  if @advisories.any(notice => notice.severity is :suspect) { :suspect } else { :good }
+}
+
+spec fn Facts.unadvised_flag(self) -> Flag {
   if @value is none { return :bad }
   checked = @checked_flag()
   ruled = @ruling?.verdict.flag else return checked
@@ -128,13 +154,24 @@ spec fn Facts.checked_flag(self) -> Flag {
   if @is_channel and @checks.is_empty() { :unchecked } else { :good }
 }
 
-// A ruling can't give a point a value. One that was made on another value can only add doubt.
+// An advisory only adds its mark, and no ruling lifts it.
 pub fn Finding.marks(self) -> List<Mark> {
   claim every mark in result { @facts().call_for(mark) }
   claim every mark: Mark {
     if @facts().call_for(mark) { result.has(mark) }
   }
 
+  var marks = @unadvised_marks()
+  for notice in @advisories {
+    flag = flag_for(notice.severity)
+    marks.push(Mark { series: @series, cause: :advisory, advisory: notice.id, flag })
+  }
+
+  marks
+}
+
+// A ruling can't give a point a value. One that was made on another value can only add doubt.
+fn Finding.unadvised_marks(self) -> List<Mark> {
   if @value is none {
     cause: Cause = if @is_channel() { :conflict } else { :undefined }
     return [Mark { series: @series, cause, flag: :bad }]
@@ -183,9 +220,15 @@ table flag_for(severity: Severity) -> Flag {
 // The flag before its inputs' are counted. It's read off the marks, so that the two can't disagree.
 fn Finding.own_flag(self) -> Flag {
   claim if @value is none { result is :bad }
-  claim if @value is not none and @is_overruled() { result == @ruled_flag() }
+  claim if @value is not none and @is_overruled() {
+    @ruled_flag() is some(ruled) and result.doubt == max(ruled.doubt, @facts().advised_flag().doubt)
+  }
+
   claim if @ruled_flag() is some(flag) { result.doubt >= flag.doubt }
-  claim if @value is not none and @ruled_flag() is none { (result is :good) == @has_passed() }
+  claim if @value is not none and @ruled_flag() is none {
+    (result is :good) == (@has_passed() and @advisories.is_empty())
+  }
+
   claim result == @facts().flag()
   claim result is :good or @facts().explain(result)
 

@@ -1,5 +1,6 @@
 // What a sensor's samples are, given the stored records and a recipe. Nothing here runs. Timeline
 // is proved to find exactly these.
+import ./advisories { Notice }
 import ./recipes { Recipe, Series }
 import ./records { Records }
 import ./samples { Sample, Span, Value }
@@ -102,6 +103,14 @@ pub spec fn History.nearest(self, series: Str, time: Moment, max_gap: Duration) 
     }
     (earlier, later) => earlier else later
   }
+}
+
+// Those of the sensor's standing advisories that mark this series at this time.
+pub spec fn History.advisories_on(self, notices: [Notice], series: Str, time: Moment) -> [Notice] {
+  notices.filter(notice => notice.covers(time)).filter(notice => match notice.series {
+    some(named) => named == series
+    none => @recipe.formula_of(series) is none
+  })
 }
 
 // The series, or one that it's derived from, has a standing bad ruling, whatever value that's on.

@@ -44,7 +44,32 @@ pub data Posted { sensor: Text, channel: Text, step: Int, value: Int }
 // `flag` is none for a withdrawal.
 pub data Ruled { sensor: Text, series: Text, step: Int, flag: Int?, value: Int }
 
-pub data World { settings: Settings, posted: List<Posted> = [], ruled: List<Ruled> = [] }
+// One revision of an advisory. `flag` is none for a withdrawal.
+pub data Advised { sensor: Text, id: Int, series: Text?, from: Int, to: Int?, flag: Int? }
+
+pub data World {
+  settings: Settings,
+  posted: List<Posted> = [],
+  ruled: List<Ruled> = [],
+  advised: List<Advised> = [],
+}
+
+// The id and the flag of each standing advisory that covers a point.
+fn World.advisories(self, sensor: Str, series: Str, step: Int) -> List<(Int, Int)> {
+  var latest = Map<Int, Advised>()
+  for each in @advised {
+    if each.sensor == sensor { latest[each.id] = each }
+  }
+
+  latest.filter_map((id, each) => {
+    is_on_series = if each.series is some(named) { named == series } else { series is "x" | "y" }
+    if is_on_series and each.from <= step < (each.to else steps) {
+      (id, try each.flag)
+    } else {
+      none
+    }
+  })
+}
 
 fn World.values(self, sensor: Str, channel: Str, step: Int) -> List<Int> {
   @posted
@@ -130,6 +155,11 @@ fn World.checked_flag(self, series: Str, step: Int) -> Int {
 }
 
 fn World.own_flag(self, series: Str, step: Int) -> Int {
+  advised = @advisories("a", series, step).map(((_, flag)) => flag)
+  max(@unadvised_flag(series, step), advised.max() else 0)
+}
+
+fn World.unadvised_flag(self, series: Str, step: Int) -> Int {
   value = @value("a", series, step) else return 3
   checked = @checked_flag(series, step)
   ruling = @last_ruling("a", series, step) else return checked
@@ -143,8 +173,13 @@ pub fn World.flag(self, series: Str, step: Int) -> Int {
   max(max(own, @own_flag("sum", step)), max(@own_flag("x", step), @own_flag("y", step)))
 }
 
-// Each mark is its series, its cause and any check's name.
+// Each mark is its series, its cause and any check's name or advisory's id.
 fn World.own_marks(self, series: Str, step: Int) -> List<Text> {
+  @unadvised_marks(series, step)
+    + @advisories("a", series, step).map(((id, _)) => "{series} advisory {id}")
+}
+
+fn World.unadvised_marks(self, series: Str, step: Int) -> List<Text> {
   value = @value("a", series, step)
     else return [if series is "x" | "y" { "{series} conflict" } else { "{series} undefined" }]
 

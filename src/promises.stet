@@ -31,7 +31,7 @@ pub fn order_of_arrival_is_ignored(
 }
 
 fn after_arrival(state: State, bunches: [List<Reading>]) -> State {
-  claim identical(result.rulings, state.rulings)
+  claim identical(result.rulings, state.rulings) and identical(result.advisories, state.advisories)
   claim every reading: Reading {
     result.has_reading(reading)
       == (state.has_reading(reading) or bunches.any(bunch => bunch.has(reading)))

@@ -32,6 +32,7 @@ pub spec fn Query.expected(self, state: State) -> Expected {
   own = History { records: state.records(), recipe: @recipe, sensor: @sensor }
   Expected {
     own,
+    notices: state.revisions().notices(@sensor),
     neighbor: if @neighbor is some(sensor) { History { ..own, sensor } } else { none },
   }
 }
@@ -57,8 +58,8 @@ pub spec fn Page.covers(self, query: Query, time: Moment) -> Bool {
 // About a tenth of a second, in the units of `Timeline.work`.
 const work_per_page = 1_000_000
 
-// This covers the mark that a check may add to the reply.
-const work_per_check = 20
+// This covers the mark that a check or an advisory may add to the reply.
+const work_per_mark = 20
 
 // A page ends early once it has taken `max_work`, as with a costly recipe or a long stretch with no
 // wanted points. Its costliest point isn't counted, since that one fills the timelines for the
@@ -119,7 +120,7 @@ pub fn page(state: State, query: Query, max_work: Int = work_per_page) -> Page {
   Page { points, next }
 }
 
-type Rater { lineage: [Series], own: Timeline, neighbor: Timeline?, checks_run: Int = 0 }
+type Rater { lineage: [Series], own: Timeline, neighbor: Timeline?, possible_marks: Int = 0 }
   claim identical(@own.lineage, @lineage)
   claim if @neighbor is some(other) { identical(other.lineage, @lineage) }
   claim @own.history.recipe.has_lineage(last_name(@lineage), @lineage)
@@ -128,6 +129,7 @@ type Rater { lineage: [Series], own: Timeline, neighbor: Timeline?, checks_run: 
 spec fn Rater.expected(self) -> Expected {
   Expected {
     own: @own.history,
+    notices: @own.notices(),
     neighbor: if @neighbor is some(other) { some(other.history) } else { none },
   }
 }
@@ -148,7 +150,7 @@ fn Rater.new(state: State, query: Query) -> Rater {
 }
 
 fn Rater.work(self) -> Int {
-  @own.work + (@neighbor?.work else 0) + @checks_run * work_per_check
+  @own.work + (@neighbor?.work else 0) + @possible_marks * work_per_mark
 }
 
 fn Rater.point_at(edit self, time: Moment) -> Point? {
@@ -197,12 +199,15 @@ fn Rater.examine(edit self, id: SeriesId, sample: Sample) -> Finding {
   lineage = @lineage
   series = lineage[id]
   results = series.checks.map(check => @run(check, id, sample))
+  advisories = @own.advisories_at(id, sample.time)
+  @possible_marks += advisories.size
   Finding {
     series: series.name,
     inputs: series.inputs,
     value: sample.value,
     checks: results,
     ruling: @own.ruling_at(id, sample.time),
+    advisories,
   }
 }
 
@@ -219,7 +224,7 @@ fn Rater.run(edit self, check: Check, series: SeriesId, sample: Sample) -> Check
     }
   }
 
-  @checks_run += 1
+  @possible_marks += 1
   CheckResult { name: check.name, severity: check.flag, outcome }
 }
 

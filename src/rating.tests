@@ -1,7 +1,8 @@
 import json
 import random
+import ./advisories { Advisory }
 import ./flags { Ruling, Verdict }
-import ./model { Posted, Ruled, Settings, World }
+import ./model { Advised, Posted, Ruled, Settings, World }
 import ./recipes { Recipe }
 import ./samples { Value, all_time }
 
@@ -50,7 +51,24 @@ fn random_world(edit rng: random.Rng) -> World {
     world.ruled.push(Ruled { sensor, series, step, flag, value })
   }
 
+  for sensor in ["a", "b"] {
+    for id in 1..=rng.below(5) { world.advised += random_revisions(edit rng, sensor, id) }
+  }
+
   world
+}
+
+// The last one may be a withdrawal.
+fn random_revisions(edit rng: random.Rng, sensor: Str, id: Int) -> List<Advised> {
+  choices: List<Text?> = [none, "x", "y", "sum", "twice"]
+  series = choices[rng.below(5)]
+  count = 1 + rng.below(3)
+  List.filled_by(count, done => {
+    from = rng.below(model.steps)
+    to: Int? = if rng.below(5) == 0 { none } else { from + 1 + rng.below(3) }
+    flag = [some(2), some(3), none][rng.below(if done == count - 1 { 3 } else { 2 })]
+    Advised { sensor, id, series, from, to, flag }
+  })
 }
 
 table verdict_for(flag: Int?) -> Verdict {
@@ -72,6 +90,23 @@ fn state_for(world: World, edit rng: random.Rng) -> State {
     (verdict, value) = (verdict_for(each.flag), value_of(each.value))
     ruling = Ruling { verdict, value, reason: "seen", technician: "tom", made_at: at(0) }
     state.add_ruling(each.sensor, each.series, time_of(world, each.step), ruling)
+  }
+
+  for each in world.advised {
+    revision = (state.latest_revision(each.sensor, each.id)?.0 else 0) + 1
+    state.advisories.insert((each.sensor, each.id, revision), Advisory {
+      series: each.series,
+      from: time_of(world, each.from),
+      to: each.to.map(step => time_of(world, step)),
+      verdict: match each.flag {
+        none => :withdrawn
+        some(2) => :suspect
+        else => :bad
+      },
+      reason: "fouled",
+      technician: "tom",
+      made_at: at(0),
+    })
   }
 
   state
@@ -102,7 +137,9 @@ fn all_pages(state: State, take query: Query, max_work: Int) -> List<Point> {
 }
 
 fn describe(mark: Mark) -> Text {
-  "{mark.series} {mark.cause.name}" + if mark.check is some(name) { " {name}" } else { "" }
+  "{mark.series} {mark.cause.name}"
+    + (mark.check.map(name => " {name}") else "")
+    + (mark.advisory.map(id => " {id}") else "")
 }
 
 test "whatever the order of arrival, every point is rated as the model rates it" (seed: u32) {

@@ -1,7 +1,8 @@
-// The stored readings and rulings, as claims see them. Nothing here runs.
+// The stored readings, rulings and advisories, as claims see them. Nothing here runs.
+import ./advisories { Advisory, Notice }
 import ./flags { Ruling }
 import ./samples { Value }
-import ./state { Reading, RulingKey }
+import ./state { Reading, RevisionKey, RulingKey }
 
 // Each list has a table's rows, in the order of their keys.
 pub spec data Records { readings: List<(Reading, ())>, rulings: List<(RulingKey, Ruling)> }
@@ -37,4 +38,21 @@ pub spec fn Records.measured(self, sensor: Str, channel: Str, time: Moment) -> V
 
   ruling = try @latest_ruling(sensor, channel, time)
   if ruling.verdict is :good | :suspect { ruling.value } else { none }
+}
+
+// Every revision of every advisory, in the order of their keys. They aren't among the Records, so
+// no value can depend on them.
+pub spec data Revisions { rows: List<(RevisionKey, Advisory)> }
+
+pub spec fn Revisions.is_latest(self, key: RevisionKey) -> Bool {
+  every (other, _) in @rows {
+    if other.0 == key.0 and other.1 == key.1 { other.2 <= key.2 }
+  }
+}
+
+// The sensor's standing advisories, in order of id.
+pub spec fn Revisions.notices(self, sensor: Str) -> [Notice] {
+  @rows.filter_map(((key, advisory)) => {
+    if key.0 == sensor and @is_latest(key) { advisory.notice(key.1) } else { none }
+  })
 }

@@ -7,7 +7,7 @@ import ./advisories { Advisory, Notice }
 import ./flags { Ruling }
 import ./names { Name }
 import ./recipes { Recipe }
-import ./records { Records, is_about }
+import ./records { Records, Revisions, is_about }
 import ./samples { Sample, Span, Value }
 
 // The holder is a person, or for the role `buoy`, the buoy itself.
@@ -189,6 +189,8 @@ pub fn State.is_replaced(self, key: RevisionKey) -> Bool {
 
 // One for each of the sensor's standing advisories, in order of id.
 pub fn State.notices(self, sensor: Str) -> List<Notice> {
+  claim identical(result, @revisions().notices(sensor))
+
   var notices = List<Notice>(), done: Int? = none
   for row in @advisories.all().under(sensor).reversed() {
     id = row.key().1
@@ -199,6 +201,8 @@ pub fn State.notices(self, sensor: Str) -> List<Notice> {
   notices.reverse()
   notices
 }
+
+pub spec fn State.revisions(self) -> Revisions { Revisions { rows: @advisories.entries() } }
 
 pub spec fn State.records(self) -> Records {
   opaque

@@ -1,10 +1,12 @@
 // Finds a sensor's samples by time. Points near each other look at the same samples, so it
 // remembers what it has found. It lasts for one read of one State, so that's never stale.
+import ./advisories { Notice }
 import ./flags { Ruling }
 import ./formulas { Formula }
 import ./history { History }
 import ./recipes { Recipe, Series }
 import ./samples { Sample, Span, Value }
+import ./schedule { Schedule }
 import ./state { State }
 
 // The smallest step from one Moment to another.
@@ -30,6 +32,8 @@ pub type Timeline {
   passed_over: Map<(SeriesId, Duration), Span> = Map(),
   // By series and time, since many formulas may lead to one input.
   ruled_bad: Map<(SeriesId, Moment), Bool> = Map(),
+  // It's made when it's first needed, since that reads all of the sensor's advisories.
+  schedule: Schedule? = none,
   pub readonly work: Int = 0,
   pub readonly history: ProofOnly<History>,
 }
@@ -51,6 +55,8 @@ pub type Timeline {
   claim every (id, time), is_bad in @ruled_bad {
     id < @lineage.size and is_bad == @history.is_ruled_bad(@lineage[id].name, time)
   }
+
+pub spec fn Timeline.notices(self) -> [Notice] { @state.revisions().notices(@sensor) }
 
 pub fn Timeline.new(state: State, sensor: Str, recipe: Recipe, lineage: [Series]) -> Timeline {
   proved require recipe.describes(lineage)
@@ -261,4 +267,17 @@ pub fn Timeline.ruling_at(self, series: SeriesId, time: Moment) -> Ruling? {
   claim result == @history.records.standing_ruling(@history.sensor, @lineage[series].name, time)
 
   @state.standing_ruling(@sensor, @lineage[series].name, time)
+}
+
+// One on every channel isn't on a derived value, which only inherits its marks.
+pub fn Timeline.advisories_at(edit self, id: SeriesId, time: Moment) -> List<Notice> {
+  require id < @lineage.size
+  claim identical(result, @history.advisories_on(@notices(), @lineage[id].name, time))
+
+  if @schedule is none { @schedule = Schedule(@state.notices(@sensor)) }
+  schedule = @schedule else panic("it has just been made")
+  series = @lineage[id]
+  schedule.covering(time).filter(notice => {
+    notice.series == series.name or (notice.series is none and series.formula is none)
+  })
 }

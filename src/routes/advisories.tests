@@ -1,6 +1,7 @@
 import tasks
 import server/scenarios { Reply, power_loss, start }
-import ../scenes { Network, at_minute, bunch, client, network, with_server }
+import ../flags { Mark }
+import ../scenes { Network, at_minute, bunch, client, flags_of, network, with_server }
 
 with scenarios
 
@@ -242,5 +243,113 @@ test "of advisories that race for the last two places, two are saved, each with 
     for id in [15, 16] {
       expect replies.map(reply => reply.body).has(net.sam.get("{advisories_of_a}/{id}").body)
     }
+  })
+}
+
+fn fetch(net: Network, series: Str) -> Reply { net.sam.get("/sensors/a/series/{series}") }
+
+// The value and flag of a point, and then each mark's series, its advisory or cause, and its flag.
+fn point_at(net: Network, series: Str, minute: Int) -> Text {
+  reply = fetch(net, "{series}?from={at_minute(minute)}&to={at_minute(minute + 1)}")
+  marks = json.decode<List<Mark>>(reply.json_at("items.0.marked_by")).map(mark => {
+    "{mark.series} {mark.advisory.map(id => "#{id}") else mark.cause.name} {mark.flag.name}"
+  })
+
+  value = reply.json_at("items.0.value").without_trailing_zeros()
+  "{value} {flags_of(reply)}: {marks.join(", ")}"
+}
+
+test "an advisory marks its period, a reading that comes late, and what's derived from them" {
+  with_server(() => {
+    net = network_with_readings()
+    _ = net.tom.post(advisories_of_a, body("bad", 10, 30, "x"))
+    post(net, "x", [(15, 10)])
+    post(net, "y", [(15, 1)])
+    for series in ["x", "d"] {
+      reply = fetch(net, series)
+      expect flags_of(reply) == "good bad bad bad good"
+      for at in 1..=3 {
+        expect reply.json_at("items.{at}.marked_by")
+          == `[{"series":"x","cause":"advisory","advisory":1,"flag":"bad"}]`
+      }
+    }
+
+    expect point_at(net, "d", 15) == "11 bad: x #1 bad"
+    expect flags_of(fetch(net, "d?quality=good")) == "good good"
+    expect flags_of(fetch(net, "y")) == "good good good good good"
+  })
+}
+
+test "an advisory with no series or end marks every channel, even one that's added later" {
+  with_server(() => {
+    net = network_with_readings()
+    _ = net.tom.post(advisories_of_a, body("suspect", 20))
+    before = fetch(net, "d")
+    expect flags_of(before) == "good good suspect suspect"
+    expect point_at(net, "d", each(20, 30)) == "11 suspect: x #1 suspect, y #1 suspect"
+
+    expect net.mia.put("/types/ctd", recipe_with(["x", "y", "z"], "x + y")).status() == 200
+    next_year = 365 * 24 * 60
+    post(net, "z", [(next_year, 5)])
+    expect point_at(net, "z", next_year) == "5 suspect: z #1 suspect"
+    expect fetch(net, "d?version=1").body == before.body
+  })
+}
+
+test "only the latest revision marks points, and a withdrawal leaves no trace on them" {
+  with_server(() => {
+    net = network_with_readings()
+    before = fetch(net, "x")
+    _ = net.tom.post(advisories_of_a, body("bad", 10, series: "x"))
+    expect flags_of(fetch(net, "x")) == "good bad bad bad"
+    _ = net.tom.post("{advisories_of_a}/1", body("suspect", 0, 20))
+    expect flags_of(fetch(net, "x")) == "suspect suspect good good"
+    _ = net.tom.post("{advisories_of_a}/1", body("withdrawn"))
+    expect fetch(net, "x").body == before.body
+  })
+}
+
+fn rule_good(net: Network, minute: Int, value: Int) {
+  point = json.object().put("series", "x").put("time", at_minute(minute)).put("value", value)
+  ruling = point.put("verdict", "good").put("reason", "saw it").finish()
+  expect net.tom.post("/sensors/a/rulings", ruling).status() == 201
+}
+
+test "advisories add to each other, to checks and to conflicts, and no ruling lifts one" {
+  with_server(() => {
+    net = network_with_readings()
+    post(net, "x", [(40, 200), (50, 10), (50, 12)])
+    _ = net.tom.post(advisories_of_a, body("suspect", 30, 60, "x"))
+    _ = net.tom.post(advisories_of_a, body("bad", 30, 40, "x"))
+    expect point_at(net, "x", 30) == "10 bad: x #1 suspect, x #2 bad"
+    expect point_at(net, "x", 40) == "200 suspect: x failed suspect, x #1 suspect"
+    expect point_at(net, "x", 50) == "null bad: x conflict bad, x #1 suspect"
+
+    rule_good(net, minute: 40, value: 200)
+    rule_good(net, minute: 50, value: 12)
+    expect point_at(net, "x", 40) == "200 suspect: x ruling good, x #1 suspect"
+    expect point_at(net, "x", 50) == "12 suspect: x ruling good, x #1 suspect"
+
+    _ = net.tom.post("{advisories_of_a}/1", body("withdrawn"))
+    expect flags_of(fetch(net, "x")) == "good good good bad good good"
+  })
+}
+
+test "an advisory on a derived value spares its inputs, and outlasts its being dropped" {
+  with_server(() => {
+    net = network_with_readings()
+    _ = net.tom.post(advisories_of_a, body("bad", 0, 10, "d"))
+    expect point_at(net, "d", 0) == "11 bad: d #1 bad"
+    for input in ["x", "y"] { expect flags_of(fetch(net, input)) == "good good good good" }
+
+    expect net.mia.put("/types/ctd", recipe_with(["x", "y"], none)).status() == 200
+    expect net.tom.post(advisories_of_a, body("bad", 0, 10, "d")).status() == 404
+    expect net.tom.post("{advisories_of_a}/1", body("bad", 0, 20)).status() == 201
+    expect numbers_in(net.sam.get("{advisories_of_a}?standing=true")) == "1.2"
+    expect flags_of(fetch(net, "d?version=1")) == "bad bad good good"
+
+    expect net.mia.put("/types/ctd", recipe_with(["x", "y"], "x * 2")).status() == 200
+    expect flags_of(fetch(net, "d")) == "bad bad good good"
+    expect point_at(net, "d", 10) == "20 bad: d #1 bad"
   })
 }
