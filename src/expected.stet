@@ -6,8 +6,13 @@ import ./flags { CheckResult, Facts, Flag, Mark }
 import ./history { History }
 import ./rating { Point }
 
-// `notices` are the sensor's standing advisories.
-pub spec data Expected { own: History, notices: List<Notice>, neighbor: History? }
+// The notices are each sensor's standing advisories.
+pub spec data Expected {
+  own: History,
+  notices: List<Notice>,
+  neighbor: History?,
+  neighbor_notices: List<Notice>,
+}
 
 pub spec fn Expected.evidence(self, rule: Rule, series: Str, time: Moment) -> Evidence {
   match rule {
@@ -20,7 +25,12 @@ pub spec fn Expected.evidence(self, rule: Rule, series: Str, time: Moment) -> Ev
       earlier: @own.before(series, time, 1s * stuck.max_gap_seconds, stuck.count - 1),
     }
     :neighbor(neighbor) => Evidence {
-      neighbor: @neighbor?.reference(series, time, 1s * neighbor.max_gap_seconds),
+      neighbor: @neighbor?.reference(
+        @neighbor_notices,
+        series,
+        time,
+        1s * neighbor.max_gap_seconds,
+      ),
     }
   }
 }

@@ -113,16 +113,24 @@ pub spec fn History.advisories_on(self, notices: [Notice], series: Str, time: Mo
   })
 }
 
-// The series, or one that it's derived from, has a standing bad ruling, whatever value that's on.
-pub spec fn History.is_ruled_bad(self, series: Str, time: Moment) -> Bool {
+// The series, or one that it's derived from, has a standing bad ruling, whatever value that's on,
+// or is under a standing bad advisory.
+pub spec fn History.is_ruled_bad(self, notices: [Notice], series: Str, time: Moment) -> Bool {
   any source: Text {
     @recipe.draws_on(series, source)
-      and @records.standing_ruling(@sensor, source, time)?.verdict is some(:bad)
+      and (@records.standing_ruling(@sensor, source, time)?.verdict is some(:bad)
+        or @advisories_on(notices, source, time).any(notice => notice.severity is :bad))
   }
 }
 
 // What a neighbor check compares with.
-pub spec fn History.reference(self, series: Str, time: Moment, max_gap: Duration) -> Sample? {
+pub spec fn History.reference(
+  self,
+  notices: [Notice],
+  series: Str,
+  time: Moment,
+  max_gap: Duration,
+) -> Sample? {
   sample = try @nearest(series, time, max_gap)
-  if @is_ruled_bad(series, sample.time) { none } else { sample }
+  if @is_ruled_bad(notices, series, sample.time) { none } else { sample }
 }

@@ -111,6 +111,11 @@ fn World.look(self, sensor: Str, series: Str, step: Int, gap: Int, directions: [
   none
 }
 
+fn World.is_called_bad(self, sensor: Str, series: Str, step: Int) -> Bool {
+  @last_ruling(sensor, series, step)?.flag == 3
+    or @advisories(sensor, series, step).any(((_, flag)) => flag == 3)
+}
+
 // Whether sensor a's point passes a check, or none if there's too little data. Its neighbor is b.
 pub fn World.passes(self, series: Str, step: Int, check: Str) -> Bool? {
   value = try @value("a", series, step)
@@ -139,9 +144,7 @@ pub fn World.passes(self, series: Str, step: Int, check: Str) -> Bool? {
         try @look("b", series, step, @settings.neighbor_gap, [-1, 1])
       }
 
-      if sources_of(series).any(source => @last_ruling("b", source, nearest)?.flag == 3) {
-        return none
-      }
+      if sources_of(series).any(source => @is_called_bad("b", source, nearest)) { return none }
 
       (value - try @value("b", series, nearest)).abs() <= @settings.max_difference
     }

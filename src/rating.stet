@@ -34,6 +34,11 @@ pub spec fn Query.expected(self, state: State) -> Expected {
     own,
     notices: state.revisions().notices(@sensor),
     neighbor: if @neighbor is some(sensor) { History { ..own, sensor } } else { none },
+    neighbor_notices: if @neighbor is some(sensor) {
+      state.revisions().notices(sensor)
+    } else {
+      []
+    },
   }
 }
 
@@ -131,6 +136,7 @@ spec fn Rater.expected(self) -> Expected {
     own: @own.history,
     notices: @own.notices(),
     neighbor: if @neighbor is some(other) { some(other.history) } else { none },
+    neighbor_notices: if @neighbor is some(other) { other.notices() } else { [] },
   }
 }
 

@@ -53,7 +53,7 @@ pub type Timeline {
     id < @lineage.size and @history.has_none_inside(@lineage[id].name, stretch)
   }
   claim every (id, time), is_bad in @ruled_bad {
-    id < @lineage.size and is_bad == @history.is_ruled_bad(@lineage[id].name, time)
+    id < @lineage.size and is_bad == @history.is_ruled_bad(@notices(), @lineage[id].name, time)
   }
 
 pub spec fn Timeline.notices(self) -> [Notice] { @state.revisions().notices(@sensor) }
@@ -138,16 +138,17 @@ pub fn Timeline.before(
 // What a neighbor check compares with. If the nearest sample is ruled bad, no other stands in.
 pub fn Timeline.reference(edit self, series: SeriesId, time: Moment, max_gap: Duration) -> Sample? {
   require series < @lineage.size
-  claim result == @history.reference(@lineage[series].name, time, max_gap)
+  claim result == @history.reference(@notices(), @lineage[series].name, time, max_gap)
 
   sample = try @nearest(series, time, max_gap)
   if @is_ruled_bad(series, sample.time) { none } else { sample }
 }
 
-// A ruling on anything that the series is derived from counts too.
+// A bad advisory counts as a ruling, and so does either on anything that the series is derived
+// from.
 fn Timeline.is_ruled_bad(edit self, id: SeriesId, time: Moment) -> Bool {
   require id < @lineage.size
-  claim result == @history.is_ruled_bad(@lineage[id].name, time)
+  claim result == @history.is_ruled_bad(@notices(), @lineage[id].name, time)
 
   @work += 1
   if @ruled_bad.get((id, time)) is some(known) { return known }
@@ -157,13 +158,16 @@ fn Timeline.is_ruled_bad(edit self, id: SeriesId, time: Moment) -> Bool {
   spec input_names = @history.recipe.inputs_of(lineage[id].name)
   var has_bad_input = false
   for done, input in lineage[id].inputs {
-    invariant has_bad_input == any i in 0..done { @history.is_ruled_bad(input_names[i], time) }
+    invariant has_bad_input
+      == any i in 0..done { @history.is_ruled_bad(@notices(), input_names[i], time) }
 
     // allow(may-not-terminate): a series' inputs come before it in the lineage.
     if @is_ruled_bad(input, time) { has_bad_input = true }
   }
 
-  is_bad = has_bad_input or @ruling_at(id, time)?.verdict is some(:bad)
+  is_bad = has_bad_input
+    or @ruling_at(id, time)?.verdict is some(:bad)
+    or @advisories_at(id, time).any(notice => notice.severity is :bad)
   @ruled_bad[(id, time)] = is_bad
   is_bad
 }

@@ -353,3 +353,26 @@ test "an advisory on a derived value spares its inputs, and outlasts its being d
     expect point_at(net, "d", 10) == "20 bad: d #1 bad"
   })
 }
+
+test "a neighbor check lacks data while a bad advisory covers the neighbor's own point" {
+  buddy = `{"name":"buddy","rule":{"kind":"neighbor","max_difference":1,"max_gap_seconds":900}}`
+  recipe = `{"channels":[{"name":"x","unit":"","checks":[BUDDY]}],"derived":[{"name":"k","unit":"","formula":"x + 273","checks":[BUDDY]}]}`
+  both_fail = "283 suspect: x failed suspect, k failed suspect"
+
+  with_server(() => {
+    net = network(recipe.replace("BUDDY", buddy))
+    post(net, "x", [(0, 10)])
+    _ = net.south.post("/sensors/b/readings", bunch("x", [(5, -999), (10, 10)]))
+    expect point_at(net, "k", 0) == both_fail
+    expect net.tom.post("/sensors/b/advisories", body("suspect", 5, 6, "x")).status() == 201
+    expect point_at(net, "k", 0) == both_fail
+
+    _ = net.tom.post("/sensors/b/advisories/1", body("bad", 5, 6))
+    expect point_at(net, "k", 0)
+      == "283 unchecked: x not_enough_data unchecked, k not_enough_data unchecked"
+    expect fetch(net, "k").text_at("items.0.checks.buddy") == "not_enough_data"
+
+    _ = net.tom.post("/sensors/b/advisories/1", body("bad", 0, 5))
+    expect point_at(net, "k", 0) == both_fail
+  })
+}
