@@ -122,7 +122,7 @@ pub spec fn Facts.call_for(self, mark: Mark) -> Bool {
 }
 
 spec fn CheckResult.calls_for(self, mark: Mark) -> Bool {
-  mark.check == @name and match (@outcome, @severity) {
+  mark.check == @name and mark.advisory is none and match (@outcome, @severity) {
     (:passed, _) => false
     (:not_enough_data, _) => mark.cause is :not_enough_data and mark.flag is :unchecked
     (:failed, :suspect) => mark.cause is :failed and mark.flag is :suspect
@@ -161,13 +161,11 @@ pub fn Finding.marks(self) -> List<Mark> {
     if @facts().call_for(mark) { result.has(mark) }
   }
 
-  var marks = @unadvised_marks()
-  for notice in @advisories {
-    flag = flag_for(notice.severity)
-    marks.push(Mark { series: @series, cause: :advisory, advisory: notice.id, flag })
-  }
+  @unadvised_marks() + @advisories.map(notice => advisory_mark(@series, notice))
+}
 
-  marks
+fn advisory_mark(series: Str, notice: Notice) -> Mark {
+  Mark { series, cause: :advisory, advisory: notice.id, flag: flag_for(notice.severity) }
 }
 
 // A ruling can't give a point a value. One that was made on another value can only add doubt.
@@ -232,6 +230,8 @@ fn Finding.own_flag(self) -> Flag {
   claim result == @facts().flag()
   claim result is :good or @facts().explain(result)
 
+  proof flag_has_a_mark(@facts(), @series)
+  proof no_mark_is_worse(@facts())
   worst(@marks().map(mark => mark.flag))
 }
 
@@ -281,6 +281,12 @@ spec fn Facts.explain(self, flag: Flag) -> Bool {
   any mark: Mark { @call_for(mark) and mark.flag == flag }
 }
 
+proof fn no_mark_is_worse(facts: Facts) {
+  claim every mark: Mark {
+    if facts.call_for(mark) { mark.flag.doubt <= facts.flag().doubt }
+  }
+}
+
 pub proof fn flag_has_a_mark(facts: Facts, series: Text) {
   require facts.series == series
   claim facts.flag() is :good or facts.explain(facts.flag())
@@ -290,6 +296,7 @@ pub proof fn flag_has_a_mark(facts: Facts, series: Text) {
     if facts.call_for(Mark { series, cause, flag }) { facts.explain(flag) }
   }
 
+  prove every notice in facts.advisories { facts.call_for(advisory_mark(series, notice)) }
   prove every check in facts.checks {
     if facts.call_for(Mark { series, cause: :failed, check: check.name, flag })
         or facts.call_for(Mark { series, cause: :not_enough_data, check: check.name, flag }) {

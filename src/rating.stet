@@ -5,6 +5,7 @@ import ./expected { Expected }
 import ./flags { CheckResult, Finding, Flag, Mark }
 import ./history { History }
 import ./recipes { Recipe, Series }
+import ./records { standing_advisories }
 import ./samples { Period, Sample }
 import ./state { Reading, State }
 import ./timeline { SeriesId, Timeline, tick }
@@ -32,10 +33,10 @@ pub spec fn Query.expected(self, state: State) -> Expected {
   own = History { records: state.records(), recipe: @recipe, sensor: @sensor }
   Expected {
     own,
-    notices: state.revisions().notices(@sensor),
+    notices: standing_advisories(state.advisories, @sensor),
     neighbor: if @neighbor is some(sensor) { History { ..own, sensor } } else { none },
     neighbor_notices: if @neighbor is some(sensor) {
-      state.revisions().notices(sensor)
+      standing_advisories(state.advisories, sensor)
     } else {
       []
     },

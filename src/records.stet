@@ -1,7 +1,9 @@
 // The stored readings, rulings and advisories, as claims see them. Nothing here runs.
+import server/store
 import ./advisories { Advisory, Notice }
 import ./flags { Ruling }
 import ./samples { Value }
+import ./schedule { is_in_id_order }
 import ./state { Reading, RevisionKey, RulingKey }
 
 // Each list has a table's rows, in the order of their keys.
@@ -40,19 +42,47 @@ pub spec fn Records.measured(self, sensor: Str, channel: Str, time: Moment) -> V
   if ruling.verdict is :good | :suspect { ruling.value } else { none }
 }
 
-// Every revision of every advisory, in the order of their keys. They aren't among the Records, so
-// no value can depend on them.
-pub spec data Revisions { rows: List<(RevisionKey, Advisory)> }
+// Advisories aren't among the Records, so no value can depend on them.
+pub type Revisions = store.Table<RevisionKey, Advisory>
 
-pub spec fn Revisions.is_latest(self, key: RevisionKey) -> Bool {
-  every (other, _) in @rows {
-    if other.0 == key.0 and other.1 == key.1 { other.2 <= key.2 }
+pub spec fn is_latest(revisions: Revisions, key: RevisionKey) -> Bool {
+  every other: RevisionKey {
+    if revisions.row(other) is not none and other.0 == key.0 and other.1 == key.1 {
+      other.2 <= key.2
+    }
   }
 }
 
-// The sensor's standing advisories, in order of id.
-pub spec fn Revisions.notices(self, sensor: Str) -> [Notice] {
-  @rows.filter_map(((key, advisory)) => {
-    if key.0 == sensor and @is_latest(key) { advisory.notice(key.1) } else { none }
-  })
+// It's from the latest revision of one of the sensor's advisories, which isn't a withdrawal.
+pub spec fn stands(revisions: Revisions, sensor: Str, notice: Notice) -> Bool {
+  any key: RevisionKey {
+    key.0 == sensor
+      and is_latest(revisions, key)
+      and revisions.row(key) is some(latest)
+      and latest.notice(key.1) == notice
+  }
+}
+
+pub spec fn standing_advisories(revisions: Revisions, sensor: Str) -> [Notice] {
+  opaque
+
+  claim is_in_id_order(result)
+  claim every notice: Notice { result.has(notice) == stands(revisions, sensor, notice) }
+
+  latest = revisions.entries().filter(((key, _)) => key.0 == sensor and is_latest(revisions, key))
+  prove revisions.entries().strictly_sorted((a, b) => a.0 < b.0)
+  prove latest.strictly_sorted((a, b) => a.0 < b.0)
+  proof notices_keep_order(latest)
+  notices_in(latest)
+}
+
+spec fn notices_in(rows: [(RevisionKey, Advisory)]) -> [Notice] {
+  rows.filter_map(((key, advisory)) => advisory.notice(key.1))
+}
+
+proof fn notices_keep_order(rows: [(RevisionKey, Advisory)]) {
+  require rows.strictly_sorted((a, b) => a.0.1 < b.0.1)
+  claim is_in_id_order(notices_in(rows))
+
+  if rows.size > 0 { notices_keep_order(rows[..rows.size - 1]) }
 }

@@ -7,7 +7,7 @@ import ./advisories { Advisory, Notice }
 import ./flags { Ruling }
 import ./names { Name }
 import ./recipes { Recipe }
-import ./records { Records, Revisions, is_about }
+import ./records { Records, is_about, is_latest, standing_advisories, stands }
 import ./samples { Sample, Span, Value }
 
 // The holder is a person, or for the role `buoy`, the buoy itself.
@@ -189,20 +189,41 @@ pub fn State.is_replaced(self, key: RevisionKey) -> Bool {
 
 // One for each of the sensor's standing advisories, in order of id.
 pub fn State.notices(self, sensor: Str) -> List<Notice> {
-  claim identical(result, @revisions().notices(sensor))
+  claim identical(result, standing_advisories(@advisories, sensor))
 
   var notices = List<Notice>(), done: Int? = none
   for row in @advisories.all().under(sensor).reversed() {
+    invariant every notice: Notice {
+      notices.has(notice)
+        == (stands(@advisories, sensor, notice) and done is some(last) and last <= notice.id)
+    }
+
+    invariant notices.strictly_sorted((a, b) => a.id > b.id)
+    invariant every key: RevisionKey {
+      if key.0 == sensor and @advisories.row(key) is not none {
+        if _rest.rows_left().get(key) is none {
+          done is some(last) and last <= key.1
+        } else {
+          done is not some(last)
+            or key.1 < last
+            or (key.1 == last and not is_latest(@advisories, key))
+        }
+      }
+    }
+
     id = row.key().1
     if id != done and row.value().notice(id) is some(notice) { notices.push(notice) }
     done = id
   }
 
   notices.reverse()
+  proof same_members_sorted(
+    notices,
+    standing_advisories(@advisories, sensor),
+    (a, b) => a.id < b.id,
+  )
   notices
 }
-
-pub spec fn State.revisions(self) -> Revisions { Revisions { rows: @advisories.entries() } }
 
 pub spec fn State.records(self) -> Records {
   opaque

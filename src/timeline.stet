@@ -5,6 +5,7 @@ import ./flags { Ruling }
 import ./formulas { Formula }
 import ./history { History }
 import ./recipes { Recipe, Series }
+import ./records { standing_advisories }
 import ./samples { Sample, Span, Value }
 import ./schedule { Schedule }
 import ./state { State }
@@ -52,11 +53,12 @@ pub type Timeline {
   claim every (id, _), stretch in @passed_over {
     id < @lineage.size and @history.has_none_inside(@lineage[id].name, stretch)
   }
+  claim if @schedule is some(made) { identical(made.notices, @notices()) }
   claim every (id, time), is_bad in @ruled_bad {
     id < @lineage.size and is_bad == @history.is_ruled_bad(@notices(), @lineage[id].name, time)
   }
 
-pub spec fn Timeline.notices(self) -> [Notice] { @state.revisions().notices(@sensor) }
+pub spec fn Timeline.notices(self) -> [Notice] { standing_advisories(@state.advisories, @sensor) }
 
 pub fn Timeline.new(state: State, sensor: Str, recipe: Recipe, lineage: [Series]) -> Timeline {
   proved require recipe.describes(lineage)

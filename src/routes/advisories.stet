@@ -6,8 +6,9 @@ import server/verbs { Verbs }
 import ../access { Person, Technician }
 import ../advisories { Advisory, Verdict }
 import ../names { Name, SeriesName }
+import ../records { standing_advisories }
 import ../samples { Instant }
-import ../schedule { Schedule }
+import ../schedule { Schedule, count_at }
 import ../state { State, database }
 import ./sensor_types
 import ./wire { Listing, PageSize, Paging, Reason }
@@ -126,9 +127,15 @@ fn check_period(from: Moment, to: Moment?) {
 
 // The revision that this one replaces doesn't count against it.
 fn check_room(state: State, sensor: Str, id: Int, advisory: Advisory) {
+  require advisory.to is not some(end) or advisory.from < end
+
+  spec rivals = standing_advisories(state.advisories, sensor).filter(other => other.id != id)
+  claim fails == any time: Moment {
+    advisory.notice(id) is some(notice) and notice.covers(time) and count_at(rivals, time) >= 16
+  }
+
   if advisory.verdict is :withdrawn { return }
-  var others = state.notices(sensor)
-  others.retain(other => other.id != id)
+  others = state.notices(sensor).filter(other => other.id != id)
   if Schedule(others).most_at_once(advisory.from, advisory.to) >= max_at_once {
     fail error.conflict("at most {max_at_once} standing advisories may cover one time")
   }
