@@ -145,3 +145,139 @@ pub proof fn no_comparison_with_ruled_bad(
       other.records.latest_ruling(other.sensor, source, compared.time)?.verdict is not some(:bad)
     }
 }
+
+// The verdict of the revision with this key, if it's the latest and covers that point of its
+// sensor.
+pub spec fn verdict_on(
+  state: State,
+  key: RevisionKey,
+  recipe: Recipe,
+  series: Str,
+  time: Moment,
+) -> Verdict? {
+  advisory = try state.advisories.row(key)
+  is_channel = recipe.channels.any(channel => channel.name == series)
+  is_on_series = advisory.series == series or (advisory.series is none and is_channel)
+  is_in_period = advisory.from <= time and (if advisory.to is some(to) { time < to })
+  if is_latest(state.advisories, key) and is_on_series and is_in_period {
+    advisory.verdict
+  } else {
+    none
+  }
+}
+
+// Whatever the rulings, the recipe and the readings, a point is no better than a standing advisory
+// on it or on one of its sources, and it names that advisory.
+pub proof fn never_better_than_advised(
+  state: State,
+  query: Query,
+  point: Point,
+  source: Text,
+  key: RevisionKey,
+) {
+  require query.expected(state).has(query.series(), point)
+  require query.recipe.draws_on(query.series(), source), key.0 == query.sensor
+
+  spec verdict = verdict_on(state, key, query.recipe, source, point.time)
+  claim if verdict is some(:suspect) {
+    point.flag is :suspect | :bad and point.marks.has(Mark {
+      series: source,
+      cause: :advisory,
+      advisory: key.1,
+      flag: :suspect,
+    })
+  }
+
+  claim if verdict is some(:bad) {
+    point.flag is :bad
+      and point.marks.has(Mark { series: source, cause: :advisory, advisory: key.1, flag: :bad })
+  }
+
+  verdict_has_a_notice(state, key, query.expected(state).own, source, point.time)
+}
+
+// A neighbor check that passes or fails was against a point under no standing bad advisory, either
+// on itself or on any of its sources.
+pub proof fn no_comparison_with_advised_bad(
+  state: State,
+  query: Query,
+  rule: checks.Neighbor,
+  series: Text,
+  time: Moment,
+  source: Text,
+  key: RevisionKey,
+) {
+  require query.expected(state).outcome(:neighbor(rule), series, time) is :passed | :failed
+  require query.recipe.draws_on(series, source), query.neighbor == key.0
+  claim query.expected(state).neighbor?.nearest(series, time, 1s * rule.max_gap_seconds)
+      is some(compared)
+    and verdict_on(state, key, query.recipe, source, compared.time) is not some(:bad)
+
+  if query.expected(state).neighbor is some(other)
+      and other.nearest(series, time, 1s * rule.max_gap_seconds) is some(sample) {
+    verdict_has_a_notice(state, key, other, source, sample.time)
+  }
+}
+
+// `unadvised` is how `state` would be if that advisory had never been issued.
+pub spec fn is_without_advisory(unadvised: State, state: State, sensor: Str, id: Int) -> Bool {
+  identical(unadvised.records(), state.records()) and every key: RevisionKey {
+    identical(
+      unadvised.advisories.row(key),
+      if key.0 == sensor and key.1 == id { none } else { state.advisories.row(key) },
+    )
+  }
+}
+
+// An advisory changes no value on any sensor. On its own sensor's points, it takes no mark
+// away and adds none but its own.
+pub proof fn advisory_only_adds_marks(
+  state: State,
+  unadvised: State,
+  sensor: Text,
+  id: Int,
+  query: Query,
+  time: Moment,
+  mark: Mark,
+) {
+  require is_without_advisory(unadvised, state, sensor, id), query.neighbor != query.sensor
+
+  spec (before, after) = (query.expected(unadvised), query.expected(state))
+  spec series = query.series()
+  claim after.own.has_point(series, time) == before.own.has_point(series, time)
+  claim after.own.value(series, time) == before.own.value(series, time)
+  claim if sensor == query.sensor {
+    before.has_mark(series, time, mark)
+      == (after.has_mark(series, time, mark) and mark.advisory != id)
+  }
+
+  others_still_stand(unadvised, state, sensor, id, query.sensor)
+  if sensor == query.sensor {
+    if query.neighbor is some(neighbor) {
+      others_still_stand(unadvised, state, sensor, id, neighbor)
+    }
+
+    prove identical(before.neighbor_notices, after.neighbor_notices)
+    prove identical(before.facts(mark.series, time).checks, after.facts(mark.series, time).checks)
+  }
+}
+
+// Once an advisory is withdrawn, every series of every sensor has to be as if it had never been
+// issued.
+pub proof fn withdrawal_leaves_no_trace(
+  state: State,
+  unadvised: State,
+  key: RevisionKey,
+  query: Query,
+) {
+  require is_latest(state.advisories, key), state.advisories.row(key)?.verdict is some(:withdrawn)
+  require is_without_advisory(unadvised, state, key.0, key.1)
+  claim identical(query.expected(state), query.expected(unadvised))
+
+  others_still_stand(unadvised, state, key.0, key.1, query.sensor)
+  if query.neighbor is some(neighbor) {
+    others_still_stand(unadvised, state, key.0, key.1, neighbor)
+  }
+
+  prove every notice in standing_advisories(state.advisories, key.0) { notice.id != key.1 }
+}

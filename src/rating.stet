@@ -1,13 +1,14 @@
 // Rates a series when it's asked for. No flag is ever stored, so a late reading or a new recipe has
 // nothing to bring up to date.
+import ./advisories { Notice, Verdict }
 import ./checks { Check, Evidence, Outcome, Rule }
 import ./expected { Expected }
 import ./flags { CheckResult, Finding, Flag, Mark }
 import ./history { History }
 import ./recipes { Recipe, Series }
-import ./records { standing_advisories }
+import ./records { is_latest, standing_advisories, stands }
 import ./samples { Period, Sample }
-import ./state { Reading, State }
+import ./state { Reading, RevisionKey, State }
 import ./timeline { SeriesId, Timeline, tick }
 
 part promises, proofs/rating
@@ -206,15 +207,15 @@ fn Rater.examine(edit self, id: SeriesId, sample: Sample) -> Finding {
   lineage = @lineage
   series = lineage[id]
   results = series.checks.map(check => @run(check, id, sample))
-  advisories = @own.advisories_at(id, sample.time)
-  @possible_marks += advisories.size
+  notices = @own.advisories_at(id, sample.time)
+  @possible_marks += notices.size
   Finding {
     series: series.name,
     inputs: series.inputs,
     value: sample.value,
     checks: results,
     ruling: @own.ruling_at(id, sample.time),
-    advisories,
+    advisories: notices,
   }
 }
 
