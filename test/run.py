@@ -82,15 +82,68 @@ def post_a_year(keys):
     post_backward(keys, "year-a", scans)
 
 
-def read_the_year(keys):
-    path = "/sensors/year-a/series/kelvin?quality=good"
+def count_good(keys, sensor, series):
+    path = f"/sensors/{sensor}/series/{series}?quality=good"
     page = call(keys["scientist"], "GET", path)
     good = len(page["items"])
     while page["next"]:
         page = call(keys["scientist"], "GET", f"{path}&cursor={page['next']}")
         good += len(page["items"])
+    return good
+
+
+def read_the_year(keys):
+    good = count_good(keys, "year-a", "kelvin")
     # The first 35 and the last are unchecked, and one is a spike.
     assert good == 52_560 - 37, good
+
+
+def advise(keys, sensor, start, end=None):
+    period = {"from": stamp(start), "to": None if end is None else stamp(end)}
+    advisory = {**period, "verdict": "bad", "reason": "é" * 1000}
+    call(keys["technician"], "POST", f"/sensors/{sensor}/advisories", advisory, 201)
+
+
+def read_a_year_with_advisories(keys):
+    """The recipe is a cheap one, so that the advisories' share of the time shows."""
+    deploy(keys, "foul", {"channels": [{"name": "temp", "unit": "C", "checks": checks(1, 2)[:1]}]})
+    scans = [{"time": stamp(i), "values": {"temp": 10}} for i in range(52_560)]
+    post_backward(keys, "foul-a", scans)
+    post_backward(keys, "foul-b", scans)
+    for start in reversed(range(0, 52_000, 52)):
+        advise(keys, "foul-a", start, start + 3)
+
+    def seconds_to_read(sensor, good):
+        began = time.monotonic()
+        assert count_good(keys, sensor, "temp") == good
+        return time.monotonic() - began
+
+    # It takes the best of three, since the machine may be busy.
+    runs = [
+        (seconds_to_read("foul-a", 52_560 - 3_000), seconds_to_read("foul-b", 52_560))
+        for _ in range(3)
+    ]
+    advised, unadvised = map(min, zip(*runs))
+    assert advised <= 2 * unadvised, runs
+
+
+def try_the_most_advisory_marks(keys):
+    """With no checks to use up a page's work, only the advisories' marks can end it early."""
+    channels = [f"c{i}".ljust(64, "_") for i in range(64)]
+    formulas = {f"d{i}": "+".join(channels[8 * i:8 * i + 8]) for i in range(8)}
+    formulas["total"] = "+".join(formulas)
+    deploy(keys, "wide", {
+        "channels": [{"name": name, "unit": ""} for name in channels],
+        "derived": [{"name": name, "unit": "", "formula": text} for name, text in formulas.items()],
+    })
+    scans = [{"time": stamp(i), "values": dict.fromkeys(channels, 1)} for i in range(300)]
+    post_backward(keys, "wide-a", scans)
+    for _ in range(16):
+        advise(keys, "wide-a", 0)
+    page = call(keys["scientist"], "GET", "/sensors/wide-a/series/total")
+    # Each channel has 16 advisories' marks, and one for having no checks.
+    assert all(len(point["marked_by"]) == 64 * 17 for point in page["items"])
+    assert 0 < len(page["items"]) <= 50 and page["next"]
 
 
 def try_the_largest_recipe(keys):
@@ -113,6 +166,12 @@ def try_the_largest_recipe(keys):
     point = page["items"][0]
     # Each of the 95 inputs fails its four range checks and its four stuck checks.
     assert point["flag"] == "suspect" and len(point["marked_by"]) == 95 * 8 + 1
+
+    for _ in range(16):
+        advise(keys, "big-a", 0)
+    page = call(keys["scientist"], "GET", f"/sensors/big-a/series/d31?from={stamp(550)}")
+    point = page["items"][0]
+    assert point["flag"] == "bad" and len(point["marked_by"]) == 95 * 8 + 1 + 64 * 16
 
 
 def send_the_longest_bodies(keys):
@@ -160,6 +219,8 @@ def main():
         server.wait()
         server = start()
         read_the_year(keys)
+        read_a_year_with_advisories(keys)
+        try_the_most_advisory_marks(keys)
         try_the_largest_recipe(keys)
         send_the_longest_bodies(keys)
         send_a_recipe_that_is_slow_to_read(keys)
