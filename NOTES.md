@@ -39,4 +39,5 @@ None.
 - A cursor for keys, types, sensors, raw readings, rulings or advisories works only on the path that gave it, with any `from`, `to`, `standing` and `limit`, and even if its last item has gone. A series' cursor is a time, and any time will do.
 - In an advisory, a null `series` or time is the same as leaving it out, so a withdrawal may send null times. A revision refuses any `series`, even null or the one that it has.
 - A request about an advisory gets 400 for a bad field before 404, and 404 before 409. A revision that changes nothing is still saved.
-- A series' advisory marks come after its other marks, in order of id.
+- Among a point's marks, each series' advisories come after its other marks, in order of id.
+- `standing` also takes other usual spellings, such as `1`, `on` and `TRUE`. An empty one gets 400.

@@ -1,8 +1,8 @@
 # Buoy Sensor Check Recipes
 
-An HTTP service that keeps a buoy network's readings and rates their quality. Data managers write a *recipe* for each type of sensor, buoys post readings in any order, technicians overrule flags, and scientists fetch series at the quality they want.
+An HTTP service that keeps a buoy network's readings and rates their quality. Data managers write a *recipe* for each type of sensor, buoys post readings in any order, technicians overrule flags and mark down periods, and scientists fetch series at the quality they want.
 
-It stores recipes, raw readings and rulings, but no flags. A series is rated as it's read, so a late reading or a new recipe counts at once, for the whole history.
+It stores recipes, raw readings, rulings and advisories, but no flags. A series is rated as it's read, so a late reading or a new recipe counts at once, for the whole history.
 
 ## Run it
 
@@ -35,6 +35,12 @@ api $SAM GET /sensors/north-ctd/series/kelvin
 api $TOM POST /sensors/north-ctd/rulings '{"series": "temp", "time": "2027-01-07T10:10:00Z",
   "verdict": "good", "reason": "A ship measured the same."}'
 api $SAM GET '/sensors/north-ctd/series/kelvin?quality=good'
+
+# This advisory makes every point from 10:10 on bad, despite the ruling, until it's withdrawn.
+api $TOM POST /sensors/north-ctd/advisories '{"from": "2027-01-07T10:10:00Z",
+  "verdict": "bad", "reason": "The housing is flooded."}'
+api $SAM GET /sensors/north-ctd/series/kelvin
+api $TOM POST /sensors/north-ctd/advisories/1 '{"verdict": "withdrawn", "reason": "Wrong sensor."}'
 ```
 
 ## Routes
@@ -54,6 +60,10 @@ api $SAM GET '/sensors/north-ctd/series/kelvin?quality=good'
 | `GET /sensors/:name/series/:series?quality=&from=&to=&version=` | people | Rates a channel or a derived value. `quality` is the worst flag wanted, by default `bad`. `version` picks an older recipe |
 | `POST /sensors/:name/rulings` | technician | Saves `{series, time, verdict, reason, value?}`. A verdict is `good`, `suspect`, `bad` or `withdrawn` |
 | `GET /sensors/:name/rulings` | people | Lists every ruling ever made |
+| `POST /sensors/:name/advisories` | technician | Issues `{series?, from, to?, verdict, reason}`. A verdict is `suspect` or `bad` |
+| `POST /sensors/:name/advisories/:id` | technician | Adds a revision: `{from, to?, verdict, reason}`, or `{verdict: "withdrawn", reason}` |
+| `GET /sensors/:name/advisories?standing=` | people | Lists every revision, by id and then revision, or with `standing=true` just those that stand |
+| `GET /sensors/:name/advisories/:id` | people | Shows the latest revision |
 | `GET /healthz` | anyone | Says that it's up |
 
 A period includes `from` but not `to`. Lists are `{items, next}`, with at most `limit` (1,000) items. Send `next` back as `cursor` until it's null: a page of a series can be short, or even empty, and still have a `next`.
@@ -71,7 +81,7 @@ A recipe has up to 64 `channels` and 32 `derived` values, each with up to 16 `ch
 | `stuck` | `count` (2 to 500), `tolerance` (0), `max_gap_seconds` | it's the last of `count` values that are all within `tolerance` of each other | there are fewer, or a longer gap comes between two |
 | `neighbor` | `max_difference`, `max_gap_seconds` | it differs by more than that from the neighbor's value that's nearest in time | there's no neighbor, it has nothing within the gap, or its nearest point is ruled bad |
 
-A neighbor's point counts as ruled bad if it, or anything that it's derived from, has a standing `bad` ruling at that time, on any value. The check doesn't skip to the next point. A `suspect` ruling, or a flag that only checks gave, has no such effect. Spike and stuck checks use values that were ruled bad, so that confirming one spike doesn't cost the points around it.
+A neighbor's point counts as ruled bad if it, or anything that it's derived from, has a standing `bad` ruling at that point's time, on any value, or is under a standing `bad` advisory then. The check doesn't skip to the next point. A `suspect` ruling or advisory, or a flag that only checks gave, has no such effect. Spike and stuck checks use values that were ruled bad or are under an advisory, so that confirming one spike doesn't cost the points around it.
 
 A gap is at most 31 days. A `formula`, of up to 1,000 characters, may use channels, earlier derived values, numbers, `+ - * / ^ ( )`, the functions `abs sqrt exp ln log10 sin cos radians degrees` and, with two arguments, `min max mod pow atan2`.
 
@@ -86,8 +96,19 @@ From best to worst they're `good`, `unchecked`, `suspect` and `bad`. Each point 
 | `conflict`: the buoy sent different values for one time | `bad`, with a null value |
 | `undefined`: a formula has no answer in range, or an input has no value | `bad`, with a null value |
 | `ruling` | The technician's |
+| `advisory`, with its id as `advisory` | The advisory's verdict |
 
 A ruling's mark takes the place of the marks of that series' own checks only while the point has exactly the value that was ruled on, under the version that's being read. While it has another value, its checks mark it as usual. A `good` ruling then adds no mark, and a `suspect` or `bad` one adds its mark beside theirs. Either way the ruling is shown with the point, and can be replaced or withdrawn. A point with no value gets no mark from its own ruling or checks.
+
+## Advisories
+
+An advisory marks down a period in one call, including readings that haven't arrived yet. Its `series` is a channel or a derived value of the latest recipe. Without one it's on every channel, including those added later, and without `to` it has no end. The reply is `{id, revision, series, from, to, verdict, reason, technician, made_at}`, with null for what was left out. Ids count from 1 on each sensor, and revisions from 1 on each advisory.
+
+Only the latest revision stands. Any technician may add one, which replaces the period, the verdict and the reason, but not the series. A withdrawal takes no times, and records the previous ones. Any revision after it gets 409.
+
+Each standing advisory adds a mark to every point that it covers, even one with no value, as in `{"series": "temp", "cause": "advisory", "advisory": 1, "flag": "bad"}`. One on every channel marks each under that channel's name, and derived values inherit these marks. No ruling lifts one, so to clear a point, revise or withdraw the advisory.
+
+Advisories apply under every `version`. One on a derived value that's been dropped is still listed, can be revised, and applies again if the value comes back.
 
 ## Limits
 
@@ -95,19 +116,24 @@ A ruling's mark takes the place of the marks of that series' own checks only whi
 - A second value for one time is a conflict, and never a correction.
 - Only a sensor's present buoy posts for it. If an instrument moves while its old buoy still has readings to send, register it as a new sensor.
 - A buoy has no quota, and a check looks through its whole gap. Millions of readings within one gap can time a page out. An admin stops a runaway buoy by revoking its key.
+- At most 16 standing advisories of a sensor may cover one time, whatever their series. Issuing or revising beyond that gets 409.
+- A sensor may have any number of advisories in all, but each page of its series, and each new advisory or revision, looks through them. That takes about a millisecond for each thousand.
 - A type with hundreds of versions near the size limit may be refused another.
 
 ## What's proved, and what's tested
 
 The proofs take the store library's word for how tables work, and are about requests that finish. They don't rule out a panic or a timeout.
 
-**Proved of every series that's served.** src/records.stet, src/history.stet and src/expected.stet define what each point should be, from the stored readings and rulings and the recipe. The code is proved to give just that, from its searches of the store and its cache up to the reply's times, values, flags and marks. src/promises.stet draws the first seven of these from that:
-- The same readings, in any order, in any bunches and with any repeats, give the same points, flags and marks, under the same recipe, neighbor and rulings.
+**Proved of every series that's served.** src/records.stet, src/history.stet and src/expected.stet define what each point should be, from the stored readings, rulings and advisories and the recipe. The code is proved to give just that, from its searches of the store and its cache up to the reply's times, values, flags and marks. src/promises.stet draws the first ten of these from that:
+- The same readings, in any order, in any bunches and with any repeats, give the same points, flags and marks, under the same recipe, neighbor, rulings and advisories.
 - A derived value is never rated better than an input that its formula names, whatever a technician has ruled, and it shows all of that input's marks.
 - If a point is good, every check of it and of all that it's derived from had enough data and passed, except on a series whose present value a technician ruled good.
 - A point whose ruling was made on another value keeps every mark that its checks give, and is no better than they make it.
 - Under any recipe, a point is no better than a standing `suspect` or `bad` ruling on it or on anything that it's derived from.
-- No neighbor check passes or fails against a point that stands ruled bad, or is derived from one.
+- No neighbor check passes or fails against a point that stands ruled bad or is under a standing `bad` advisory, or is derived from one.
+- Whatever the rulings and the recipe, a point is no better than a standing advisory that covers it or anything that it's derived from, and it names that advisory.
+- An advisory changes no value. It takes no mark from its own sensor's points, and adds none to them but its own.
+- Once an advisory's latest revision is a withdrawal, every series has the points, values, flags and marks that it would have had without it.
 - A point's flag is the worst of its marks, so one that isn't good names what marked it. Its marks are exactly those that Flags, above, describes.
 - Each check passes, fails or lacks data exactly as its table says, on the nearest samples within its gap.
 - A page has every point of the wanted quality from its `from` or its `cursor`, whichever is later, up to its `next`, and no others. They're in order, each once, and at most `limit`. `next` always moves forward within the period, to the time of one of the sensor's readings, so paging ends.
@@ -118,16 +144,18 @@ Those proofs stop at formulas. They use the code's own parser and arithmetic, so
 **Proved of every GET route but `/healthz`:** it succeeds only after checking its query's names. Which names that check lets through is only tested.
 
 **Proved of every route that writes:**
-- None changes or removes a raw reading, a ruling or a recipe's version, or changes a sensor's type.
+- None changes or removes a raw reading, a ruling, an advisory's revision or a recipe's version, or changes a sensor's type.
 - Only a sensor's own buoy adds readings to it. That a key signs in the right buoy is only tested.
 - A new version of a recipe keeps the channels and units of every earlier one, and makes none of their derived values a channel.
 - A sensor's neighbor is another sensor of its type.
+- An advisory's revisions count from 1 with no gap and keep its series, and none follows a withdrawal.
 
 **Proved of the functions that those routes call,** where it's only tested that they call them:
 - A bunch becomes just the readings that were sent, and saving them adds those and no others.
 - A new ruling becomes its point's latest, and changes no other point's. It records any value that the technician named. A withdrawal undoes a standing ruling, and records that ruling's value. Any other is about a point that exists, and records that point's value or one of its readings.
+- An advisory or a revision is refused for the limit just when 16 other standing advisories of its sensor cover some time in its period. A withdrawal never is.
 - In a recipe that passes validation, each formula parses and uses only the names before its own.
 
 **Checked on every change:** each kind of data is written only by its own role, and not with a key that has been revoked.
 
-**Only tested:** formulas; JSON, including a point's `checks` and `ruling`; the rest of what's refused, and that valid requests are accepted; the other lists, with their paging and cursors; that the number of pages in a series grows only with the readings; who may read; that keys stay off the disk and out of the log; that a buoy can't tell what another has posted; and what survives crashes, disk faults and races. Ratings and marks are also compared with a plain model (src/model.tests), on shuffled readings and varied checks. test/run.py gives the built server a year of readings, the recipe that's costliest to rate, and the longest recipe, bunch and ruling.
+**Only tested:** formulas; JSON, including a point's `checks` and `ruling`; that an advisory gets the next id, and that it and its revisions are saved as they were sent; the rest of what's refused, and that valid requests are accepted; the other lists, with their paging and cursors; that the number of pages in a series grows only with the readings; who may read; that keys stay off the disk and out of the log; that a buoy can't tell what another has posted; and what survives crashes, disk faults and races. Ratings and marks are also compared with a plain model (src/model.tests), on shuffled readings and varied checks. test/run.py gives the built server a year of readings, the recipe that's costliest to rate, the most advisories' marks, and the longest recipe, bunch and ruling. It also tests that 1,000 short advisories at most double the time to read a year.
