@@ -231,7 +231,6 @@ fn Finding.own_flag(self) -> Flag {
   claim result is :good or @facts().explain(result)
 
   proof flag_has_a_mark(@facts(), @series)
-  proof no_mark_is_worse(@facts())
   worst(@marks().map(mark => mark.flag))
 }
 
@@ -279,12 +278,6 @@ pub spec fn is_explained(flag: Flag, lineage: [Finding]) -> Bool {
 
 spec fn Facts.explain(self, flag: Flag) -> Bool {
   any mark: Mark { @call_for(mark) and mark.flag == flag }
-}
-
-proof fn no_mark_is_worse(facts: Facts) {
-  claim every mark: Mark {
-    if facts.call_for(mark) { mark.flag.doubt <= facts.flag().doubt }
-  }
 }
 
 pub proof fn flag_has_a_mark(facts: Facts, series: Text) {

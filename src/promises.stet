@@ -278,6 +278,4 @@ pub proof fn withdrawal_leaves_no_trace(
   if query.neighbor is some(neighbor) {
     others_still_stand(unadvised, state, key.0, key.1, neighbor)
   }
-
-  prove every notice in standing_advisories(state.advisories, key.0) { notice.id != key.1 }
 }

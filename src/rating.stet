@@ -6,7 +6,7 @@ import ./expected { Expected }
 import ./flags { CheckResult, Finding, Flag, Mark }
 import ./history { History }
 import ./recipes { Recipe, Series }
-import ./records { is_latest, standing_advisories, stands }
+import ./records { is_latest, standing_advisories }
 import ./samples { Period, Sample }
 import ./state { Reading, RevisionKey, State }
 import ./timeline { SeriesId, Timeline, tick }

@@ -75,15 +75,10 @@ pub fn Schedule.covering(self, time: Moment) -> List<Notice> {
   }
 
   spec wanted = @notices.filter(notice => notice.covers(time))
-  proof permutation_filter(@lanes.flat_map(lane => lane), @notices, notice => notice.covers(time))
   prove is_permutation(found, wanted)
   found.sort_by(notice => notice.id)
-  prove is_permutation(found, wanted)
   proof permutation_size(found, wanted)
-  prove if is_in_id_order(@notices) { identical(found, wanted) } by {
-    prove is_in_id_order(wanted)
-    permutation_sorted(found, wanted, (a, b) => a.id < b.id)
-  }
+  prove if is_in_id_order(@notices) { identical(found, wanted) } by { prove is_in_id_order(wanted) }
 
   found
 }
@@ -110,19 +105,13 @@ pub fn Schedule.most_at_once(self, from: Moment, to: Moment?) -> Int {
   }
 
   starts = @lanes.flat_map(lane => lane.map(notice => notice.from))
-  prove every notice in @notices { starts.has(notice.from) } by {
-    permutation_has_same_items(@lanes.flat_map(lane => lane), @notices)
-  }
+  prove every notice in @notices { starts.has(notice.from) }
 
   var most = @covering(from).size
   for done, start in starts {
     invariant count_at(@notices, from) <= most
     invariant every time in starts[..done] {
       if is_between(time, from, to) { count_at(@notices, time) <= most }
-    }
-
-    invariant any time: Moment {
-      (time == from or is_between(time, from, to)) and count_at(@notices, time) == most
     }
 
     if is_between(start, from, to) { most = max(most, @covering(start).size) }

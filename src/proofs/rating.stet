@@ -106,11 +106,6 @@ proof fn verdict_has_a_notice(
   claim if verdict_on(state, key, own.recipe, series, time) is some(:suspect | :bad) {
     state.advisories.row(key)?.notice(key.1) is some(notice) and notices.has(notice)
   }
-
-  if is_latest(state.advisories, key) and state.advisories.row(key)?.notice(key.1) is some(latest) {
-    prove stands(state.advisories, key.0, latest)
-    prove standing_advisories(state.advisories, key.0).has(latest)
-  }
 }
 
 proof fn others_still_stand(unadvised: State, state: State, sensor: Str, id: Int, asked: Str) {
@@ -123,15 +118,6 @@ proof fn others_still_stand(unadvised: State, state: State, sensor: Str, id: Int
   }
 
   claim if asked != sensor or all.all(notice => notice.id != id) { identical(left, all) }
-
-  prove every key: RevisionKey {
-    (key.0 == sensor and key.1 == id)
-      or is_latest(unadvised.advisories, key) == is_latest(state.advisories, key)
-  }
-
-  prove every notice: Notice {
-    left.has(notice) == (all.has(notice) and (asked != sensor or notice.id != id))
-  }
 
   if asked != sensor or all.all(notice => notice.id != id) {
     same_members_sorted(left, all, (a, b) => a.id < b.id)
