@@ -17,6 +17,7 @@ None.
 11. A point that a standing advisory covers, or one derived from it, is never served as better than that verdict, and names that advisory, whatever the rulings, the recipe or the order of arrival.
 12. An advisory changes no value and takes no mark from its own sensor's points. Once it's withdrawn, every series is as if it had never been issued.
 13. Only technicians issue and revise advisories, and no revision is ever changed or lost.
+14. Under a recipe that gives a channel a fill, no point of that channel has that value, and no check or formula uses it.
 
 ## Other rules
 - A value has at most 6 decimal places and lies within ±10^12. Any other refuses its bunch, since rounding would alter a raw reading. So does a null or an unknown channel. A buoy leaves out a channel that it has no value for.
@@ -31,7 +32,7 @@ None.
 - Ruling a conflict `good` or `suspect` takes one of its values, which the point then has. Such a ruling also holds its value against a conflicting one that arrives later. A `bad` ruling chooses no value.
 - A ruling can make a point good though a check lacked data. That check still shows `not_enough_data`.
 - A new recipe or neighbor applies to the whole history. `?version=` rates by an older recipe, with today's readings, rulings and neighbor.
-- A second value for one time is a conflict, and never a correction, because letting the first or the last win would make flags depend on the order of arrival.
+- A second value for one time, other than the channel's fill, is a conflict, and never a correction, because letting the first or the last win would make flags depend on the order of arrival.
 - Only a sensor's present buoy posts for it, and may do so for any time. Its old buoy gets 403, even for readings from before the move.
 - A buoy has no quota. A check looks through its whole gap, however many readings that holds, on the sensor or its neighbor.
 - A new version is compared with every earlier one, so a type with hundreds of versions near the size limit may be refused another, with 422.
@@ -41,3 +42,8 @@ None.
 - A request about an advisory gets 400 for a bad field before 404, and 404 before 409. A revision that changes nothing is still saved.
 - Among a point's marks, each series' advisories come after its other marks, in order of id.
 - `standing` also takes other usual spellings, such as `1`, `on` and `TRUE`. An empty one gets 400.
+- A fill is dropped from series, but it's still a raw reading (rule 4). So it's stored and listed, and counts in a bunch's `accepted` and toward its 10,000 values.
+- Each version drops just its own fill. Once a fill is changed or removed, the old number is an ordinary value again, and can conflict.
+- A ruling that was made on a number before it became the fill still stands, is listed and can be withdrawn, but settles no conflict. If the point has a real value, it's a ruling on another value, so a `suspect` or `bad` one still marks it (rule 9).
+- A new ruling that names the fill as its `value` gets 409, even a `bad` one, or 404 where there's no point.
+- A derived value refuses any `fill`, even null.
