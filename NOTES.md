@@ -46,4 +46,4 @@ None.
 - Each version drops just its own fill. Once a fill is changed or removed, the old number is an ordinary value again, and can conflict.
 - A ruling that was made on a number before it became the fill still stands, is listed and can be withdrawn, but settles no conflict. If the point has a real value, it's a ruling on another value, so a `suspect` or `bad` one still marks it (rule 9).
 - A new ruling that names the fill as its `value` gets 409, even a `bad` one, or 404 where there's no point.
-- A derived value refuses any `fill`, even null.
+- A `fill` may be a number in quotes, as a reading's value may. A derived value refuses any `fill`, even null.

@@ -4,11 +4,13 @@ import json { Json }
 import ./checks { Check, Season }
 import ./formulas { Formula }
 import ./names { SeriesName }
+import ./samples { Value }
 
 pub type Unit = Text where it.size <= 64
 pub type Checks = List<Check> where it.size <= 16
 
-pub data Channel { name: SeriesName, unit: Unit, checks: Checks = [] }
+// `fill` is the number that the instrument sends when it has no measurement.
+pub data Channel { name: SeriesName, unit: Unit, fill: Value? = none, checks: Checks = [] }
 
 pub type Channels = List<Channel> where 1 <= it.size <= 64
 

@@ -1,5 +1,5 @@
 import tasks
-import server/scenarios
+import server/scenarios { power_loss, start }
 import ../scenes { client, with_server }
 
 with scenarios
@@ -57,5 +57,59 @@ test "a derived value can't come back as a channel, however long ago it was drop
     expect refused.status() == 409 and refused.text_at("field") == "channels"
     expect mia.put("/types/ctd", deriving).int_at("version") == 4
     expect mia.put("/types/ct", temp_and("depth")).status() == 201
+  })
+}
+
+const unfilled = `{"channels":[{"name":"x","unit":""},{"name":"y","unit":""}],"derived":[{"name":"d","unit":"","formula":"x + y"}]}`
+
+// `fill` is JSON.
+fn with_fill(recipe: Str, series: Str, fill: Str) -> Text {
+  name = `"name":` + json.quote(series)
+  recipe.replace(name, name + `,"fill":` + fill)
+}
+
+test "a recipe shows a fill on just the channels that have one, and null is no fill" {
+  with_server(() => {
+    mia = client("mia", :manager)
+    filled = with_fill(unfilled, "x", "-999")
+    expect mia.put("/types/ctd", filled).status() == 201
+    power_loss()
+    start([])
+    expect mia.get("/types/ctd").json_at("recipe.channels")
+      == `[{"name":"x","unit":"","fill":-999.000000,"checks":[]},{"name":"y","unit":"","checks":[]}]`
+    expect mia.put("/types/ctd", with_fill(filled, "y", "null")).int_at("version") == 1
+  })
+}
+
+test "adding, changing or removing a fill makes a new version" {
+  with_server(() => {
+    mia = client("mia", :manager)
+    for (fill, version) in [
+      ("null", 1),
+      ("-999", 2),
+      ("-999.0", 2),
+      (`"-999"`, 2),
+      ("1000000000000", 3),
+      ("0", 4),
+      ("null", 5),
+    ] {
+      expect mia.put("/types/ctd", with_fill(unfilled, "x", fill)).int_at("version") == version
+    }
+  })
+}
+
+test "a fill is one number that a reading could have, and only a channel takes one" {
+  with_server(() => {
+    mia = client("mia", :manager)
+    for fill in [`"none"`, `""`, "[-999]", "true", "-999.0000001", "10000000000000"] {
+      refused = mia.put("/types/ctd", with_fill(unfilled, "x", fill))
+      expect refused.status() == 400 and refused.text_at("field") == "channels[0].fill"
+    }
+
+    for fill in ["-999", "null"] {
+      expect mia.put("/types/ctd", with_fill(unfilled, "d", fill)).status() == 400
+    }
+
+    expect mia.get("/types/ctd").status() == 404
   })
 }
