@@ -11,7 +11,10 @@ pub spec data History { records: Records, recipe: Recipe, sensor: Text }
 pub spec fn History.has_point(self, series: Str, time: Moment) -> Bool {
   decreases @recipe.position_of(series) else 0
 
-  if @recipe.formula_of(series) is none { return @records.is_measured(@sensor, series, time) }
+  if @recipe.formula_of(series) is none {
+    return @records.is_measured(@sensor, series, @recipe.fill_of(series), time)
+  }
+
   every input in @recipe.inputs_of(series) { @has_point(input, time) }
 }
 
@@ -26,7 +29,8 @@ pub spec fn History.has_points(self, lineage: [Series], time: Moment) -> Bool {
 pub spec fn History.value(self, series: Str, time: Moment) -> Value? {
   decreases (@recipe.position_of(series) else 0, @recipe.inputs_of(series).size + 1)
 
-  formula = @recipe.formula_of(series) else return @records.measured(@sensor, series, time)
+  formula = @recipe.formula_of(series)
+    else return @records.measured(@sensor, series, @recipe.fill_of(series), time)
   values = @input_values(series, time, formula.inputs.size)
   if values.has(none) { none } else { formula.evaluate_if_known(values) }
 }

@@ -15,6 +15,12 @@ pub data Settings {
   stuck_gap: Int = 3,
   max_difference: Int = 2,
   neighbor_gap: Int = 2,
+  x_fill: Int? = none,
+  y_fill: Int? = none,
+}
+
+fn Settings.fill(self, channel: Str) -> Int? {
+  if channel == "x" { @x_fill } else { @y_fill }
 }
 
 fn Settings.check_json(self, kind: Str, gap: Int, numbers: [(Str, Int)]) -> Text {
@@ -34,9 +40,12 @@ pub fn recipe_json(settings: Settings = Settings {}) -> Text {
     settings.check_json("neighbor", settings.neighbor_gap, [("max_difference", max_difference)]),
   ]
 
-  outline = `{"channels":[{"name":"x",REST},{"name":"y",REST}],"derived":[`
-    + `{"name":"sum","formula":"x + y",REST},{"name":"twice","formula":"sum + x - y",REST}]}`
-  outline.replace("REST", `"unit":"","checks":[` + checks.join(",") + "]")
+  outline = `{"channels":[{"name":"x","fill":X_FILL,REST},{"name":"y","fill":Y_FILL,REST}],`
+    + `"derived":[{"name":"sum","formula":"x + y",REST},{"name":"twice","formula":"sum + x - y",REST}]}`
+  outline
+    .replace("X_FILL", json.encode(settings.x_fill))
+    .replace("Y_FILL", json.encode(settings.y_fill))
+    .replace("REST", `"unit":"","checks":[` + checks.join(",") + "]")
 }
 
 pub data Posted { sensor: Text, channel: Text, step: Int, value: Int }
@@ -75,6 +84,7 @@ fn World.values(self, sensor: Str, channel: Str, step: Int) -> List<Int> {
   @posted
     .filter(each => each.sensor == sensor and each.channel == channel and each.step == step)
     .map(each => each.value)
+    .filter(value => value != @settings.fill(channel))
 }
 
 fn World.last_ruling(self, sensor: Str, series: Str, step: Int) -> Ruled? {
@@ -90,7 +100,7 @@ fn World.measured(self, sensor: Str, channel: Str, step: Int) -> Int? {
   values = @values(sensor, channel, step)
   if values.min() == values.max() { return values.first() }
   ruling = try @last_ruling(sensor, channel, step)
-  if ruling.flag is some(0 | 2) { ruling.value } else { none }
+  if ruling.flag is some(0 | 2) and values.has(ruling.value) { ruling.value } else { none }
 }
 
 pub fn World.value(self, sensor: Str, series: Str, step: Int) -> Int? {

@@ -14,9 +14,11 @@ fn time_of(world: World, step: Int) -> Moment {
 
 fn value_of(whole: Int) -> Value { Value(whole) }
 
-// A gap is anything from a second to a month.
+// A gap is anything from a second to a month. A fill is one of the values that are posted.
 fn random_settings(edit rng: random.Rng) -> Settings {
   gaps = List.filled_by(3, _ => [1, 2, 3, 10][rng.below(4)])
+  fills: List<Int?> =
+    List.filled_by(2, _ => if rng.below(2) == 0 { none } else { some(rng.below(5)) })
   Settings {
     step_seconds: [1, 60, 3_600, 3 * 86_400][rng.below(4)],
     threshold: rng.below(3),
@@ -26,6 +28,8 @@ fn random_settings(edit rng: random.Rng) -> Settings {
     stuck_gap: gaps[1],
     max_difference: rng.below(4),
     neighbor_gap: gaps[2],
+    x_fill: fills[0],
+    y_fill: fills[1],
   }
 }
 

@@ -134,6 +134,7 @@ pub data Series {
   name: Text,
   unit: Text,
   checks: List<Check>,
+  fill: Value? = none,
   formula: Formula? = none,
   inputs: List<Size> = [],
 }
@@ -161,7 +162,7 @@ fn Recipe.place(self, name: Str, edit lineage: List<Series>) -> Size {
 
   if lineage.find_where(series => series.name == name) is some(at) { return at }
   if @channels.first_where(each => each.name == name) is some(channel) {
-    lineage.push(Series { name, unit: channel.unit, checks: channel.checks })
+    lineage.push(Series { name, unit: channel.unit, checks: channel.checks, fill: channel.fill })
   } else {
     position =
       @derived.find_where(each => each.name == name) else panic("a saved recipe defines each input")
@@ -243,14 +244,18 @@ pub spec fn Recipe.checks_of(self, name: Str) -> [Check] {
   if @derived.first_where(each => each.name == name) is some(derived) { derived.checks } else { [] }
 }
 
+pub spec fn Recipe.fill_of(self, name: Str) -> Value? {
+  (try @channels.first_where(each => each.name == name)).fill
+}
+
 pub spec fn Recipe.has_lineage(self, name: Str, lineage: [Series]) -> Bool {
   @describes(lineage)
     and lineage.last()?.name == name
     and every series in lineage { @draws_on(name, series.name) }
 }
 
-// Each series has the checks and the formula that the recipe gives its name, and comes after the
-// inputs that its formula names.
+// Each series has the checks, the fill and the formula that the recipe gives its name, and comes
+// after the inputs that its formula names.
 pub spec fn Recipe.describes(self, lineage: [Series]) -> Bool {
   every at in 0..lineage.size {
     @defines(lineage[at]) and every i in 0..lineage[at].inputs.size {
@@ -262,6 +267,7 @@ pub spec fn Recipe.describes(self, lineage: [Series]) -> Bool {
 
 spec fn Recipe.defines(self, series: Series) -> Bool {
   series.checks == @checks_of(series.name)
+    and series.fill == @fill_of(series.name)
     and identical(series.formula, @formula_of(series.name))
     and series.inputs.size == @inputs_of(series.name).size
 }

@@ -27,19 +27,42 @@ pub spec fn Records.standing_ruling(self, sensor: Str, series: Str, time: Moment
   if latest.verdict is :good | :suspect | :bad { latest } else { none }
 }
 
-pub spec fn Records.is_measured(self, sensor: Str, channel: Str, time: Moment) -> Bool {
-  @readings.any(row => is_about(row.0, sensor, channel, time))
+pub spec fn is_measurement(
+  reading: Reading,
+  sensor: Str,
+  channel: Str,
+  fill: Value?,
+  time: Moment,
+) -> Bool {
+  is_about(reading, sensor, channel, time) and reading.3 != fill
 }
 
-// The one value that was sent for a time. If several were, it's the one that a technician chose.
-pub spec fn Records.measured(self, sensor: Str, channel: Str, time: Moment) -> Value? {
-  (sent, _) = try @readings.first_where(row => is_about(row.0, sensor, channel, time))
-  if @readings.all(row => row.0 == sent or not is_about(row.0, sensor, channel, time)) {
+pub spec fn Records.is_measured(
+  self,
+  sensor: Str,
+  channel: Str,
+  fill: Value?,
+  time: Moment,
+) -> Bool {
+  @readings.any(row => is_measurement(row.0, sensor, channel, fill, time))
+}
+
+// The one value other than the fill that was sent for a time. If several were, it's the one that a
+// technician chose.
+pub spec fn Records.measured(
+  self,
+  sensor: Str,
+  channel: Str,
+  fill: Value?,
+  time: Moment,
+) -> Value? {
+  (sent, _) = try @readings.first_where(row => is_measurement(row.0, sensor, channel, fill, time))
+  if @readings.all(row => row.0 == sent or not is_measurement(row.0, sensor, channel, fill, time)) {
     return sent.3
   }
 
   ruling = try @latest_ruling(sensor, channel, time)
-  if ruling.verdict is :good | :suspect { ruling.value } else { none }
+  if ruling.verdict is :good | :suspect and ruling.value != fill { ruling.value } else { none }
 }
 
 // Advisories aren't among the Records, so no value can depend on them.

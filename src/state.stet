@@ -73,37 +73,48 @@ pub fn State.record(edit self, bunch: [Reading]) {
 
 pub spec fn State.has_reading(self, reading: Reading) -> Bool { @readings.row(reading) is not none }
 
-// The first of a channel's samples that a span reaches.
-pub fn State.first_sample(self, sensor: Str, channel: Str, span: Span) -> Sample? {
+// The first of a channel's samples that a span reaches. Readings that equal `fill` don't count.
+pub fn State.first_sample(self, sensor: Str, channel: Str, fill: Value?, span: Span) -> Sample? {
   claim if result is some(found) {
     span.covers(found.time)
-      and @records().is_measured(sensor, channel, found.time)
-      and found.value == @records().measured(sensor, channel, found.time)
+      and @records().is_measured(sensor, channel, fill, found.time)
+      and found.value == @records().measured(sensor, channel, fill, found.time)
   }
 
   claim every other: Moment {
-    if span.covers(other) and @records().is_measured(sensor, channel, other) {
+    if span.covers(other) and @records().is_measured(sensor, channel, fill, other) {
       result is some(found) and span.has_in_order(found.time, other)
     }
   }
 
-  keys = @first_two_readings(sensor, channel, span)
+  keys = @first_readings(sensor, channel, fill, span)
   (_, _, time, value) = try keys.first()
-  if keys.get(1)?.2 != time { return Sample { time, value } }
-  Sample { time, value: @standing_ruling(sensor, channel, time)?.chosen_value() }
+  if keys.size == 1 { return Sample { time, value } }
+
+  // A ruling may have chosen the fill under a version in which that was an ordinary value.
+  chosen = @standing_ruling(sensor, channel, time)?.chosen_value()
+  Sample { time, value: if chosen == fill { none } else { chosen } }
 }
 
-// The second shows whether the first has a rival at its time.
-fn State.first_two_readings(self, sensor: Str, channel: Str, span: Span) -> List<Reading> {
+// The first reading that isn't the fill, and then a rival at its time if it has one.
+fn State.first_readings(
+  self,
+  sensor: Str,
+  channel: Str,
+  fill: Value?,
+  span: Span,
+) -> List<Reading> {
   claim result.size <= 2
-  claim every key in result { @has_reading(key) and is_within(key, sensor, channel, span) }
-  claim if result.size == 2 {
-    result[0] != result[1] and span.has_in_order(result[0].2, result[1].2)
+  claim every key in result {
+    @has_reading(key) and is_within(key, sensor, channel, span) and key.3 != fill
   }
 
+  claim if result.size == 2 { result[0] != result[1] and result[0].2 == result[1].2 }
   claim every key: Reading {
-    if @has_reading(key) and is_within(key, sensor, channel, span) {
-      result.has(key) or (result.size == 2 and span.has_in_order(result[1].2, key.2))
+    if @has_reading(key) and is_within(key, sensor, channel, span) and key.3 != fill {
+      result.first() is some(first)
+        and span.has_in_order(first.2, key.2)
+        and (key == first or key.2 != first.2 or result.size == 2)
     }
   }
 
@@ -118,7 +129,15 @@ fn State.first_two_readings(self, sensor: Str, channel: Str, span: Span) -> List
     keys_go_by_time(sensor, channel, max(span.start, span.end), key)
   }
 
-  (if span.is_backward() { rows.reversed() } else { rows }).limit(2).keys()
+  var keys = List<Reading>()
+  for row in (if span.is_backward() { rows.reversed() } else { rows }) {
+    key = row.key()
+    if keys.first() is some(first) and key.2 != first.2 { break }
+    if key.3 != fill { keys.push(key) }
+    if keys.size == 2 { break }
+  }
+
+  keys
 }
 
 fn readings_at(sensor: Str, channel: Str, time: Moment) -> store.Prefix<Reading> {

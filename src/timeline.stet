@@ -220,7 +220,7 @@ fn Timeline.find(edit self, id: SeriesId, span: Span) -> Sample? {
   lineage = @lineage
   series = lineage[id]
   sample = match series.formula {
-    none => @find_reading(series.name, span)
+    none => @find_reading(series, span)
     // allow(may-not-terminate): a series' inputs come before it in the lineage.
     some(formula) => @find_derived(id, formula, span)
   }
@@ -263,9 +263,9 @@ fn Timeline.find_derived(edit self, id: SeriesId, formula: Formula, span: Span) 
   Sample { time, value: formula.evaluate_if_known(values) }
 }
 
-fn Timeline.find_reading(edit self, channel: Str, span: Span) -> Sample? {
+fn Timeline.find_reading(edit self, channel: Series, span: Span) -> Sample? {
   @work += store_search_work
-  @state.first_sample(@sensor, channel, span)
+  @state.first_sample(@sensor, channel.name, channel.fill, span)
 }
 
 pub fn Timeline.ruling_at(self, series: SeriesId, time: Moment) -> Ruling? {

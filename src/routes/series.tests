@@ -1,5 +1,5 @@
-import server/scenarios
-import ../scenes { at_minute, bunch, flags_of, network, with_server }
+import server/scenarios { Reply }
+import ../scenes { Network, at_minute, bunch, flags_of, network, with_server }
 
 with scenarios
 
@@ -187,5 +187,141 @@ test "a derived value's own checks compare it with other derived values" {
     ]))
     expect flags_of(net.sam.get("/sensors/a/series/scaled")) == "unchecked suspect good unchecked"
     expect flags_of(net.sam.get("/sensors/a/series/ratio")) == "good good good good"
+  })
+}
+
+const range = `{"name":"range","rule":{"kind":"range","seasons":[{"months":[1,2,3,4,5,6,7,8,9,10,11,12],"min":0,"max":100}]}}`
+
+// x has the given fill and check. y has no fill and the range check, and d is their sum.
+fn with_fill(fill: Int?, check: Str = range) -> Text {
+  `{"channels":[{"name":"x","unit":"","fill":FILL,"checks":[CHECK]},{"name":"y","unit":"","checks":[RANGE]}],"derived":[{"name":"d","unit":"","formula":"x + y"}]}`
+    .replace("FILL", json.encode(fill))
+    .replace("CHECK", check)
+    .replace("RANGE", range)
+}
+
+// Each of sensor a's readings is its minute, and its values as JSON.
+fn post(net: Network, readings: [(Int, Str)]) -> Reply {
+  scans = readings.map(((minute, values)) => {
+    `{"time":"TIME","values":VALUES}`
+      .replace("TIME", "{at_minute(minute)}")
+      .replace("VALUES", values)
+  })
+
+  net.north.post("/sensors/a/readings", `{"readings":[` + scans.join(",") + "]}")
+}
+
+fn series_of_a(net: Network, series: Str) -> Reply { net.sam.get("/sensors/a/series/{series}") }
+
+data ShownPoint is Json { time: Moment, value: Value?, flag: Flag }
+
+// Each point's minute, value and flag.
+fn points_of(series: Reply) -> Text {
+  json.decode<List<ShownPoint>>(series.json_at("items"))
+    .map(point => {
+      value = json.encode(point.value).without_trailing_zeros()
+      "{(point.time - at_minute(0)).seconds() / 60}: {value} {point.flag.name}"
+    })
+    .join(", ")
+}
+
+test "a fill makes no point of its channel or of what's derived from it, but is a raw reading" {
+  with_server(() => {
+    net = network(with_fill(-999))
+    receipt = post(net, [(0, `{"x":10,"y":1}`), (10, `{"x":-999,"y":1}`), (20, `{"x":12,"y":1}`)])
+    expect receipt.int_at("accepted") == 6
+    expect points_of(series_of_a(net, "x")) == "0: 10 good, 20: 12 good"
+    expect points_of(series_of_a(net, "d")) == "0: 11 good, 20: 13 good"
+    expect points_of(series_of_a(net, "y")) == "0: 1 good, 10: 1 good, 20: 1 good"
+    expect net.sam.get("/sensors/a/readings/x").json_at("items.1.value") == "-999.000000"
+
+    first = series_of_a(net, "x?limit=1")
+    second = series_of_a(net, "x?limit=1&cursor={first.text_at("next")}")
+    expect points_of(first) == "0: 10 good" and points_of(second) == "20: 12 good"
+    expect second.json_at("next") == "null"
+  })
+}
+
+test "just that number is dropped, and just on that channel" {
+  with_server(() => {
+    net = network(with_fill(-999))
+    _ = post(net, [
+      (0, `{"x":-999.0,"y":-999}`),
+      (10, `{"x":-999.000001}`),
+      (20, `{"x":1,"y":-1000}`),
+    ])
+    expect points_of(series_of_a(net, "x")) == "10: -999.000001 suspect, 20: 1 good"
+    expect points_of(series_of_a(net, "y")) == "0: -999 suspect, 20: -1000 suspect"
+
+    derived = series_of_a(net, "d")
+    expect points_of(derived) == "20: -999 suspect"
+    expect derived.json_at("items.0.marked_by")
+      == `[{"series":"y","cause":"failed","check":"range","flag":"suspect"}]`
+  })
+}
+
+test "zero can be a fill" {
+  with_server(() => {
+    net = network(with_fill(0))
+    _ = post(net, [(0, `{"x":0}`), (10, `{"x":-0.0}`), (20, `{"x":1}`)])
+    expect points_of(series_of_a(net, "x")) == "20: 1 good"
+  })
+}
+
+test "a fill doesn't conflict with a real value, whichever comes first" {
+  with_server(() => {
+    fill = each(-999, 999)
+    net = network(with_fill(fill))
+    for value in each([fill, 10], [10, fill]) {
+      _ = net.north.post("/sensors/a/readings", bunch("x", [(0, value)]))
+    }
+
+    _ = net.north.post("/sensors/a/readings", bunch("x", [(10, fill), (10, 10), (10, 12)]))
+    reply = series_of_a(net, "x")
+    expect points_of(reply) == "0: 10 good, 10: null bad"
+    expect reply.json_at("items.0.marked_by") == "[]"
+    expect reply.json_at("items.1.marked_by") == `[{"series":"x","cause":"conflict","flag":"bad"}]`
+  })
+}
+
+test "spike and stuck checks look past fills, within their gaps" {
+  with_server(() => {
+    net = network(with_fill(-999))
+    _ = net.north.post("/sensors/a/readings", bunch("x", [
+      (0, 10),
+      (10, -999),
+      (20, 10),
+      (30, -999),
+      (40, 10),
+    ]))
+    for (rule, flags) in [
+      (`{"kind":"spike","threshold":2,"max_gap_seconds":1200}`, "unchecked good unchecked"),
+      (`{"kind":"spike","threshold":2,"max_gap_seconds":900}`, "unchecked unchecked unchecked"),
+      (`{"kind":"stuck","count":3,"max_gap_seconds":1200}`, "unchecked unchecked suspect"),
+    ] {
+      _ = net.mia.put("/types/ctd", with_fill(-999, `{"name":"only","rule":` + rule + "}"))
+      expect flags_of(series_of_a(net, "x")) == flags
+    }
+  })
+}
+
+test "a fill that's added later clears a neighbor, under just the versions that have it" {
+  with_server(() => {
+    check = buddy.replace("120", "900")
+    net = network(with_fill(none, check))
+    _ = net.north.post("/sensors/a/readings", bunch("x", [(0, 10), (60, 10)]))
+    _ = net.south.post("/sensors/b/readings", bunch("x", [(0, -999), (60, -999)]))
+    _ = net.south.post("/sensors/b/readings", bunch("x", [(10, 105)]).replace("105", "10.5"))
+    expect flags_of(series_of_a(net, "x")) == "suspect suspect"
+
+    expect net.mia.put("/types/ctd", with_fill(-999, check)).int_at("version") == 2
+    cleared = series_of_a(net, "x")
+    expect flags_of(cleared) == "good unchecked"
+    expect cleared.text_at("items.1.checks.buddy") == "not_enough_data"
+    expect flags_of(series_of_a(net, "x?version=1")) == "suspect suspect"
+
+    _ = net.mia.put("/types/ctd", with_fill(none, check))
+    expect flags_of(series_of_a(net, "x")) == "suspect suspect"
+    expect series_of_a(net, "x?version=2").body == cleared.body
   })
 }
