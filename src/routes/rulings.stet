@@ -95,6 +95,10 @@ fn value_ruled_on(state: State, name: Str, new: NewRuling) -> Value? {
   var timeline = Timeline(state, name, recipe, lineage)
   current = error.found(timeline.at(lineage.size - 1, new.time)).value
   if new.value is some(sent) {
+    if sent == lineage[lineage.size - 1].fill {
+      fail error.conflict("that value is the channel's fill")
+    }
+
     if sent == current or state.readings.has((name, new.series, new.time, sent)) { return sent }
     fail error.conflict("that point doesn't have that value")
   }
@@ -107,6 +111,7 @@ fn value_ruled_on(state: State, name: Str, new: NewRuling) -> Value? {
 }
 
 // The point exists, and `value` is its value, or the one of its readings that the technician named.
+// It's never the fill.
 spec fn is_ruled_on(own: History, new: NewRuling, value: Value?) -> Bool {
   current = own.value(new.series, new.time)
   is_sent = own.records.readings.any(
@@ -115,6 +120,7 @@ spec fn is_ruled_on(own: History, new: NewRuling, value: Value?) -> Bool {
   own.has_point(new.series, new.time)
     and value == (new.value else current)
     and (value == current or is_sent)
+    and (value is none or value != own.recipe.fill_of(new.series))
     and (value is not none or new.verdict is :bad)
 }
 

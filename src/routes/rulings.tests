@@ -293,3 +293,67 @@ test "confirming a spike doesn't cost the points around it" {
     expect flags_of(net.sam.get("/sensors/a/series/x")) == "unchecked good bad good unchecked"
   })
 }
+
+fn add_fill(net: Network) {
+  filled = recipe.replace(`"unit":"C"`, `"unit":"C","fill":-999`)
+  expect net.mia.put("/types/ctd", filled).int_at("version") == 2
+}
+
+test "a ruling can't choose the fill" {
+  with_server(() => {
+    net = network_with([-999, each(10, 12), 12])
+    add_fill(net)
+    for verdict in [Verdict.good, :suspect, :bad] {
+      expect send_ruling(net.tom, "temp", verdict, -999).status() == 409
+    }
+
+    expect send_ruling(net.tom, "temp", :good, 12).status() == 201
+    expect first_point(net, "temp") == "12 good: temp ruling good"
+  })
+}
+
+test "where there's only the fill, nothing can be ruled on, but an old ruling can be withdrawn" {
+  with_server(() => {
+    net = network_with([-999])
+    expect send_ruling(net.tom, "temp", :good).status() == 201
+    add_fill(net)
+    for series in ["temp", "kelvin"] {
+      expect flags_of(net.sam.get("/sensors/a/series/{series}")) == ""
+      expect send_ruling(net.tom, series, :bad).status() == 404
+      expect send_ruling(net.tom, series, :good, -999).status() == 404
+    }
+
+    expect net.sam.get("/sensors/a/rulings").int_at("items.size") == 1
+    expect send_ruling(net.tom, "temp", :withdrawn, -999).status() == 201
+  })
+}
+
+test "a ruling that chose a number before it became the fill doesn't bring it back" {
+  with_server(() => {
+    (verdict, point) = each(
+      (Verdict.good, "31 suspect: temp failed suspect"),
+      (Verdict.suspect, "31 suspect: temp failed suspect, temp ruling suspect"),
+    )
+    net = network_with([-999, 31])
+    expect send_ruling(net.tom, "temp", verdict, -999).status() == 201
+    add_fill(net)
+    expect first_point(net, "temp") == point
+
+    _ = net.north.post("/sensors/a/readings", bunch("temp", [(0, 12)]))
+    expect first_point(net, "temp") == "null bad: temp conflict bad"
+    expect first_point(net, "kelvin") == "null bad: kelvin undefined bad, temp conflict bad"
+    expect net.sam.get("{temps}?version=1").json_at("items.0.value") == "-999.000000"
+  })
+}
+
+test "a point that was ruled bad for its fill stays bad until that's withdrawn" {
+  with_server(() => {
+    net = network_with([-999])
+    _ = send_ruling(net.tom, "temp", :bad)
+    add_fill(net)
+    _ = net.north.post("/sensors/a/readings", bunch("temp", [(0, 10)]))
+    expect first_point(net, "temp") == "10 bad: temp ruling bad"
+    _ = send_ruling(net.tom, "temp", :withdrawn)
+    expect first_point(net, "temp") == "10 good"
+  })
+}
