@@ -212,6 +212,49 @@ test "a neighbor whose channels are out of step doesn't cut every page to one po
   expect page(state, query, max_work: 20_000).points.size == 10
 }
 
+test "a page gives up in a long run of fills, and paging finds the points around it" {
+  var state = State {}
+  for day in 0..=2_000 {
+    state.record([("a", "x", at(0) + 24h * day, if day % 1_500 == 0 { 1 } else { -999 })])
+    state.record([("a", "y", at(0) + 24h * day, 1)])
+  }
+
+  query = query_for(each("x", "sum"), Settings { x_fill: -999 })
+  found = page(state, query, max_work: 1_000)
+  expect found.points.size == 1 and found.next is some(time) and time < at(0) + 24h * 1_000
+  expect all_pages(state, query, max_work: 1_000).map(point => point.time)
+    == [at(0), at(0) + 24h * 1_500]
+}
+
+test "no point is missed where one step through fills ends and the next begins" {
+  edge = at(0) + 24h * 31
+  real = edge + tick * each(-2..=2)
+  var state = State {}
+  for step in -2..=2 { state.record([("a", "x", edge + tick * step, -999)]) }
+  state.record([("a", "x", real, 1)])
+
+  var query = query_for("x", Settings { x_fill: -999 })
+  query.period.from = at(0)
+  expect page(state, query).points.map(point => point.time) == [real]
+}
+
+test "a neighbor's fills count toward a page's work, but not again for each point" {
+  var state = State {}
+  for minute in 0..10 {
+    state.record([("a", "x", at(minute), 1), ("a", "y", at(minute), 1)])
+    for i in 0..3_000 { state.record([("b", "x", at(minute) + 20ms * i, -999)]) }
+  }
+
+  for series in ["x", "sum"] {
+    near = query_for(series, Settings { neighbor_gap: 1, x_fill: -999 })
+    expect page(state, near, max_work: 20_000).points.size < 10
+
+    // The first point looks through all 30,000, and each other just the 3,000 newly behind it.
+    far = query_for(series, Settings { neighbor_gap: 500, x_fill: -999 })
+    expect page(state, far, max_work: 100_000).points.size == 10
+  }
+}
+
 // Each channel has its own pace, and may slip out of step for a long stretch.
 fn random_cadences(edit rng: random.Rng, minutes: Int) -> List<Reading> {
   var readings = List<Reading>()

@@ -73,8 +73,16 @@ pub fn State.record(edit self, bunch: [Reading]) {
 
 pub spec fn State.has_reading(self, reading: Reading) -> Bool { @readings.row(reading) is not none }
 
-// The first of a channel's samples that a span reaches. Readings that equal `fill` don't count.
-pub fn State.first_sample(self, sensor: Str, channel: Str, fill: Value?, span: Span) -> Sample? {
+// The first of a channel's samples that a span reaches. It passes over readings that equal `fill`,
+// and counts them in `skipped`.
+pub fn State.first_sample(
+  self,
+  sensor: Str,
+  channel: Str,
+  fill: Value?,
+  span: Span,
+  edit skipped: Int,
+) -> Sample? {
   claim if result is some(found) {
     span.covers(found.time)
       and @records().is_measured(sensor, channel, fill, found.time)
@@ -87,7 +95,7 @@ pub fn State.first_sample(self, sensor: Str, channel: Str, fill: Value?, span: S
     }
   }
 
-  keys = @first_readings(sensor, channel, fill, span)
+  keys = @first_readings(sensor, channel, fill, span, edit skipped)
   (_, _, time, value) = try keys.first()
   if keys.size == 1 { return Sample { time, value } }
 
@@ -103,6 +111,7 @@ fn State.first_readings(
   channel: Str,
   fill: Value?,
   span: Span,
+  edit skipped: Int,
 ) -> List<Reading> {
   claim result.size <= 2
   claim every key in result {
@@ -133,7 +142,7 @@ fn State.first_readings(
   for row in (if span.is_backward() { rows.reversed() } else { rows }) {
     key = row.key()
     if keys.first() is some(first) and key.2 != first.2 { break }
-    if key.3 != fill { keys.push(key) }
+    if key.3 == fill { skipped += 1 } else { keys.push(key) }
     if keys.size == 2 { break }
   }
 

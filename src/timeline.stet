@@ -16,6 +16,9 @@ pub const tick = 1us
 // About how many remembered searches cost as much as one search of the store.
 const store_search_work = 40
 
+// How far one step toward the next point may go through fills. It's as far as a check may look.
+const max_skip = 24h * 31
+
 // A series' position in the lineage.
 pub type SeriesId = Size
 
@@ -68,8 +71,8 @@ pub fn Timeline.new(state: State, sensor: Str, recipe: Recipe, lineage: [Series]
 }
 
 // The first time from `start` through `end` at which every channel of the lineage might have a
-// reading. It takes one search for each channel, so the caller can give up on channels that go a
-// long way without coinciding.
+// reading. It takes a search or two for each channel, so the caller can give up on channels that go
+// a long way without coinciding, or with only their fills.
 pub fn Timeline.next_time(edit self, start: Moment, end: Moment) -> Moment? {
   claim if result is some(time) { start <= time <= end }
   claim if result is some(time) and not @lineage.is_empty() { @history.has_reading_at(time) }
@@ -89,11 +92,29 @@ pub fn Timeline.next_time(edit self, start: Moment, end: Moment) -> Moment? {
     invariant series == 0 or @history.has_reading_at(reached)
 
     if @lineage[series].formula is none {
-      reached = try @find(series, Span { start: reached, end })?.time
+      reached = try @next_reading_time(series, Span { start: reached, end })
     }
   }
 
   reached
+}
+
+// The time of a channel's first sample in a span. In a long run of fills, it stops at one of them.
+fn Timeline.next_reading_time(edit self, id: SeriesId, span: Span) -> Moment? {
+  require id < @lineage.size
+  proved require @lineage[id].formula is none and not span.is_backward()
+  claim if result is some(time) { span.covers(time) and @history.has_reading_at(time) }
+  claim every time: Moment {
+    if span.covers(time) and @history.has_point(@lineage[id].name, time) {
+      result is some(first) and first <= time
+    }
+  }
+
+  lineage = @lineage
+  if lineage[id].fill is none or span.end - span.start <= max_skip { return @find(id, span)?.time }
+  horizon = span.start + max_skip
+  if @find(id, Span { start: span.start, end: horizon }) is some(sample) { return sample.time }
+  @find_reading(lineage[id].name, none, Span { start: horizon, end: span.end })?.time
 }
 
 pub fn Timeline.at(edit self, series: SeriesId, time: Moment) -> Sample? {
@@ -220,7 +241,7 @@ fn Timeline.find(edit self, id: SeriesId, span: Span) -> Sample? {
   lineage = @lineage
   series = lineage[id]
   sample = match series.formula {
-    none => @find_reading(series, span)
+    none => @find_reading(series.name, series.fill, span)
     // allow(may-not-terminate): a series' inputs come before it in the lineage.
     some(formula) => @find_derived(id, formula, span)
   }
@@ -263,9 +284,11 @@ fn Timeline.find_derived(edit self, id: SeriesId, formula: Formula, span: Span) 
   Sample { time, value: formula.evaluate_if_known(values) }
 }
 
-fn Timeline.find_reading(edit self, channel: Series, span: Span) -> Sample? {
+fn Timeline.find_reading(edit self, channel: Str, fill: Value?, span: Span) -> Sample? {
   @work += store_search_work
-  @state.first_sample(@sensor, channel.name, channel.fill, span)
+
+  // Skipping a fill costs about as much as a remembered search.
+  @state.first_sample(@sensor, channel, fill, span, edit @work)
 }
 
 pub fn Timeline.ruling_at(self, series: SeriesId, time: Moment) -> Ruling? {
