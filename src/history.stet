@@ -38,6 +38,11 @@ pub spec fn History.value(self, series: Str, time: Moment) -> Value? {
 // The values of a derived value's first `count` inputs.
 pub spec fn History.input_values(self, series: Str, time: Moment, count: Int) -> [Value?] {
   claim result.size <= max(count, 0)
+  claim if 0 <= count <= @recipe.inputs_of(series).size {
+    result.size == count
+      and every i in 0..count { result[i] == @value(@recipe.inputs_of(series)[i], time) }
+  }
+
   decreases (@recipe.position_of(series) else 0, max(count, 0))
 
   last = @recipe.inputs_of(series).get(count - 1) else return []
@@ -90,6 +95,7 @@ pub spec fn History.before(
   count: Int,
 ) -> [Sample] {
   claim result.size <= max(count, 0)
+  claim every sample in result { @has_sample(series, sample) }
   decreases count
 
   if count <= 0 { return [] }

@@ -279,3 +279,30 @@ pub proof fn withdrawal_leaves_no_trace(
     others_still_stand(unadvised, state, key.0, key.1, neighbor)
   }
 }
+
+// No point of a channel has its fill as its value, whatever a technician has ruled. Nor is the fill
+// among what the channel's checks compare with, or what a formula is given for that channel.
+pub proof fn fill_is_never_used(
+  state: State,
+  query: Query,
+  channel: Channel,
+  fill: Value,
+  time: Moment,
+  rule: Rule,
+  derived: Text,
+) {
+  require query.recipe.channels.first_where(each => each.name == channel.name) == channel
+  require channel.fill == fill
+
+  spec rules = query.expected(state)
+  claim rules.own.value(channel.name, time) != fill
+
+  spec evidence = rules.evidence(rule, channel.name, time)
+  claim evidence.next?.value != fill and evidence.neighbor?.value != fill
+  claim every sample in evidence.earlier { sample.value != fill }
+
+  spec inputs = query.recipe.inputs_of(derived)
+  claim every at, given in rules.own.input_values(derived, time, inputs.size) {
+    if inputs[at] == channel.name { given != fill }
+  }
+}

@@ -5,9 +5,9 @@ import ./checks { Check, Evidence, Outcome, Rule }
 import ./expected { Expected }
 import ./flags { CheckResult, Finding, Flag, Mark }
 import ./history { History }
-import ./recipes { Recipe, Series }
+import ./recipes { Channel, Recipe, Series }
 import ./records { is_latest, standing_advisories }
-import ./samples { Period, Sample }
+import ./samples { Period, Sample, Value }
 import ./state { Reading, RevisionKey, State }
 import ./timeline { SeriesId, Timeline, tick }
 

@@ -140,6 +140,24 @@ fn State.first_readings(
 
   var keys = List<Reading>()
   for row in (if span.is_backward() { rows.reversed() } else { rows }) {
+    invariant keys.size <= 1
+    invariant every kept in keys {
+      @has_reading(kept)
+        and is_within(kept, sensor, channel, span)
+        and kept.3 != fill
+        and _rest.rows_left().get(kept) is none
+    }
+
+    invariant every other: Reading {
+      if @has_reading(other) and is_within(other, sensor, channel, span) {
+        if _rest.rows_left().get(other) is none {
+          other.3 == fill or keys.first() == other
+        } else {
+          keys.first() is not some(kept) or span.has_in_order(kept.2, other.2)
+        }
+      }
+    }
+
     key = row.key()
     if keys.first() is some(first) and key.2 != first.2 { break }
     if key.3 == fill { skipped += 1 } else { keys.push(key) }
