@@ -306,3 +306,35 @@ pub proof fn fill_is_never_used(
     if inputs[at] == channel.name { given != fill }
   }
 }
+
+// Whether or not buoys sent their fills, every series has to have the same points, with the same
+// values, outcomes and marks. A point's flag is the worst of its marks.
+pub proof fn fills_leave_no_trace(
+  state: State,
+  other: State,
+  query: Query,
+  series: Text,
+  time: Moment,
+) {
+  require identical(state.rulings, other.rulings), identical(state.advisories, other.advisories)
+  require every reading: Reading {
+    reading.3 == query.recipe.fill_of(reading.1)
+      or state.has_reading(reading) == other.has_reading(reading)
+  }
+
+  spec (ours, theirs) = (query.expected(state), query.expected(other))
+  claim ours.own.has_point(series, time) == theirs.own.has_point(series, time)
+  claim identical(ours.facts(series, time), theirs.facts(series, time))
+
+  same_sample(ours.own, theirs.own, series, time)
+  same_surroundings(ours.own, theirs.own, series, time)
+  if ours.neighbor is some(our_neighbor) and theirs.neighbor is some(their_neighbor) {
+    same_surroundings(our_neighbor, their_neighbor, series, time)
+  }
+
+  prove every rule: Rule {
+    identical(ours.evidence(rule, series, time), theirs.evidence(rule, series, time))
+  }
+
+  prove identical(ours.facts(series, time).checks, theirs.facts(series, time).checks)
+}

@@ -7,11 +7,11 @@ import ./flags { CheckResult, Finding, Flag, Mark }
 import ./history { History }
 import ./recipes { Channel, Recipe, Series }
 import ./records { is_latest, standing_advisories }
-import ./samples { Period, Sample, Value }
+import ./samples { Period, Sample, Span, Value }
 import ./state { Reading, RevisionKey, State }
 import ./timeline { SeriesId, Timeline, tick }
 
-part promises, proofs/rating
+part promises, proofs/fills, proofs/rating
 
 pub data Query {
   sensor: Text,
