@@ -10,6 +10,7 @@ import urllib.request
 ADMIN = "an-admin-token-for-this-script"
 MAX_VALUES = 10_000
 MAX_GAP = 31 * 86_400
+FILL = -999
 LONG_VALUE = 999_999_999_999.9999  # as many digits as a float keeps
 opener = urllib.request.build_opener(urllib.request.ProxyHandler({}))
 
@@ -146,17 +147,21 @@ def try_the_most_advisory_marks(keys):
     assert 0 < len(page["items"]) <= 50 and page["next"]
 
 
-def try_the_largest_recipe(keys):
-    channels = [f"c{i}" for i in range(64)]
+def largest_recipe(channels, fill=None):
     derived = [f"d{i}" for i in range(32)]
     rest = {"unit": "u" * 64, "checks": checks(4, 500)}
-    deploy(keys, "big", {
-        "channels": [{"name": name, **rest} for name in channels],
+    return {
+        "channels": [{"name": name, "fill": fill, **rest} for name in channels],
         "derived": [
             {"name": name, "formula": f"({'+'.join(channels + derived[:i])}) / {64 + i}", **rest}
             for i, name in enumerate(derived)
         ],
-    })
+    }
+
+
+def try_the_largest_recipe(keys):
+    channels = [f"c{i}" for i in range(64)]
+    deploy(keys, "big", largest_recipe(channels))
     scans = [{"time": stamp(i), "values": dict.fromkeys(channels, 99)} for i in range(600)]
     post_backward(keys, "big-a", scans)
     post_backward(keys, "big-b", scans)
@@ -174,6 +179,20 @@ def try_the_largest_recipe(keys):
     assert point["flag"] == "bad" and len(point["marked_by"]) == 95 * 8 + 1 + 64 * 16
 
 
+def try_the_largest_recipe_among_fills(keys):
+    """Around one real reading, every check has to look through a whole gap of fills."""
+    channels = [f"c{i}" for i in range(64)]
+    deploy(keys, "dead", largest_recipe(channels, FILL))
+    scans = [{"time": stamp(i), "values": dict.fromkeys(channels, FILL)} for i in range(9_000)]
+    post_backward(keys, "dead-b", scans)
+    scans[4_500]["values"] = dict.fromkeys(channels, 10)
+    post_backward(keys, "dead-a", scans)
+    [point] = call(keys["scientist"], "GET", "/sensors/dead-a/series/d31")["items"]
+    # Of each series' 16 checks, only the four ranges have enough data.
+    assert point["value"] == 10 and point["flag"] == "unchecked"
+    assert len(point["marked_by"]) == 96 * 12
+
+
 def send_the_longest_bodies(keys):
     """Every list, name, text and number is as long as it may be, and the JSON is indented."""
     def name(start):
@@ -185,7 +204,7 @@ def send_the_longest_bodies(keys):
     rest = {"unit": "u" * 64, "checks": ranges}
     sensor, channel = name("long"), name("c0")
     call(keys["manager"], "PUT", f"/types/{sensor}", {
-        "channels": [{"name": name(f"c{i}"), **rest} for i in range(64)],
+        "channels": [{"name": name(f"c{i}"), "fill": LONG_VALUE, **rest} for i in range(64)],
         "derived": [
             {"name": name(f"d{i}"), "formula": channel.ljust(1000), **rest} for i in range(32)
         ],
@@ -222,6 +241,7 @@ def main():
         read_a_year_with_advisories(keys)
         try_the_most_advisory_marks(keys)
         try_the_largest_recipe(keys)
+        try_the_largest_recipe_among_fills(keys)
         send_the_longest_bodies(keys)
         send_a_recipe_that_is_slow_to_read(keys)
         server.terminate()
