@@ -18,7 +18,7 @@ key() { api $ADMIN POST /keys "{\"holder\":\"$1\",\"role\":\"$2\"}" | sed 's/.*"
 MIA=$(key mia manager) TOM=$(key tom technician) SAM=$(key sam scientist) NORTH=$(key north buoy)
 
 api $MIA PUT /types/ctd '{
-  "channels": [{"name": "temp", "unit": "C", "checks": [
+  "channels": [{"name": "temp", "unit": "C", "fill": -999, "checks": [
     {"name": "jump", "rule": {"kind": "spike", "threshold": 2, "max_gap_seconds": 900}}]}],
   "derived": [{"name": "kelvin", "unit": "K", "formula": "temp + 273.15"}]}'
 api $MIA PUT /sensors/north-ctd '{"type": "ctd", "buoy": "north"}'
@@ -85,6 +85,18 @@ A neighbor's point counts as ruled bad if it, or anything that it's derived from
 
 A gap is at most 31 days. A `formula`, of up to 1,000 characters, may use channels, earlier derived values, numbers, `+ - * / ^ ( )`, the functions `abs sqrt exp ln log10 sin cos radians degrees` and, with two arguments, `min max mod pow atan2`.
 
+### Fill values
+
+Many instruments send a fixed number when they have no measurement. Give it as the channel's `fill`, as in `{"name": "temp", "unit": "C", "fill": -999}`. It's one number, under the same limits as a reading's value, and null is the same as leaving it out. A derived value can't have one.
+
+Under a version with a fill, each value that exactly equals it is dropped from that channel, even if it was sent earlier:
+- Where the channel has only its fill, it has no point, and nor has anything derived from it.
+- A fill never conflicts with a real value, and no ruling can choose it.
+- Spike, stuck and neighbor checks use the nearest real points, within their usual gaps.
+- The same number on another channel, or as a formula's result, is an ordinary value.
+
+Fills are still stored, and listed among the raw readings. So a version without that fill shows them as points.
+
 ## Flags
 
 From best to worst they're `good`, `unchecked`, `suspect` and `bad`. Each point shows the outcome of its own `checks`, any `ruling`, and `marked_by`: every reason for its flag, including those that it inherits. Its flag is the worst of those marks, or `good` if it has none.
@@ -113,9 +125,9 @@ Advisories apply under every `version`. One on a derived value that's been dropp
 ## Limits
 
 - A new recipe or neighbor applies to the whole history.
-- A second value for one time is a conflict, and never a correction.
+- A second value for one time, other than the fill, is a conflict, and never a correction.
 - Only a sensor's present buoy posts for it. If an instrument moves while its old buoy still has readings to send, register it as a new sensor.
-- A buoy has no quota, and a check looks through its whole gap. Millions of readings within one gap can time a page out. An admin stops a runaway buoy by revoking its key.
+- A buoy has no quota, and a check looks through its whole gap. Millions of readings within one gap, even fills, can time a page out. An admin stops a runaway buoy by revoking its key.
 - At most 16 standing advisories of a sensor may cover one time, whatever their series. Issuing or revising beyond that gets 409.
 - A sensor may have any number of advisories in all, but each page of its series, and each new advisory or revision, looks through them. That takes about a millisecond for each thousand.
 - A type with hundreds of versions near the size limit may be refused another.
@@ -124,7 +136,7 @@ Advisories apply under every `version`. One on a derived value that's been dropp
 
 The proofs take the store library's word for how tables work, and are about requests that finish. They don't rule out a panic or a timeout.
 
-**Proved of every series that's served.** src/records.stet, src/history.stet and src/expected.stet define what each point should be, from the stored readings, rulings and advisories and the recipe. The code is proved to give just that, from its searches of the store and its cache up to the reply's times, values, flags and marks. src/promises.stet draws the first ten of these from that:
+**Proved of every series that's served.** src/records.stet, src/history.stet and src/expected.stet define what each point should be, from the stored readings, rulings and advisories and the recipe. The code is proved to give just that, from its searches of the store and its cache up to the reply's times, values, flags and marks. src/promises.stet draws the first twelve of these from that:
 - The same readings, in any order, in any bunches and with any repeats, give the same points, flags and marks, under the same recipe, neighbor, rulings and advisories.
 - A derived value is never rated better than an input that its formula names, whatever a technician has ruled, and it shows all of that input's marks.
 - If a point is good, every check of it and of all that it's derived from had enough data and passed, except on a series whose present value a technician ruled good.
@@ -134,6 +146,8 @@ The proofs take the store library's word for how tables work, and are about requ
 - Whatever the rulings and the recipe, a point is no better than a standing advisory that covers it or anything that it's derived from, and it names that advisory.
 - An advisory changes no value. It takes no mark from its own sensor's points, and adds none to them but its own.
 - Once an advisory's latest revision is a withdrawal, every series has the points, values, flags and marks that it would have had without it.
+- Under a recipe that gives a channel a fill, no point of that channel has that value, whatever a technician has ruled, and no check or formula is given it for that channel.
+- Under that recipe, and the same rulings and advisories, every series has the points, values, flags and marks that it would have had if no fill had been sent.
 - A point's flag is the worst of its marks, so one that isn't good names what marked it. Its marks are exactly those that Flags, above, describes.
 - Each check passes, fails or lacks data exactly as its table says, on the nearest samples within its gap.
 - A page has every point of the wanted quality from its `from` or its `cursor`, whichever is later, up to its `next`, and no others. They're in order, each once, and at most `limit`. `next` always moves forward within the period, to the time of one of the sensor's readings, so paging ends.
@@ -152,10 +166,10 @@ Those proofs stop at formulas. They use the code's own parser and arithmetic, so
 
 **Proved of the functions that those routes call,** where it's only tested that they call them:
 - A bunch becomes just the readings that were sent, and saving them adds those and no others.
-- A new ruling becomes its point's latest, and changes no other point's. It records any value that the technician named. A withdrawal undoes a standing ruling, and records that ruling's value. Any other is about a point that exists, and records that point's value or one of its readings.
+- A new ruling becomes its point's latest, and changes no other point's. It records any value that the technician named. A withdrawal undoes a standing ruling, and records that ruling's value. Any other is about a point that exists, and records that point's value or one of its readings, but never the channel's fill.
 - An advisory or a revision is refused for the limit just when 16 other standing advisories of its sensor cover some time in its period. A withdrawal never is.
 - In a recipe that passes validation, each formula parses and uses only the names before its own.
 
 **Checked on every change:** each kind of data is written only by its own role, and not with a key that has been revoked.
 
-**Only tested:** formulas; JSON, including a point's `checks` and `ruling`; that an advisory gets the next id, and that it and its revisions are saved as they were sent; the rest of what's refused, and that valid requests are accepted; the other lists, with their paging and cursors; that the number of pages in a series grows only with the readings; who may read; that keys stay off the disk and out of the log; that a buoy can't tell what another has posted; and what survives crashes, disk faults and races. Ratings and marks are also compared with a plain model (src/model.tests), on shuffled readings and varied checks. test/run.py gives the built server a year of readings, the recipe that's costliest to rate, the most advisories' marks, and the longest recipe, bunch and ruling. It also tests that 1,000 short advisories at most double the time to read a year.
+**Only tested:** formulas; JSON, including a point's `checks` and `ruling`; that an advisory gets the next id, and that it and its revisions are saved as they were sent; the rest of what's refused, and that valid requests are accepted; the other lists, with their paging and cursors; that the number of pages in a series grows only with the readings; who may read; that keys stay off the disk and out of the log; that a buoy can't tell what another has posted; and what survives crashes, disk faults and races. Ratings and marks are also compared with a plain model (src/model.tests), on shuffled readings and varied checks and fills. test/run.py gives the built server a year of readings, the recipe that's costliest to rate, two months of fills on all its channels, the most advisories' marks, and the longest recipe, bunch and ruling. It also tests that 1,000 short advisories at most double the time to read a year.
