@@ -95,17 +95,39 @@ pub fn State.first_sample(
     }
   }
 
-  keys = @first_readings(sensor, channel, fill, span, edit skipped)
+  // A walk with no limit costs more to start, so it's kept for when a fill is in the way.
+  var keys = @first_two_readings(sensor, channel, span)
+  if keys.any(key => key.3 == fill) {
+    keys = @first_real_readings(sensor, channel, fill, span, edit skipped)
+  }
+
   (_, _, time, value) = try keys.first()
-  if keys.size == 1 { return Sample { time, value } }
+  if keys.get(1)?.2 != time { return Sample { time, value } }
 
   // A ruling may have chosen the fill under a version in which that was an ordinary value.
   chosen = @standing_ruling(sensor, channel, time)?.chosen_value()
   Sample { time, value: if chosen == fill { none } else { chosen } }
 }
 
+// The second shows whether the first has a rival at its time.
+fn State.first_two_readings(self, sensor: Str, channel: Str, span: Span) -> List<Reading> {
+  claim result.size <= 2
+  claim every key in result { @has_reading(key) and is_within(key, sensor, channel, span) }
+  claim if result.size == 2 {
+    result[0] != result[1] and span.has_in_order(result[0].2, result[1].2)
+  }
+
+  claim every key: Reading {
+    if @has_reading(key) and is_within(key, sensor, channel, span) {
+      result.has(key) or (result.size == 2 and span.has_in_order(result[1].2, key.2))
+    }
+  }
+
+  @readings_along(sensor, channel, span).limit(2).keys()
+}
+
 // The first reading that isn't the fill, and then a rival at its time if it has one.
-fn State.first_readings(
+fn State.first_real_readings(
   self,
   sensor: Str,
   channel: Str,
@@ -127,19 +149,8 @@ fn State.first_readings(
     }
   }
 
-  low = readings_at(sensor, channel, min(span.start, span.end))
-  high = readings_at(sensor, channel, max(span.start, span.end))
-  rows = @readings.all().under((sensor, channel)).from(low).through(high)
-  prove every key: Reading {
-    (rows.plan.rows.get(key) is not none)
-      == (@has_reading(key) and is_within(key, sensor, channel, span))
-  } by {
-    keys_go_by_time(sensor, channel, min(span.start, span.end), key)
-    keys_go_by_time(sensor, channel, max(span.start, span.end), key)
-  }
-
   var keys = List<Reading>()
-  for row in (if span.is_backward() { rows.reversed() } else { rows }) {
+  for row in @readings_along(sensor, channel, span) {
     invariant keys.size <= 1
     invariant every kept in keys {
       @has_reading(kept)
@@ -165,6 +176,31 @@ fn State.first_readings(
   }
 
   keys
+}
+
+fn State.readings_along(
+  self,
+  sensor: Str,
+  channel: Str,
+  span: Span,
+) -> store.Iter<Reading, (), store.OnDisk> {
+  claim every key: Reading {
+    (result.plan.rows.get(key) is not none)
+      == (@has_reading(key) and is_within(key, sensor, channel, span))
+  }
+
+  low = readings_at(sensor, channel, min(span.start, span.end))
+  high = readings_at(sensor, channel, max(span.start, span.end))
+  rows = @readings.all().under((sensor, channel)).from(low).through(high)
+  prove every key: Reading {
+    (rows.plan.rows.get(key) is not none)
+      == (@has_reading(key) and is_within(key, sensor, channel, span))
+  } by {
+    keys_go_by_time(sensor, channel, min(span.start, span.end), key)
+    keys_go_by_time(sensor, channel, max(span.start, span.end), key)
+  }
+
+  if span.is_backward() { rows.reversed() } else { rows }
 }
 
 fn readings_at(sensor: Str, channel: Str, time: Moment) -> store.Prefix<Reading> {
