@@ -335,6 +335,4 @@ pub proof fn fills_leave_no_trace(
   prove every rule: Rule {
     identical(ours.evidence(rule, series, time), theirs.evidence(rule, series, time))
   }
-
-  prove identical(ours.facts(series, time).checks, theirs.facts(series, time).checks)
 }

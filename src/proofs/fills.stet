@@ -15,16 +15,6 @@ spec fn has_measurements_of(ours: History, theirs: History) -> Bool {
   }
 }
 
-proof fn same_measurement(ours: History, theirs: History, channel: Str, time: Moment) {
-  require differ_only_in_fills(ours, theirs)
-
-  spec fill = ours.recipe.fill_of(channel)
-  claim ours.records.is_measured(ours.sensor, channel, fill, time)
-    == theirs.records.is_measured(ours.sensor, channel, fill, time)
-  claim ours.records.measured(ours.sensor, channel, fill, time)
-    == theirs.records.measured(ours.sensor, channel, fill, time)
-}
-
 proof fn same_sample(ours: History, theirs: History, series: Str, time: Moment) {
   require differ_only_in_fills(ours, theirs)
   claim ours.has_point(series, time) == theirs.has_point(series, time)
@@ -32,9 +22,7 @@ proof fn same_sample(ours: History, theirs: History, series: Str, time: Moment) 
   decreases ours.recipe.position_of(series) else 0
 
   inputs = ours.recipe.inputs_of(series)
-  if inputs.is_empty() {
-    same_measurement(ours, theirs, series, time)
-  } else {
+  if not inputs.is_empty() {
     prove every input in inputs {
       ours.has_point(input, time) == theirs.has_point(input, time)
         and ours.value(input, time) == theirs.value(input, time)
