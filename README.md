@@ -134,28 +134,30 @@ Advisories apply under every `version`. One on a derived value that's been dropp
 
 ## What's proved, and what's tested
 
-The proofs take the store library's word for how tables work, and are about requests that finish. They don't rule out a panic or a timeout.
+The proofs take the store library's word for how tables work, and are about requests that finish. They don't rule out a panic or a timeout. They also leave out two jobs that are only tested:
+- Reading a request's JSON and query, and writing the reply's JSON.
+- Reading a formula and working it out. The rules below hold for the inputs and results that the program finds for it.
 
-**Proved of every series that's served.** src/records.stet, src/history.stet and src/expected.stet define what each point should be, from the stored readings, rulings and advisories and the recipe. The code is proved to give just that, from its searches of the store and its cache up to the reply's times, values, flags and marks. src/promises.stet draws the first twelve of these from that:
-- The same readings, in any order, in any bunches and with any repeats, give the same points, flags and marks, under the same recipe, neighbor, rulings and advisories.
-- A derived value is never rated better than an input that its formula names, whatever a technician has ruled, and it shows all of that input's marks.
-- If a point is good, every check of it and of all that it's derived from had enough data and passed, except on a series whose present value a technician ruled good.
+**Proved of every series that's served:**
+- The same readings, accepted in any order, in any bunches and with any repeats, give the same points, flags and marks, under the same recipe, neighbor, rulings and advisories.
+- Each check passes, fails or lacks data as the table under Recipes says, on the nearest points within its gap. It also lacks data if its own point, or one that it needs, has no value, as in a conflict.
+- A point has just the marks that Flags describes. Its flag is the worst of them, so one that isn't good names what marked it.
+- A derived value is never rated better than any of its inputs, whatever a technician has ruled, and it shows all of their marks.
+- If a point is good, every check of it and of all that it's derived from had enough data and passed, except the checks of a value that a technician ruled good.
 - A point whose ruling was made on another value keeps every mark that its checks give, and is no better than they make it.
 - Under any recipe, a point is no better than a standing `suspect` or `bad` ruling on it or on anything that it's derived from.
 - No neighbor check passes or fails against a point that stands ruled bad or is under a standing `bad` advisory, or is derived from one.
 - Whatever the rulings and the recipe, a point is no better than a standing advisory that covers it or anything that it's derived from, and it names that advisory.
 - An advisory changes no value. It takes no mark from its own sensor's points, and adds none to them but its own.
-- Once an advisory's latest revision is a withdrawal, every series has the points, values, flags and marks that it would have had without it.
+- Once an advisory is withdrawn, every series has the points, values, flags and marks that it would have had without it.
 - Under a recipe that gives a channel a fill, no point of that channel has that value, whatever a technician has ruled, and no check or formula is given it for that channel.
-- Under that recipe, and the same rulings and advisories, every series has the points, values, flags and marks that it would have had if no fill had been sent.
-- A point's flag is the worst of its marks, so one that isn't good names what marked it. Its marks are exactly those that Flags, above, describes.
-- Each check passes, fails or lacks data exactly as its table says, on the nearest samples within its gap.
-- A page has every point of the wanted quality from its `from` or its `cursor`, whichever is later, up to its `next`, and no others. They're in order, each once, and at most `limit`. `next` always moves forward within the period, to the time of one of the sensor's readings, so paging ends.
+- Under that recipe, every series has the points, values, flags and marks that it would have had if no fill had been sent. But rulings and advisories stay, so one that marked a fill down also marks a real value at that time.
+- A page has every point of the wanted quality, and no others, from the later of `from` and `cursor` up to `next`, or on the last page to the period's end. They're in order, each once, and at most `limit`. `next` always moves forward, to the time of one of the sensor's readings, so paging ends.
 - A page uses its sensor's neighbor, and the version of its recipe that was asked for, or else the latest.
 
-Those proofs stop at formulas. They use the code's own parser and arithmetic, so which names a formula's text has, and what it works out to, is only tested, on generated formulas. So is the route's handler, which passes the request to the proved functions and sends what they return.
+src/records.stet, src/history.stet and src/expected.stet define what each point should be. The code that searches, caches and rates is proved to give just that, and src/promises.stet draws most of the rules above from it. That the route hands its request to that code, and sends back its answer, is only tested.
 
-**Proved of every GET route but `/healthz`:** it succeeds only after checking its query's names. Which names that check lets through is only tested.
+**Proved of every GET route but `/healthz`:** it succeeds only after checking its query's names. That the check refuses just the unknown names is only tested.
 
 **Proved of every route that writes:**
 - None changes or removes a raw reading, a ruling, an advisory's revision or a recipe's version, or changes a sensor's type.
@@ -164,12 +166,21 @@ Those proofs stop at formulas. They use the code's own parser and arithmetic, so
 - A sensor's neighbor is another sensor of its type.
 - An advisory's revisions count from 1 with no gap and keep its series, and none follows a withdrawal.
 
-**Proved of the functions that those routes call,** where it's only tested that they call them:
+**Proved of steps within those routes.** That each route takes its steps is only tested.
 - A bunch becomes just the readings that were sent, and saving them adds those and no others.
-- A new ruling becomes its point's latest, and changes no other point's. It records any value that the technician named. A withdrawal undoes a standing ruling, and records that ruling's value. Any other is about a point that exists, and records that point's value or one of its readings, but never the channel's fill.
-- An advisory or a revision is refused for the limit just when 16 other standing advisories of its sensor cover some time in its period. A withdrawal never is.
+- A new ruling becomes its point's latest, and changes no other point's. It records any value that the technician named.
+- A withdrawal undoes a standing ruling, and records that ruling's value. Any other ruling is about a point that exists under the latest recipe, and records that point's value or one of its readings, but never that recipe's fill.
+- An advisory or a revision is refused for the limit just when 16 other standing advisories of its sensor all cover one time in its period. A withdrawal never is.
 - In a recipe that passes validation, each formula parses and uses only the names before its own.
 
 **Checked on every change:** each kind of data is written only by its own role, and not with a key that has been revoked.
 
-**Only tested:** formulas; JSON, including a point's `checks` and `ruling`; that an advisory gets the next id, and that it and its revisions are saved as they were sent; the rest of what's refused, and that valid requests are accepted; the other lists, with their paging and cursors; that the number of pages in a series grows only with the readings; who may read; that keys stay off the disk and out of the log; that a buoy can't tell what another has posted; and what survives crashes, disk faults and races. Ratings and marks are also compared with a plain model (src/model.tests), on shuffled readings and varied checks and fills. test/run.py gives the built server a year of readings, the recipe that's costliest to rate, two months of fills on all its channels, the most advisories' marks, and the longest recipe, bunch and ruling. It also tests that 1,000 short advisories at most double the time to read a year.
+**Only tested,** besides what's named above:
+- That recipes, sensors, advisories, and a ruling's verdict and reason are saved as they were sent. That a recipe gets the next version, and an advisory the next id.
+- A series' `unit`, and a point's `checks` and `ruling`, as the reply shows them.
+- The rest of what's refused, and that valid requests are accepted.
+- The other lists, with their paging and cursors, and that the number of pages in a series grows only with the readings.
+- Who may read, that keys stay off the disk and out of the log, and that a buoy can't tell what another has posted.
+- What survives crashes, disk faults and races.
+
+Ratings and marks are also compared with a plain model (src/model.tests), on shuffled readings and varied checks and fills. test/run.py gives the built server a year of readings, the recipe that's costliest to rate, two months of fills on all its channels, the most advisories' marks, and the longest recipe, bunch and ruling. It also tests that 1,000 short advisories at most double the time to read a year.
