@@ -33,3 +33,39 @@ All of it was on the built server.
 - **Callers.** Strangers, each role and another buoy on the routes, repeats, and a key revoked in mid-request. Forty callers at once issued advisories, withdrew one, and saved recipes.
 - **Storage.** Ten kills under load lost nothing that was accepted, and saved no half bunch. With each data file cut in half, it either refused to start or had all its readings and rulings. With 30 million readings stored, a bunch still took under 0.1 s.
 - **Size.** Month-long runs of fills on a sensor and on its neighbor, three weeks of one fill a second, and 200 versions of a wide recipe.
+
+## 2027-01-08, at d2f6916
+
+This is a second review of the same code, which looks where the first didn't. I found one more slow case, on unusual input, and no wrong flag, lost data or panic.
+
+### Bug
+
+**1. A derived value with a stuck check takes minutes to read, if the sensor's own channels seldom coincide.** Unlike the bug above, it needs no neighbor and no long gap.
+- **Input.** A type has channels `x` and `y`, with no checks. It derives `d = x + y`, with one stuck check (`count` 500, `max_gap_seconds` 43200). For 365 days from one instant, a sensor has an `x` every 60 s and a `y` every 60.1 s, so `d` has a point about every ten hours. Fetch the series `d`, and follow `next` to the end.
+- **Right answer.** 875 points, in seconds. Without the check they take 9 s, and the check needs no points but those 875. README.md warns of millions of readings within one gap, and this has about 1,440.
+- **What it did.** It gave the 875 points in 337 s, on 103 pages. With a `count` of 12 they took 30 s.
+- **Other rates.** With `y` every 61 s and a gap of two hours, 8,617 points took 44 s, against 7 s. With 180 days of `x` every 10 s and `y` every 10.004 s, and a gap of eight hours, the last point alone took 17 s.
+
+### For the owner to decide
+
+I saw each of these. None breaks a written rule, but each could hurt a user.
+1. **Renaming a derived value clears what technicians marked on it.** One point of `sal` is ruled bad, and another is under a `bad` advisory on `sal`. A manager renames it `salinity`, with the same formula. Both points are then good, with no marks, and nobody is warned.
+2. **A retried ruling undoes a colleague's.** One technician rules an out-of-range 500 good, and another rules it bad. The first request is sent again, and gets 201, and the 500 is good.
+3. **A ruling hides a conflict that comes later.** Rule 500 good, and then post 10 for that time. The point is 500 and good, and only the raw readings show the 10. A `suspect` ruling also keeps the 500.
+4. **Directions are checked as plain numbers.** With a spike `threshold` of 30, the bearings 359, 1, 359, 180, 1 have their 180 served as good, and the 1 and 359 before it as suspect. A neighbor check fails 359 against 1. README.md doesn't warn of it.
+5. **Sending readings again with rounded times hides spikes.** In 6, 6.1, 50, 6.2, 6, each stamped at .25 s, the 50 is suspect. Post them again in whole seconds, and every point is doubled, and both 50s are good.
+6. **One download can mix two recipes.** A new version between two pages gave 283.15 K on the first, and 50 F on the second. Each page has its `unit` and `version`, but README.md doesn't say to send `version` along with a cursor.
+7. **A write replaces all that was there, without warning.** A recipe or a sensor is overwritten despite `If-Match` or `If-None-Match`, so one manager can undo another's edit. Moving a sensor without sending its `neighbor` clears that, and no route shows what it was. Revising an advisory without its `to` makes it endless.
+8. **Floating point shows at a formula's edges.** `sqrt(x - y^2)` is null and bad for 1.21 and 1.1, where on paper it's 0. `mod(y, 0.1)` is 0.1 and good for 0.3.
+9. **`/healthz` says `ok` while no reading can be saved,** as when files can't grow (507) or the data folder has been moved (503).
+10. **README.md says nothing of backups.** With one bit flipped in a data file, the server started, and a list of 400,000 raw readings stopped with 500 `damaged` after 118,000.
+
+### What I tried
+
+All of it was on the built server.
+- **Upgrades.** Data from the builds of 12ecdf6 and 8f75a6d, stopped or killed, gave the same answers under this one. Once a recipe had a fill, both older builds refused the data and left it usable.
+- **Storage.** Flipped bits, missing files, a linked folder, a second server on one folder, a folder replaced or deleted while in use, and failing writes. It either answered rightly or refused, except that it starts empty, as a new server would, once its whole folder is gone.
+- **Formulas.** Every function in README.md against Python's, on 5,000 inputs each. They agreed, but for 24 results of `degrees`, where those that I looked at were over 10^9 and differed in the sixth place. Also chains of 32 very long or deep formulas.
+- **Input.** 100,000 mutated bodies on the routes that take one, with no 5xx. Control characters, lone surrogates and bad UTF-8 in reasons, units and formulas, numbers of two million digits, gzip, and idempotency keys.
+- **Load.** 200 buoys each posted 10,000 values at once, beside 60 readers, and all were answered within 9 s. With 256 MB of memory many were turned away, and after a kill the counts of readings matched the bunches that got 200.
+- **Size.** 20,000 advisories on a sensor, a neighbor with only fills, channels at mixed rates, and a year of wide recipes. A sum of 8 channels, each with all four checks, took 14 s. One of 64, with stuck counts of 500, gave 8,150 of its 52,560 points in 45 s.
