@@ -48,6 +48,15 @@ pub fn network(recipe: Str) -> Network {
   }
 }
 
+// The channels x and y have a range of -1000 to 1000, and each derived value is their sum.
+pub fn summing_as(derived: [Str]) -> Text {
+  rest = `"unit":"","checks":[{"name":"range","rule":{"kind":"range","seasons":[{"months":[1,2,3,4,5,6,7,8,9,10,11,12],"min":-1000,"max":1000}]}}]`
+  sums = derived.map(name => `{"name":"NAME","unit":"","formula":"x + y"}`.replace("NAME", name))
+  `{"channels":[{"name":"x",REST},{"name":"y",REST}],"derived":[SUMS]}`
+    .replace("REST", rest)
+    .replace("SUMS", sums.join(","))
+}
+
 // Minutes count from the start of 2027.
 pub fn at_minute(minute: Int) -> Moment { Moment.from_seconds(1_798_761_600 + minute * 60) }
 

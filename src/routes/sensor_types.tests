@@ -1,6 +1,6 @@
 import tasks
-import server/scenarios { power_loss, start }
-import ../scenes { client, with_server }
+import server/scenarios { Reply, power_loss, start }
+import ../scenes { Network, at_minute, bunch, client, flags_of, network, summing_as, with_server }
 
 with scenarios
 
@@ -111,5 +111,101 @@ test "a fill is one number that a reading could have, and only a channel takes o
     }
 
     expect mia.get("/types/ctd").status() == 404
+  })
+}
+
+// Both sensors have x = 10 and y = 1 at minute 0, and d is their sum.
+fn network_with_d() -> Network {
+  net = network(summing_as(["d"]))
+  for readings in [bunch("x", [(0, 10)]), bunch("y", [(0, 1)])] {
+    expect net.north.post("/sensors/a/readings", readings).status() == 200
+    expect net.south.post("/sensors/b/readings", readings).status() == 200
+  }
+
+  net
+}
+
+fn rename(net: Network) -> Reply { net.mia.put("/types/ctd", summing_as(["e"])) }
+
+fn rule(net: Network, sensor: Str, series: Str, verdict: Str) -> Int {
+  point = json.object().put("series", series).put("time", at_minute(0))
+  ruling = point.put("verdict", verdict).put("reason", "saw it").finish()
+  net.tom.post("/sensors/{sensor}/rulings", ruling).status()
+}
+
+fn advise(net: Network, sensor: Str, series: Str?) -> Int {
+  period = json.object().put("series", series).put("from", at_minute(0))
+  advisory = period.put("verdict", "bad").put("reason", "fouled").finish()
+  net.tom.post("/sensors/{sensor}/advisories", advisory).status()
+}
+
+test "a derived value can't be renamed while a point of it stands ruled suspect or bad" {
+  with_server(() => {
+    net = network_with_d()
+    for verdict in ["bad", "suspect"] {
+      expect rule(net, "b", "d", verdict) == 201
+      refused = rename(net)
+      expect refused.status() == 409 and refused.text_at("field") == "derived"
+      expect refused.text_at("message")
+        == "derived: d is marked down on sensor b, so one version can't both drop it and add another"
+      expect net.sam.get("/types/ctd").int_at("version") == 1
+    }
+
+    expect rule(net, "b", "d", each("good", "withdrawn")) == 201
+    expect rename(net).int_at("version") == 2
+  })
+}
+
+test "a derived value under an advisory can be replaced in two versions, but not in one" {
+  with_server(() => {
+    net = network_with_d()
+    expect advise(net, "a", "d") == 201
+    expect rename(net).status() == 409
+    expect net.mia.put("/types/ctd", summing_as(["d", "e"])).int_at("version") == 2
+    expect rename(net).int_at("version") == 3
+
+    renamed = net.sam.get("/sensors/a/series/e")
+    expect flags_of(renamed) == "good" and renamed.json_at("items.0.value") == "11.000000"
+    expect flags_of(net.sam.get("/sensors/a/series/d?version=1")) == "bad"
+  })
+}
+
+test "a rename isn't stopped by marks that it inherits, that are withdrawn or of another type" {
+  with_server(() => {
+    net = network_with_d()
+    expect advise(net, "a", none) == 201 and rule(net, "a", "x", "bad") == 201
+    expect advise(net, "a", "d") == 201
+    withdrawal = `{"verdict":"withdrawn","reason":"wrong sensor"}`
+    expect net.tom.post("/sensors/a/advisories/2", withdrawal).status() == 201
+    _ = net.mia.put("/types/air", summing_as(["d"]))
+    _ = net.mia.put("/sensors/c", `{"type":"air","buoy":"north"}`)
+    expect advise(net, "c", "d") == 201
+
+    expect rename(net).int_at("version") == 2
+    renamed = net.sam.get("/sensors/a/series/e")
+    expect flags_of(renamed) == "bad" and renamed.json_at("items.0.value") == "11.000000"
+  })
+}
+
+test "a rename that has another mistake is refused for that one" {
+  with_server(() => {
+    net = network_with_d()
+    expect advise(net, "a", "d") == 201
+    expect net.mia.put("/types/ctd", summing_as(["e", "e"])).status() == 400
+    in_meters = summing_as(["e"]).replace(`"unit":""`, `"unit":"m"`)
+    expect net.mia.put("/types/ctd", in_meters).text_at("field") == "channels"
+  })
+}
+
+test "when a rename races a ruling and an advisory, either it's saved or they are" {
+  with_server(() => {
+    net = network_with_d()
+    statuses = simulate(only: [], () => tasks.map_index(3, i => match i {
+      0 => rename(net).status()
+      1 => rule(net, "a", "d", "bad")
+      else => advise(net, "b", "d")
+    }))
+
+    expect statuses == [200, 404, 404] or statuses == [409, 201, 201]
   })
 }
