@@ -31,9 +31,9 @@ pub fn Recipe.has_channel(self, name: Str) -> Bool {
   @channels.any(channel => channel.name == name)
 }
 
-pub fn Recipe.has_series(self, name: Str) -> Bool {
-  @has_channel(name) or @derived.any(derived => derived.name == name)
-}
+pub fn Recipe.has_derived(self, name: Str) -> Bool { @derived.any(derived => derived.name == name) }
+
+pub fn Recipe.has_series(self, name: Str) -> Bool { @has_channel(name) or @has_derived(name) }
 
 // Fails with the first mistake that the fields' types can't rule out.
 pub fn Recipe.validate(self) {

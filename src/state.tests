@@ -1,8 +1,15 @@
 // These tests break each rule in `State.rules` on purpose. The routes never do, so nothing else
 // would notice if a rule were weakened or removed.
-import ./recipes { Channel, Derived }
+import ./recipes { Channel }
 
 fn measuring_in(unit: Str) -> Recipe { Recipe { channels: [Channel { name: "temp", unit }] } }
+
+fn deriving(names: [Str]) -> Recipe {
+  Recipe {
+    ..measuring_in("C"),
+    derived: names.map(name => Derived { name, unit: "C", formula: "temp" }),
+  }
+}
 
 fn sensor_of(sensor_type: Name) -> Sensor { Sensor { sensor_type, buoy: "north", neighbor: none } }
 
@@ -32,9 +39,8 @@ fn is_allowed(role: Role, make_edit: fn(edit State)) -> Bool {
   var before = State {}
   before.keys.put("hash", ApiKey { holder: "sam", role: :scientist })
   before.recipes.put(("ctd", 1), measuring_in("C"))
-  chill = Derived { name: "chill", unit: "C", formula: "temp" }
-  before.recipes.put(("air", 1), Recipe { ..measuring_in("C"), derived: [chill] })
-  before.recipes.put(("air", 2), measuring_in("C"))
+  before.recipes.put(("air", 1), deriving(["chill"]))
+  before.recipes.put(("air", 2), deriving(["clean", "ruled", "advised"]))
   before.sensors.put("far", Sensor { ..sensor_of("air"), buoy: "south" })
   before.sensors.put("a", sensor_of("ctd"))
   before.record([temp_of(10)])
@@ -42,6 +48,8 @@ fn is_allowed(role: Role, make_edit: fn(edit State)) -> Bool {
   before.advisories.put(("a", 1, 1), flooded)
   before.advisories.put(("far", 1, 1), flooded)
   before.advisories.put(("far", 1, 2), Advisory { ..flooded, verdict: :withdrawn })
+  before.advisories.put(("far", 2, 1), Advisory { ..flooded, series: "advised" })
+  before.add_ruling("far", "ruled", Moment.epoch(), fouled)
 
   var after = copy before
   var tx = saved_state.fake_tx(role.caller_id("north"), Moment.epoch(), role.code)
@@ -117,6 +125,18 @@ test "a new version keeps each channel and its unit, and makes no derived value 
   for changed in [measuring_in("F"), Recipe { channels: [chill] }] {
     expect not is_allowed(:manager, state => state.recipes.put(("ctd", 2), changed))
   }
+}
+
+test "no version both drops a derived value that's marked down and adds another" {
+  var names = List<Str>()
+  for name in ["clean", "ruled", "advised", "chill", "fresh"] {
+    if each(false, true) { names.push(name) }
+  }
+
+  adds = names.has("chill") or names.has("fresh")
+  keeps_marked = names.has("ruled") and names.has("advised")
+  expect is_allowed(:manager, state => state.recipes.put(("air", 3), deriving(names)))
+    == (keeps_marked or not adds)
 }
 
 test "a neighbor is another sensor of the same type" {
