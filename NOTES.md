@@ -18,6 +18,7 @@ None.
 12. An advisory changes no value and takes no mark from its own sensor's points. Once it's withdrawn, every series is as if it had never been issued.
 13. Only technicians issue and revise advisories, and no revision is ever changed or lost.
 14. Under a recipe that gives a channel a fill, no point of that channel has that value, and no check or formula uses it.
+15. No one new version both drops a derived value that's marked down and adds another.
 
 ## Other rules
 - A value has at most 6 decimal places and lies within ±10^12. Any other refuses its bunch, since rounding would alter a raw reading. So does a null or an unknown channel. A buoy leaves out a channel that it has no value for.
@@ -28,6 +29,7 @@ None.
 - Of two neighbor's points that are equally near, the earlier counts.
 - A neighbor is another sensor of the same type, and needn't name this one in return. A sensor's buoy and neighbor can change, but not its type. Sensors and types are never deleted.
 - A new version of a recipe keeps every channel and its unit. It may drop a derived value, whose rulings are still listed and apply again if it comes back. A derived value's name can't become a channel's. Saving an unchanged recipe adds no version.
+- Bringing back a dropped derived value counts as adding one (rule 15), and a ruling or an advisory marks a value down even if it now covers no point. That 409 has `derived` as its `field`, and comes after any other refusal.
 - A ruling is about one point that exists. If it sends a `value`, the point has to have that value. A withdrawal's `value` has to be that of the ruling that it withdraws.
 - Ruling a conflict `good` or `suspect` takes one of its values, which the point then has. Such a ruling also holds its value against a conflicting one that arrives later. A `bad` ruling chooses no value.
 - A ruling can make a point good though a check lacked data. That check still shows `not_enough_data`.

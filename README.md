@@ -85,6 +85,12 @@ A neighbor's point counts as ruled bad if it, or anything that it's derived from
 
 A gap is at most 31 days. A `formula`, of up to 1,000 characters, may use channels, earlier derived values, numbers, `+ - * / ^ ( )`, the functions `abs sqrt exp ln log10 sin cos radians degrees` and, with two arguments, `min max mod pow atan2`.
 
+### Renaming a derived value
+
+Rulings and advisories never move to another name. So a version gets 409 if it both adds a derived name that the latest version lacks, and drops a derived value that's *marked down*: some sensor of the type has a standing `suspect` or `bad` ruling on it, or a standing advisory that names it. The message names the value and one such sensor.
+
+You may still add in one version and drop in another. The new name then has none of the old one's rulings or advisories, until a technician makes them again.
+
 ### Fill values
 
 Many instruments send a fixed number when they have no measurement. Give it as the channel's `fill`, as in `{"name": "temp", "unit": "C", "fill": -999}`. It's one number, under the same limits as a reading's value, and null is the same as leaving it out. A derived value can't have one.
@@ -163,6 +169,7 @@ src/records.stet, src/history.stet and src/expected.stet define what each point 
 - None changes or removes a raw reading, a ruling, an advisory's revision or a recipe's version, or changes a sensor's type.
 - Only a sensor's own buoy adds readings to it. That a key signs in the right buoy is only tested.
 - A new version of a recipe keeps the channels and units of every earlier one, and makes none of their derived values a channel.
+- No one new version both drops a derived value that's marked down and adds another.
 - A sensor's neighbor is another sensor of its type.
 - An advisory's revisions count from 1 with no gap and keep its series, and none follows a withdrawal.
 

@@ -380,7 +380,7 @@ fn State.has_point_ruled_down(self, sensor: Str, series: Str) -> Bool {
   false
 }
 
-spec fn State.renames_marked_down(self, sensor_type: Str, recipe: Recipe) -> Bool {
+pub spec fn State.renames_marked_down(self, sensor_type: Str, recipe: Recipe) -> Bool {
   @current_recipe(sensor_type) is some((_, latest))
     and recipe.derived.any(now => latest.derived.all(was => was.name != now.name))
     and any was in latest.derived {

@@ -32,6 +32,7 @@ fn define(manager: Manager, request: Request, name: Name, recipe: Recipe) -> Res
     }
 
     check_against_earlier(state, name, recipe)
+    check_rename(state, name, recipe)
     version = state.recipes.count_under(name) + 1
     state.recipes.insert((name, version), recipe)
     http.json_of(if version == 1 { 201 } else { 200 }, TypeView { name, version, recipe })
@@ -46,6 +47,18 @@ fn check_against_earlier(state: State, name: Str, recipe: Recipe) {
       fail error.with_field(error.conflict(mistake.reason), mistake.field)
     }
   }
+}
+
+// Rulings and advisories stay with the old name, so the new one would serve their points as good.
+fn check_rename(state: State, name: Str, recipe: Recipe) {
+  claim fails == state.renames_marked_down(name, recipe)
+
+  (series, sensor) = state.obstacle_to_rename(name, recipe) else return
+  reason = error.any_text(
+    "can't both add one value and drop {series}, which is marked down on sensor {sensor}"
+  )
+
+  fail error.with_field(error.conflict(reason), "derived")
 }
 
 // The version that a client asked for, or else the latest. Fails with 404 if there's none.

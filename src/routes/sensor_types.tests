@@ -147,7 +147,7 @@ test "a derived value can't be renamed while a point of it stands ruled suspect 
       refused = rename(net)
       expect refused.status() == 409 and refused.text_at("field") == "derived"
       expect refused.text_at("message")
-        == "derived: d is marked down on sensor b, so one version can't both drop it and add another"
+        == "derived: can't both add one value and drop d, which is marked down on sensor b"
       expect net.sam.get("/types/ctd").int_at("version") == 1
     }
 
