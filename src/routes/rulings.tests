@@ -1,7 +1,7 @@
 import tasks
 import server/scenarios { Reply, TestClient, power_loss, start }
 import ../flags { Mark }
-import ../scenes { Network, at_minute, bunch, client, flags_of, network, with_server }
+import ../scenes { Network, at_minute, bunch, client, flags_of, network, summing_as, with_server }
 
 with scenarios
 
@@ -355,5 +355,74 @@ test "a point that was ruled bad for its fill stays bad until that's withdrawn" 
     expect first_point(net, "temp") == "10 bad: temp ruling bad"
     _ = send_ruling(net.tom, "temp", :withdrawn)
     expect first_point(net, "temp") == "10 good"
+  })
+}
+
+// At minute 0, x has these values and y is 1, and d is their sum.
+fn network_with_x(values: [Int]) -> Network {
+  net = network(summing_as(["d"]))
+  _ = net.north.post("/sensors/a/readings", bunch("x", values.map(value => (0, value))))
+  _ = net.north.post("/sensors/a/readings", bunch("y", [(0, 1)]))
+  net
+}
+
+test "once a conflict is settled, its other value can't be ruled bad" {
+  with_server(() => {
+    net = network_with_x([10, 12])
+    expect send_ruling(net.tom, "x", :good, 10).status() == 201
+    refused = send_ruling(net.tom, "x", :bad, 12)
+    expect refused.status() == 409
+    expect refused.text_at("message")
+      == "that conflict is settled as 10, which a bad ruling on another value would undo"
+    expect first_point(net, "x") == "10 good: x ruling good"
+    expect first_point(net, "d") == "11 good: x ruling good"
+    expect net.sam.get("/sensors/a/rulings").int_at("items.size") == 1
+
+    expect send_ruling(net.tom, "x", :suspect, 12).status() == 201
+    expect first_point(net, "x") == "12 suspect: x ruling suspect"
+    expect send_ruling(net.tom, "x", :bad, 10).status() == 409
+    expect send_ruling(net.tom, "x", :bad, 12).status() == 201
+    expect first_point(net, "x") == "null bad: x conflict bad"
+  })
+}
+
+test "a value that arrives after a good ruling can't be ruled bad, though the whole point can" {
+  with_server(() => {
+    net = network_with_x([10])
+    expect send_ruling(net.tom, "x", :good).status() == 201
+    _ = net.north.post("/sensors/a/readings", bunch("x", [(0, 12)]))
+    expect send_ruling(net.tom, "x", :bad, 12).status() == 409
+    expect send_ruling(net.tom, "x", :bad).status() == 201
+  })
+}
+
+test "either value of a conflict that isn't settled can be ruled bad" {
+  with_server(() => {
+    net = network_with_x([10, 12])
+    for value in [12, 10] {
+      expect send_ruling(net.tom, "x", :bad, Value(value)).status() == 201
+      expect first_point(net, "x") == "null bad: x conflict bad"
+    }
+  })
+}
+
+test "a ruling that chose what's now the fill doesn't stop a bad one on another value" {
+  with_server(() => {
+    net = network_with([-999, each(10, 12), 12])
+    expect send_ruling(net.tom, "temp", :good, -999).status() == 201
+    add_fill(net)
+    expect send_ruling(net.tom, "temp", :bad, 12).status() == 201
+  })
+}
+
+test "when one technician chooses a value as another rules its rival bad, the choice stands" {
+  with_server(() => {
+    net = network_with_x([10, 12])
+    tia = client("tia", :technician)
+    _ = simulate(only: [], () => tasks.map_index(2, i => {
+      if i == 0 { send_ruling(net.tom, "x", :good, 10) } else { send_ruling(tia, "x", :bad, 12) }
+    }))
+
+    expect first_point(net, "x") == "10 good: x ruling good"
   })
 }
