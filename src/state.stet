@@ -399,6 +399,14 @@ spec fn State.is_ruled_down(self, sensor: Str, series: Str, time: Moment) -> Boo
   @records().standing_ruling(sensor, series, time)?.verdict is some(:suspect | :bad)
 }
 
+// A channel's value under the latest recipe. In a conflict, it's the one that a technician chose.
+fn State.current_value(self, sensor: Str, channel: Str, time: Moment) -> Value? {
+  (_, latest) = try @current_recipe((try @sensors.get(sensor)).sensor_type)
+  fill = (try latest.channels.first_where(each => each.name == channel)).fill
+  var skipped = 0
+  @first_sample(sensor, channel, fill, Span { start: time, end: time }, edit skipped)?.value
+}
+
 pub State is saved_state.Stored {
   // A key may be revoked while a request that used it is still running.
   fn check_caller(self, user: saved_state.AppUser, _now: Moment) {
@@ -472,6 +480,14 @@ pub State is saved_state.Stored {
     rulings_stay = rulings.all_old_rows(before.rulings, _ => false)
     kept_rulings = tx.keeps_rule("a ruling is never altered", rulings_stay)
     proved require kept_rulings
+
+    choices_stay = rulings.all_changes(before.rulings, ((name, series, time, _), _, now) => {
+      if now?.verdict is not some(:bad) { return true }
+      before.current_value(name, series, time) is not some(value) or now?.value == value
+    })
+
+    kept_choices = tx.keeps_rule("a bad ruling takes away no value but its own", choices_stay)
+    proved require kept_choices
 
     advised_by_technician =
       advisories.all_changes(before.advisories, (_, _, _) => tx.role == Role.technician.code)

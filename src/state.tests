@@ -1,5 +1,6 @@
 // These tests break each rule in `State.rules` on purpose. The routes never do, so nothing else
 // would notice if a rule were weakened or removed.
+import ./flags { Verdict }
 import ./recipes { Channel }
 
 fn measuring_in(unit: Str) -> Recipe { Recipe { channels: [Channel { name: "temp", unit }] } }
@@ -50,7 +51,10 @@ fn is_allowed(role: Role, make_edit: fn(edit State)) -> Bool {
   before.advisories.put(("far", 1, 2), Advisory { ..flooded, verdict: :withdrawn })
   before.advisories.put(("far", 2, 1), Advisory { ..flooded, series: "advised" })
   before.add_ruling("far", "ruled", Moment.epoch(), fouled)
+  is_allowed_in(before, role, make_edit)
+}
 
+fn is_allowed_in(before: State, role: Role, make_edit: fn(edit State)) -> Bool {
   var after = copy before
   var tx = saved_state.fake_tx(role.caller_id("north"), Moment.epoch(), role.code)
   make_edit(edit after)
@@ -95,6 +99,23 @@ test "only a technician adds a ruling, and nobody alters one" {
   }))
 
   expect not is_allowed(role, state => state.rulings.remove(("a", "temp", time, 0)))
+}
+
+test "no bad ruling on one value replaces a ruling that chose another" {
+  first = Ruling { ..fouled, verdict: each(Verdict.all) }
+  second = Ruling { ..fouled, verdict: each(Verdict.all), value: each(10, 12) }
+  var before = State {}
+  before.recipes.put(("ctd", 1), measuring_in("C"))
+  before.sensors.put("a", sensor_of("ctd"))
+  before.record([temp_of(10), temp_of(12)])
+  before.add_ruling("a", "temp", Moment.epoch(), first)
+
+  loses_choice = first.verdict is :good | :suspect and second.verdict is :bad and second.value == 12
+  is_saved = is_allowed_in(before, :technician, state => {
+    state.add_ruling("a", "temp", Moment.epoch(), second)
+  })
+
+  expect is_saved == not loses_choice
 }
 
 test "only a technician adds an advisory or a revision, and nobody alters one" {
