@@ -19,6 +19,7 @@ None.
 13. Only technicians issue and revise advisories, and no revision is ever changed or lost.
 14. Under a recipe that gives a channel a fill, no point of that channel has that value, and no check or formula uses it.
 15. No one new version both drops a derived value that's marked down and adds another.
+16. Under the latest recipe, a `bad` ruling that names one value never takes away a different value that a technician chose.
 
 ## Other rules
 - A value has at most 6 decimal places and lies within ±10^12. Any other refuses its bunch, since rounding would alter a raw reading. So does a null or an unknown channel. A buoy leaves out a channel that it has no value for.

@@ -118,6 +118,8 @@ From best to worst they're `good`, `unchecked`, `suspect` and `bad`. Each point 
 
 A ruling's mark takes the place of the marks of that series' own checks only while the point has exactly the value that was ruled on, under the version that's being read. While it has another value, its checks mark it as usual. A `good` ruling then adds no mark, and a `suspect` or `bad` one adds its mark beside theirs. Either way the ruling is shown with the point, and can be replaced or withdrawn. A point with no value gets no mark from its own ruling or checks.
 
+A `good` or `suspect` ruling that names one of a conflict's values settles it. While it does so under the latest recipe, a `bad` ruling that names one of the other values gets 409, whose message gives the value that stands. A `bad` ruling that names the chosen value, or none, makes the point null and bad again.
+
 ## Advisories
 
 An advisory marks down a period in one call, including readings that haven't arrived yet. Its `series` is a channel or a derived value of the latest recipe. Without one it's on every channel, including those added later, and without `to` it has no end. The reply is `{id, revision, series, from, to, verdict, reason, technician, made_at}`, with null for what was left out. Ids count from 1 on each sensor, and revisions from 1 on each advisory.
@@ -170,6 +172,7 @@ src/records.stet, src/history.stet and src/expected.stet define what each point 
 - Only a sensor's own buoy adds readings to it. That a key signs in the right buoy is only tested.
 - A new version of a recipe keeps the channels and units of every earlier one, and makes none of their derived values a channel.
 - No one new version both drops a derived value that's marked down and adds another.
+- Under the latest recipe, a `bad` ruling on one value never takes away a different value that a technician chose.
 - A sensor's neighbor is another sensor of its type.
 - An advisory's revisions count from 1 with no gap and keep its series, and none follows a withdrawal.
 

@@ -5,6 +5,7 @@ import server/store
 import ./access { Role }
 import ./advisories { Advisory, Notice }
 import ./flags { Ruling }
+import ./history { History }
 import ./names { Name }
 import ./recipes { Derived, Recipe }
 import ./records { Records, is_about, is_latest, standing_advisories, stands }
@@ -401,6 +402,12 @@ spec fn State.is_ruled_down(self, sensor: Str, series: Str, time: Moment) -> Boo
 
 // A channel's value under the latest recipe. In a conflict, it's the one that a technician chose.
 fn State.current_value(self, sensor: Str, channel: Str, time: Moment) -> Value? {
+  claim if result is some(value) {
+    @sensors.get(sensor) is some(its)
+      and @current_recipe(its.sensor_type) is some((_, recipe))
+      and History { records: @records(), recipe, sensor }.value(channel, time) == value
+  }
+
   (_, latest) = try @current_recipe((try @sensors.get(sensor)).sensor_type)
   fill = (try latest.channels.first_where(each => each.name == channel)).fill
   var skipped = 0

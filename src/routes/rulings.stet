@@ -99,8 +99,15 @@ fn value_ruled_on(state: State, name: Str, new: NewRuling) -> Value? {
       fail error.conflict("that value is the channel's fill")
     }
 
-    if sent == current or state.readings.has((name, new.series, new.time, sent)) { return sent }
-    fail error.conflict("that point doesn't have that value")
+    if sent != current and not state.readings.has((name, new.series, new.time, sent)) {
+      fail error.conflict("that point doesn't have that value")
+    }
+
+    if new.verdict is :bad and current is some(chosen) and sent != chosen {
+      fail already_settled(chosen)
+    }
+
+    return sent
   }
 
   if current is none and new.verdict is not :bad {
@@ -110,8 +117,17 @@ fn value_ruled_on(state: State, name: Str, new: NewRuling) -> Value? {
   current
 }
 
+fn already_settled(chosen: Value) -> error.Error {
+  shown = chosen.text().without_trailing_zeros()
+  error.conflict(
+    error.any_text(
+      "that conflict is settled as {shown}, which a bad ruling on another value would undo"
+    )
+  )
+}
+
 // The point exists, and `value` is its value, or the one of its readings that the technician named.
-// It's never the fill.
+// It's never the fill, and for a bad ruling it's the point's own value if it has one.
 spec fn is_ruled_on(own: History, new: NewRuling, value: Value?) -> Bool {
   current = own.value(new.series, new.time)
   is_sent = own.records.readings.any(
@@ -122,6 +138,7 @@ spec fn is_ruled_on(own: History, new: NewRuling, value: Value?) -> Bool {
     and (value == current or is_sent)
     and (value is none or value != own.recipe.fill_of(new.series))
     and (value is not none or new.verdict is :bad)
+    and (new.verdict is not :bad or current is none or value == current)
 }
 
 fn list(_: Person, request: Request, name: Name, paging: Paging) -> Listing<RulingView> {
