@@ -1,40 +1,11 @@
 #!/usr/bin/env python3
 """Runs the built server on a year of readings, and on the largest recipe and bunch it takes."""
-import json
-import os
-import subprocess
 import time
-import urllib.error
-import urllib.request
 
-ADMIN = "an-admin-token-for-this-script"
-MAX_VALUES = 10_000
-MAX_GAP = 31 * 86_400
+from api import MAX_GAP, MAX_VALUES, call, deploy, issue_keys, post_backward, start
+
 FILL = -999
 LONG_VALUE = 999_999_999_999.9999  # as many digits as a float keeps
-opener = urllib.request.build_opener(urllib.request.ProxyHandler({}))
-
-
-def start():
-    environment = {**os.environ, "ADMIN_TOKENS": f"root:{ADMIN}"}
-    server = subprocess.Popen([os.environ["PROGRAM"]], env=environment, stdout=subprocess.PIPE)
-    assert server.stdout.readline(), "the server didn't start"
-    return server
-
-
-def call(key, method, path, body=None, status=200, indent=None):
-    headers = {"authorization": f"Bearer {key}", "content-type": "application/json"}
-    data = None if body is None else json.dumps(body, indent=indent).encode()
-    request = urllib.request.Request(os.environ["URL"] + path, data, headers, method=method)
-    began = time.monotonic()
-    try:
-        reply = opener.open(request, timeout=60)
-    except urllib.error.HTTPError as refusal:
-        reply = refusal
-    text = reply.read()
-    print(f"{time.monotonic() - began:6.2f} s {len(text):8} bytes  {method} {path}")
-    assert reply.status == status, (reply.status, text[:300])
-    return json.loads(text)
 
 
 def stamp(step):
@@ -54,20 +25,6 @@ def checks(copies, stuck_count):
             {"kind": "neighbor", "max_difference": 1, "max_gap_seconds": MAX_GAP - i},
         ]
     ]
-
-
-def deploy(keys, name, recipe):
-    """Defines a type, the sensor NAME-a, and its neighbor NAME-b."""
-    sensor = {"type": name, "buoy": "buoy"}
-    call(keys["manager"], "PUT", f"/types/{name}", recipe, 201)
-    call(keys["manager"], "PUT", f"/sensors/{name}-b", sensor, 201)
-    call(keys["manager"], "PUT", f"/sensors/{name}-a", {**sensor, "neighbor": f"{name}-b"}, 201)
-
-
-def post_backward(keys, sensor, scans):
-    size = MAX_VALUES // len(scans[0]["values"])
-    for at in reversed(range(0, len(scans), size)):
-        call(keys["buoy"], "POST", f"/sensors/{sensor}/readings", {"readings": scans[at:at + size]})
 
 
 def post_a_year(keys):
@@ -229,10 +186,7 @@ def send_a_recipe_that_is_slow_to_read(keys):
 def main():
     server = start()
     try:
-        keys = {
-            role: call(ADMIN, "POST", "/keys", {"holder": role, "role": role}, 201)["key"]
-            for role in ["manager", "technician", "scientist", "buoy"]
-        }
+        keys = issue_keys()
         post_a_year(keys)
         server.kill()
         server.wait()
