@@ -54,8 +54,8 @@ pub spec fn Query.wants(self, state: State, time: Moment) -> Bool {
 // `marks` has those of everything that it's derived from, and then its own.
 pub data Point { time: Moment, flag: Flag, finding: Finding, marks: List<Mark> }
 
-// `next` is the time to go on from, if there may be more.
-pub data Page { points: List<Point>, next: Moment? }
+// `next` is the time to go on from, if there may be more. `work` is all that the page took.
+pub data Page { points: List<Point>, next: Moment?, work: Int = 0 }
 
 // Whether a time is in the part of the query's period that this page answers for.
 pub spec fn Page.covers(self, query: Query, time: Moment) -> Bool {
@@ -124,7 +124,7 @@ pub fn page(state: State, query: Query, max_work: Int = work_per_page) -> Page {
     if points.size >= query.limit or rater.work() - costliest >= max_work { break }
   }
 
-  Page { points, next }
+  Page { points, next, work: rater.work() }
 }
 
 type Rater { lineage: [Series], own: Timeline, neighbor: Timeline?, possible_marks: Int = 0 }

@@ -295,6 +295,47 @@ test "the pages that a series takes grow with the readings, however far its chec
   }
 }
 
+// Each channel has its own clock, which may lag or drift. It may also send its fill, -999, on each
+// minute, so that the channels' raw readings coincide where their points don't.
+fn random_clocks(edit rng: random.Rng, minutes: Int) -> State {
+  var state = State {}
+  for (sensor, channel) in [("a", "x"), ("a", "y"), ("b", "x"), ("b", "y")] {
+    pace = [60s, 60s, 60s, 61s][rng.below(4)]
+    lag = 1s * rng.below(2)
+    sends_fills = rng.below(4) == 0
+    for step in 0..minutes {
+      state.record([(sensor, channel, at(0) + pace * step + lag, 1)])
+      if sends_fills { state.record([(sensor, channel, at(step), -999)]) }
+    }
+  }
+
+  state
+}
+
+fn work_to_read(state: State, take query: Query) -> Int {
+  var work = 0
+  loop {
+    found = page(state, query, max_work: 10_000)
+    work += found.work
+    query.period.from = found.next else return work
+  }
+}
+
+test "however channels are stamped, checks that look far at most triple the work of a whole read" (
+  seed: u32,
+) {
+  minutes = 1_500
+
+  var rng = random.new(seed)
+  state = random_clocks(edit rng, minutes)
+  series = ["sum", "twice"][rng.below(2)]
+  near = Settings { count: 20, x_fill: -999, y_fill: -999 }
+  gaps = List.filled_by(3, _ => [2, minutes / 4, minutes][rng.below(3)])
+  far = Settings { ..near, spike_gap: gaps[0], stuck_gap: gaps[1], neighbor_gap: gaps[2] }
+  expect work_to_read(state, query_for(series, far))
+    <= 3 * work_to_read(state, query_for(series, near))
+}
+
 test "the first and last times and the largest values can be rated" {
   var state = State {}
   for time in [all_time.from, all_time.to - tick * 3] {
