@@ -136,6 +136,7 @@ Advisories apply under every `version`. One on a derived value that's been dropp
 - A second value for one time, other than the fill, is a conflict, and never a correction.
 - Only a sensor's present buoy posts for it. If an instrument moves while its old buoy still has readings to send, register it as a new sensor.
 - A buoy has no quota, and a check looks through its whole gap. Millions of readings within one gap, even fills, can time a page out. An admin stops a runaway buoy by revoking its key.
+- Where a derived value's channels are out of step, each page goes again through all the readings that its checks reach. That takes about 0.3 s for each million, so use a large `limit`.
 - At most 16 standing advisories of a sensor may cover one time, whatever their series. Issuing or revising beyond that gets 409.
 - A sensor may have any number of advisories in all, but each page of its series, and each new advisory or revision, looks through them. That takes about a millisecond for each thousand.
 - A type with hundreds of versions near the size limit may be refused another.
@@ -190,7 +191,8 @@ src/records.stet, src/history.stet and src/expected.stet define what each point 
 - A series' `unit`, and a point's `checks` and `ruling`, as the reply shows them.
 - The rest of what's refused, and that valid requests are accepted.
 - The other lists, with their paging and cursors, and that the number of pages in a series grows only with the readings.
+- That checks which look far don't make a read much slower when channels are out of step.
 - Who may read, that keys stay off the disk and out of the log, and that a buoy can't tell what another has posted.
 - What survives crashes, disk faults and races.
 
-Ratings and marks are also compared with a plain model (src/model.tests), on shuffled readings and varied checks and fills. test/run.py gives the built server a year of readings, the recipe that's costliest to rate, two months of fills on all its channels, the most advisories' marks, and the longest recipe, bunch and ruling. It also tests that 1,000 short advisories at most double the time to read a year.
+Ratings and marks are also compared with a plain model (src/model.tests), on shuffled readings and varied checks and fills. test/run.py gives the built server a year of readings, the recipe that's costliest to rate, two months of fills on all its channels, the most advisories' marks, and the longest recipe, bunch and ruling. It also tests that 1,000 short advisories at most double the time to read a year. slow/out_of_step.py, which the gate doesn't run, times 90 days beside a neighbor that's out of step, and a year of channels that drift.

@@ -102,7 +102,7 @@ pub fn page(state: State, query: Query, max_work: Int = work_per_page) -> Page {
   }
 
   last = query.period.to - tick
-  var next = rater.own.next_time(query.period.from, last), costliest = 0
+  var next = rater.own.next_time(query.period.from, last), costliest = 0, misses = 0
   while next is some(time) {
     invariant identical(rater.expected(), query.expected(state))
       and identical(rater.lineage, query.lineage)
@@ -115,12 +115,12 @@ pub fn page(state: State, query: Query, max_work: Int = work_per_page) -> Page {
     }
 
     work_before = rater.work()
-    if rater.point_at(time) is some(point) and point.flag.is_as_good_as(query.quality) {
-      points.push(point)
-    }
+    found = rater.point_at(time)
+    misses = if found is none { misses + 1 } else { 0 }
+    if take found is some(point) and point.flag.is_as_good_as(query.quality) { points.push(point) }
 
     costliest = max(costliest, rater.work() - work_before)
-    next = rater.own.next_time(time + tick, last)
+    next = rater.own.next_time(time + tick, last, misses)
     if points.size >= query.limit or rater.work() - costliest >= max_work { break }
   }
 

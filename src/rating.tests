@@ -201,6 +201,56 @@ test "a page gives up on inputs that never coincide, and says where to go on" {
   expect found.points.is_empty() and found.next is some(time) and at(0) < time < at(100)
 }
 
+test "a page also gives up in a long walk, and paging finds a point wherever a walk ends" {
+  var state = State {}
+  for i in 0..6_000 {
+    state.record([("a", "x", at(2 * i), 1), ("a", "y", at(2 * i + 1), 1)])
+  }
+
+  found = page(state, query_for("sum"), max_work: 5_000)
+  edge = found.next else panic("one page went through all of the readings")
+  expect found.points.is_empty() and edge > at(10_000)
+
+  common = edge + 1m * each(-1..=1)
+  state.record([("a", "x", common, 1), ("a", "y", common, 1)])
+  expect all_pages(state, query_for("sum"), max_work: 5_000).map(point => point.time) == [common]
+}
+
+test "a late reading counts at once, on a neighbor whose channels are otherwise out of step" {
+  y_pace = each(1, 20)
+  var state = State {}
+  for minute in 0..1_000 {
+    state.record([("b", "x", at(minute), 1)])
+    if minute % y_pace == 0 { state.record([("b", "y", at(minute) + 1s, 1)]) }
+  }
+
+  for minute in [99, 100, 900, 901] {
+    state.record([("a", "x", at(minute), 1), ("a", "y", at(minute), 1)])
+  }
+
+  query = Query { ..query_for("twice", Settings { neighbor_gap: 400 }), limit: each(1, 4) }
+  expect outcomes_of("neighbor", state, query) == [Outcome.not_enough_data; 4]
+  state.record([("b", "y", at(500), 1)])
+  expect outcomes_of("neighbor", state, query)
+    == [Outcome.not_enough_data, :passed, :passed, :not_enough_data]
+}
+
+test "a stuck check finds each point of channels that drift" {
+  var state = State {}
+  for i in 0..=3_005 {
+    state.record([("a", "x", at(i), 1), ("a", "y", at(0) + 60.1s * i, 1)])
+  }
+
+  expect outcomes_of("stuck", state, query_for("twice", Settings { count: 4, stuck_gap: 720 }))
+    == List.filled(3, Outcome.not_enough_data) + List.filled(3, Outcome.failed)
+}
+
+fn outcomes_of(check: Str, state: State, query: Query) -> List<Outcome> {
+  all_pages(state, query, max_work: 1_000).filter_map(point => {
+    point.finding.checks.first_where(it => it.name == check)?.outcome
+  })
+}
+
 test "a neighbor whose channels are out of step doesn't cut every page to one point" {
   var state = State {}
   for minute in 0..500 {

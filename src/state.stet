@@ -44,6 +44,9 @@ pub State is store.Tables
 
 pub const database = saved_state.Database<State>.new()
 
+// About how many readings a walk goes through for the cost of one search of the store.
+pub const store_search_work = 40
+
 // A sensor type's latest version, and its recipe.
 pub fn State.current_recipe(self, sensor_type: Str) -> (Int, Recipe)? {
   claim if result is some((version, latest)) { @has_version(sensor_type, version, latest) }
@@ -179,7 +182,7 @@ fn State.first_real_readings(
   keys
 }
 
-fn State.readings_along(
+pub fn State.readings_along(
   self,
   sensor: Str,
   channel: Str,
@@ -215,7 +218,7 @@ proof fn keys_go_by_time(sensor: Str, channel: Str, time: Moment, key: Reading) 
   }
 }
 
-spec fn is_within(reading: Reading, sensor: Str, channel: Str, span: Span) -> Bool {
+pub spec fn is_within(reading: Reading, sensor: Str, channel: Str, span: Span) -> Bool {
   reading.0 == sensor and reading.1 == channel and span.covers(reading.2)
 }
 

@@ -4,17 +4,18 @@ import ./advisories { Notice }
 import ./flags { Ruling }
 import ./formulas { Formula }
 import ./history { History }
+import ./overlap { Source }
 import ./recipes { Recipe, Series }
 import ./records { standing_advisories }
 import ./samples { Sample, Span, Value }
 import ./schedule { Schedule }
-import ./state { State }
+import ./state { State, store_search_work }
 
 // The smallest step from one Moment to another.
 pub const tick = 1us
 
-// About how many remembered searches cost as much as one search of the store.
-const store_search_work = 40
+// After this many misses in a row, channels count as out of step, and are walked side by side.
+const max_misses = 16
 
 // How far one step toward the next point may go through fills. It's as far as a check may look.
 const max_skip = 24h * 31
@@ -38,6 +39,7 @@ pub type Timeline {
   ruled_bad: Map<(SeriesId, Moment), Bool> = Map(),
   // It's made when it's first needed, since that reads all of the sensor's advisories.
   schedule: Schedule? = none,
+  // A remembered search counts 1, as each reading of a walk does.
   pub readonly work: Int = 0,
   pub readonly history: ProofOnly<History>,
 }
@@ -71,9 +73,9 @@ pub fn Timeline.new(state: State, sensor: Str, recipe: Recipe, lineage: [Series]
 }
 
 // The first time from `start` through `end` at which every channel of the lineage might have a
-// reading. It takes a search or two for each channel, so the caller can give up on channels that go
-// a long way without coinciding, or with only their fills.
-pub fn Timeline.next_time(edit self, start: Moment, end: Moment) -> Moment? {
+// reading. It only looks so far, so the caller can give up on channels that go a long way without
+// coinciding, or with only their fills. `misses` is how many times in a row have had no point.
+pub fn Timeline.next_time(edit self, start: Moment, end: Moment, misses: Int = 0) -> Moment? {
   claim if result is some(time) { start <= time <= end }
   claim if result is some(time) and not @lineage.is_empty() { @history.has_reading_at(time) }
   claim every time: Moment {
@@ -83,6 +85,7 @@ pub fn Timeline.next_time(edit self, start: Moment, end: Moment) -> Moment? {
   }
 
   if end < start { return none }
+  if misses >= max_misses { return @skip_ahead([@lineage.size - 1], Span { start, end }) }
   var reached = start
   for series in 0..@lineage.size {
     invariant every time: Moment {
@@ -261,10 +264,11 @@ fn Timeline.find_derived(edit self, id: SeriesId, formula: Formula, span: Span) 
   inputs = lineage[id].inputs
   spec name = lineage[id].name
   spec input_names = @history.recipe.inputs_of(name)
-  var time = span.start, values = List<Value?>()
+  var time = span.start, values = List<Value?>(), missed = List<SeriesId>()
   while values.size < inputs.size {
     invariant span.covers(time) and values.size <= inputs.size
     invariant every i in 0..values.size { @history.has_point(input_names[i], time) }
+    invariant every input in missed { inputs.has(input) }
     invariant identical(values, @history.input_values(name, time, values.size))
     invariant every other: Moment {
       if span.covers(other) and @history.has_point(name, other) { span.has_in_order(time, other) }
@@ -276,12 +280,58 @@ fn Timeline.find_derived(edit self, id: SeriesId, formula: Formula, span: Span) 
     }
 
     sample = try @find(inputs[values.size], Span { start: time, end: span.end })
+    if sample.time != time { missed.push(inputs[values.size]) }
     is_match = values.is_empty() or sample.time == time
     if is_match { values.push(sample.value) } else { values.clear() }
     time = sample.time
+    if not is_match and missed.size >= max_misses {
+      time = try @skip_ahead(missed, Span { start: time, end: span.end })
+    }
   }
 
   Sample { time, value: formula.evaluate_if_known(values) }
+}
+
+// A time in the span that's no further than the first at which all of these series have a sample.
+fn Timeline.skip_ahead(edit self, ids: [SeriesId], span: Span) -> Moment? {
+  claim if result is some(time) { span.covers(time) and @history.has_reading_at(time) }
+  claim every time: Moment {
+    if span.covers(time) and @have_points(ids, time) {
+      result is some(first) and span.has_in_order(first, time)
+    }
+  }
+
+  overlap.skip_ahead(@state, @sensor, @sources_of(ids), span, edit @work)
+}
+
+// The channels that these series are, or are derived from.
+fn Timeline.sources_of(self, ids: [SeriesId]) -> List<Source> {
+  claim every time: Moment {
+    if @have_points(ids, time) { overlap.is_shared(@state, @sensor, result, time) }
+  }
+
+  var needed = copy ids, sources = List<Source>()
+  for id, series in reverse @lineage {
+    invariant every time: Moment {
+      if @have_points(ids, time) {
+        @have_points(needed, time) and overlap.is_shared(@state, @sensor, sources, time)
+      }
+    }
+
+    if not needed.has(id) { continue }
+    needed.extend(series.inputs)
+    if series.formula is none {
+      sources.push(Source { channel: series.name, fill: series.fill })
+    }
+  }
+
+  sources
+}
+
+spec fn Timeline.have_points(self, ids: [SeriesId], time: Moment) -> Bool {
+  every id in ids {
+    id < @lineage.size and @history.has_point(@lineage[id].name, time)
+  }
 }
 
 fn Timeline.find_reading(edit self, channel: Str, fill: Value?, span: Span) -> Sample? {
