@@ -26,6 +26,23 @@ test "functions" {
   expect worth("min(1, 2) + 10 * max(3, abs(-4))") == 41
 }
 
+test "a remainder that would round to its divisor is 0" {
+  expect worth(each("mod(y, 0.1)", "mod(y, 0.1) * 10"), [0.3]) == 0
+  expect worth("mod(y, -0.1)", [-0.3]) == 0
+  expect worth("mod(degrees(atan2(x, y)), 360)", [-0.000001, 200]) == 0
+  expect worth("mod(x, 360)", [-0.000001]) == 359.999999
+  expect worth("mod(x, -360)", [10]) == -350
+  expect worth("mod(x, 0)", [10]) is none
+}
+
+test "a remainder is rounded only to compare it, and its divisor never is" {
+  expect worth("mod(1 / 3, 1) * 3") == 1
+  expect worth("mod(6e-7, 8e-7) * 1e7") == 0
+  expect worth("mod(3e-7, 4e-7) * 1e7") == 3
+  expect worth("mod(1.0000001, 1.0000002)") == 1
+  expect worth("mod(5e20, 3e20) / 1e20") == 2
+}
+
 test "there's no value if any step has no answer, even one that a later step would hide" {
   expect worth(each("1 / 0", "sqrt(-1)", "min(1, 1 / 0)", "ln(0)^0", "mod(1, 0)", "2e12", "1e300"))
     is none
