@@ -43,6 +43,26 @@ test "a remainder is rounded only to compare it, and its divisor never is" {
   expect worth("mod(5e20, 3e20) / 1e20") == 2
 }
 
+fn millionths(count: Int) -> Value { worth("{count}e-6") else panic("it's in range") }
+
+// These numbers are small enough that a float's error stays well beyond the sixth place.
+test "mod gives what it does on paper, at and around any multiple of its divisor" (seed: u32) {
+  var rng = random.new(seed)
+  divisor = (1 + rng.below(10.pow(1 + rng.below(9)))) * [-1, 1][rng.below(2)]
+  offset = [-1, 0, 1, rng.below(divisor.abs())][rng.below(4)]
+  dividend = divisor * (rng.below(2_001) - 1_000) + offset
+  (remainder, values) = (dividend.floor_mod(divisor), [millionths(dividend), millionths(divisor)])
+  expect worth("mod(x, y)", values) == millionths(remainder)
+  expect worth("1 + 10 * mod(x, y)", values) == millionths(1_000_000 + 10 * remainder)
+}
+
+test "a remainder is always nearer to zero than its divisor" (x: Value, y: Value) {
+  formula = each("mod(x, y)", "mod(x / 1e7, y)", "mod(x * y, y)")
+  if y != 0 {
+    expect worth(formula, [x, y]) is some(remainder) and remainder.abs() < y.abs()
+  }
+}
+
 test "there's no value if any step has no answer, even one that a later step would hide" {
   expect worth(each("1 / 0", "sqrt(-1)", "min(1, 1 / 0)", "ln(0)^0", "mod(1, 0)", "2e12", "1e300"))
     is none
