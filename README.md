@@ -85,6 +85,8 @@ A neighbor's point counts as ruled bad if it, or anything that it's derived from
 
 A gap is at most 31 days. A `formula`, of up to 1,000 characters, may use channels, earlier derived values, numbers, `+ - * / ^ ( )`, the functions `abs sqrt exp ln log10 sin cos radians degrees` and, with two arguments, `min max mod pow atan2`.
 
+**Formulas run in floating point,** and only the result is rounded to six places. So one can differ from its answer on paper: `sqrt(x - y^2)` has no value for 1.21 and 1.1, where on paper it's 0. `mod` has its divisor's sign. Wherever it is in a formula, it gives 0 if its remainder, rounded to six places, would be at least as far from zero as its divisor.
+
 ### Renaming a derived value
 
 Rulings and advisories never move to another name. So a version gets 409 if it both adds a derived name that the latest version lacks, and drops a derived value that's *marked down*: some sensor of the type has a standing `suspect` or `bad` ruling on it, or a standing advisory that names it. The message names the value and one such sensor.

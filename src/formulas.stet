@@ -59,11 +59,21 @@ fn Binary.apply(self, x: F64, y: F64) -> F64 {
     :multiply => x * y
     :divide => x / y
     :pow => x.pow(y)
-    :mod => x.floor_mod(y)
+    :mod => remainder_of(x, y)
     :min => min(x, y)
     :max => max(x, y)
     :atan2 => x.atan2(y)
   }
+}
+
+// In floating point, 0.3 mod 0.1 is just short of 0.1. A remainder that would round to its divisor,
+// or past it, is 0.
+fn remainder_of(x: F64, divisor: F64) -> F64 {
+  remainder = x.floor_mod(divisor)
+
+  // One that's too large for a Number has no places to round, and NaN stays NaN.
+  rounded = Number.from_float(remainder, :half_even) else return remainder
+  if F64(rounded).abs() >= divisor.abs() { 0.0 } else { remainder }
 }
 
 // Fails with a scan.ParseError.
