@@ -161,6 +161,21 @@ test "a revision that's refused says why, and one that leaves out its end has no
   })
 }
 
+test "a verdict that's refused is told just those that its route takes" {
+  with_server(() => {
+    net = network_with_readings()
+    for verdict in ["good", "withdrawn", "awful"] {
+      refused = net.tom.post(advisories_of_a, body(verdict, 0))
+      expect_invalid(refused, "verdict")
+      expect refused.text_at("message") == "verdict: must be suspect or bad"
+    }
+
+    _ = net.tom.post(advisories_of_a, body("bad", 0))
+    expect net.tom.post("{advisories_of_a}/1", body("good", 0)).text_at("message")
+      == "verdict: must be suspect, bad or withdrawn"
+  })
+}
+
 test "the list goes by id and then revision, and can be narrowed to those that stand" {
   with_server(() => {
     net = network_with_readings()
