@@ -5,6 +5,7 @@ import server/http { Request, Response }
 import server/verbs { Verbs }
 import ../access { Person, Technician }
 import ../advisories { Advisory, Verdict }
+import ../checks { Severity }
 import ../names { Name, SeriesName }
 import ../records { standing_advisories }
 import ../samples { Instant }
@@ -46,12 +47,11 @@ data NewAdvisory is Json {
   series: SeriesName?,
   from: Instant,
   to: Instant?,
-  verdict: Verdict,
+  verdict: Severity,
   reason: Reason,
 }
 
 fn issue(technician: Technician, request: Request, name: Name, new: NewAdvisory) -> Response {
-  if new.verdict is :withdrawn { fail wire.invalid("verdict", "must be suspect or bad") }
   check_period(new.from, new.to)
   database.write(request, technician.caller, (state, tx) => {
     sensor = error.found(state.sensors.get(name))
@@ -62,7 +62,10 @@ fn issue(technician: Technician, request: Request, name: Name, new: NewAdvisory)
       series: new.series,
       from: new.from,
       to: new.to,
-      verdict: new.verdict,
+      verdict: match new.verdict {
+        :suspect => :suspect
+        :bad => :bad
+      },
       reason: new.reason,
       technician: technician.name(),
       made_at: tx.now,
