@@ -1,7 +1,7 @@
 #!/usr/bin/env python3
 """Times the built server on derived values whose channels seldom or never coincide.
 
-It takes over a minute, so the gate leaves it out. After `stet build`, run it like this:
+It takes about a minute, so the gate leaves it out. After `stet build`, run it like this:
 
     PROGRAM=tmp/main DATA=$(mktemp -d) PORT=8080 URL=http://127.0.0.1:8080 slow/out_of_step.py
 """
