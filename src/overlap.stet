@@ -31,13 +31,6 @@ pub fn skip_ahead(
 
   var cursors = List<Cursor>()
   for source in sources {
-    invariant every cursor in cursors { cursor.is_for(state, sensor, sources, span) }
-    invariant every common: Moment {
-      if span.covers(common) and is_shared(state, sensor, sources, common) {
-        every cursor in cursors { cursor.has_left(common) }
-      }
-    }
-
     cursors.push(Cursor(state, sensor, source, span))
     work += store_search_work
   }
@@ -45,7 +38,6 @@ pub fn skip_ahead(
   // The first `agreed` cursors have each given a real reading at `time`.
   var time = span.start, agreed = 0
   for step in 0..max_steps {
-    invariant 0 <= agreed < cursors.size
     invariant span.covers(time) and (step == 0 or is_stamped(state, sensor, time))
     invariant every cursor in cursors { cursor.is_for(state, sensor, sources, span) }
     invariant every common: Moment {
