@@ -7,7 +7,7 @@ import server/scenarios { anonymous }
 import server/two_worlds
 import ./access { Role }
 import ./model
-import ./scenes { admin, bunch, client, flags_of, network, with_server }
+import ./scenes { admin, advisory_body, bunch, client, flags_of, network, send_ruling, with_server }
 
 with scenarios
 
@@ -93,10 +93,8 @@ fn set_up_station(name: Str) -> Customer {
       == 200
   }
 
-  ruling = `{"series":"x","time":"2027-01-01T00:01:00Z","verdict":"good","value":2,"reason":"seen"}`
-  expect technician.post("/sensors/{name}/rulings", ruling).status() == 201
-  advisory =
-    `{"from":"2027-01-01T00:00:00Z","to":"2027-01-02T00:00:00Z","verdict":"bad","reason":"wet"}`
+  expect send_ruling(technician, "x", :good, 2, minute: 1, sensor: name).status() == 201
+  advisory = advisory_body("bad", 0, 24 * 60)
   expect technician.post("/sensors/{name}/advisories", advisory).status() == 201
   expect technician.post("/sensors/{name}/advisories/1", advisory).status() == 201
   expect manager.get("/sensors/{name}/series/twice").status() == 200

@@ -1,8 +1,10 @@
 // Helpers for tests that run the real server on a simulated network, disk and clock.
-import json
+import json { Json }
 import server/scenarios { Reply, TestClient, as_user }
 import ./access { Role }
+import ./flags { Verdict }
 import ./main
+import ./samples { Value }
 
 const admin_token = "an-admin-token-for-tests"
 
@@ -70,6 +72,50 @@ pub fn bunch(channel: Str, values: [(Int, Int)]) -> Text {
   })
 
   `{"readings":[` + scans.join(",") + "]}"
+}
+
+data SentRuling is Json { series: Text, time: Moment, verdict: Text, value: Value?, reason: Text }
+
+// A value that's none is left out.
+pub fn ruling_body(
+  series: Str,
+  verdict: Verdict,
+  value: Value? = none,
+  minute: Int = 0,
+  reason: Str = "saw it",
+) -> Text {
+  json.encode(SentRuling { series, time: at_minute(minute), verdict: verdict.name, value, reason })
+}
+
+pub fn send_ruling(
+  by: TestClient,
+  series: Str,
+  verdict: Verdict,
+  value: Value? = none,
+  minute: Int = 0,
+  reason: Str = "saw it",
+  sensor: Str = "a",
+) -> Reply {
+  by.post("/sensors/{sensor}/rulings", ruling_body(series, verdict, value, minute, reason))
+}
+
+data SentAdvisory is Json { series: Text?, from: Moment?, to: Moment?, verdict: Text, reason: Text }
+
+// The body of an advisory or a revision. The times are minutes, and what's none is left out.
+pub fn advisory_body(
+  verdict: Str,
+  from: Int? = none,
+  to: Int? = none,
+  series: Str? = none,
+  reason: Str = "fouled",
+) -> Text {
+  json.encode(SentAdvisory {
+    series,
+    from: from.map(at_minute),
+    to: to.map(at_minute),
+    verdict,
+    reason,
+  })
 }
 
 // The flags of a series' points, with spaces between them.

@@ -1,7 +1,9 @@
 import tasks
 import server/scenarios { Reply, power_loss, start }
 import ../flags { Mark }
-import ../scenes { Network, at_minute, bunch, client, flags_of, network, with_server }
+import ../scenes {
+  Network, advisory_body, at_minute, bunch, client, flags_of, network, send_ruling, with_server,
+}
 
 with scenarios
 
@@ -30,19 +32,6 @@ fn post(net: Network, channel: Str, values: [(Int, Int)]) {
   expect net.north.post("/sensors/a/readings", bunch(channel, values)).status() == 200
 }
 
-data Body is Json { series: Text?, from: Moment?, to: Moment?, verdict: Text, reason: Text }
-
-// The times are minutes, and what's none is left out.
-fn body(
-  verdict: Str,
-  from: Int? = none,
-  to: Int? = none,
-  series: Str? = none,
-  reason: Str = "fouled",
-) -> Text {
-  json.encode(Body { series, from: from.map(at_minute), to: to.map(at_minute), verdict, reason })
-}
-
 fn expect_saved(reply: Reply, id: Int, revision: Int) {
   expect reply.status() == 201 and reply.int_at("id") == id and reply.int_at("revision") == revision
 }
@@ -54,17 +43,27 @@ fn expect_invalid(reply: Reply, field: Str) {
 test "an advisory is shown and listed as it was issued, and each sensor counts its own" {
   with_server(() => {
     net = network_with_readings()
-    first = net.tom.post(advisories_of_a, body("bad", 10, 30, "d"))
+    first = net.tom.post(advisories_of_a, advisory_body("bad", 10, 30, "d"))
     expect first.body.replace(first.text_at("made_at"), "NOW")
       == `{"id":1,"revision":1,"series":"d","from":"2027-01-01T00:10:00.000Z","to":"2027-01-01T00:30:00.000Z","verdict":"bad","reason":"fouled","technician":"tom","made_at":"NOW"}`
 
-    second = net.tom.post(advisories_of_a, body("suspect", 500))
+    second = net.tom.post(advisories_of_a, advisory_body("suspect", 500))
     expect_saved(second, id: 2, revision: 1)
     expect second.json_at("series") == "null" and second.json_at("to") == "null"
-    expect_saved(net.tom.post("/sensors/b/advisories", body("bad", 0)), id: 1, revision: 1)
+    expect_saved(net.tom.post("/sensors/b/advisories", advisory_body("bad", 0)), id: 1, revision: 1)
 
     expect net.sam.get("{advisories_of_a}/1").body == first.body
     expect net.sam.get(advisories_of_a).json_at("items") == "[{first.body},{second.body}]"
+  })
+}
+
+test "a null series in an advisory is the same as leaving it out" {
+  with_server(() => {
+    net = network_with_readings()
+    sent = advisory_body("bad", 0, series: "x").replace(`"x"`, "null")
+    issued = net.tom.post(advisories_of_a, sent)
+    expect_saved(issued, id: 1, revision: 1)
+    expect issued.json_at("series") == "null"
   })
 }
 
@@ -72,25 +71,25 @@ test "an advisory that's refused says why, and uses no id" {
   with_server(() => {
     net = network_with_readings()
     for (sent, field) in [
-      (body("good", 0), "verdict"),
-      (body("withdrawn", 0), "verdict"),
-      (body("bad"), "from"),
-      (body("bad", 10, 10), "to"),
-      (body("bad", 10, 9), "to"),
-      (body("bad", 0, series: ""), "series"),
-      (body("bad", 0, reason: " "), "reason"),
-      (body("bad", 0, reason: "r".repeat(2_001)), "reason"),
+      (advisory_body("good", 0), "verdict"),
+      (advisory_body("withdrawn", 0), "verdict"),
+      (advisory_body("bad"), "from"),
+      (advisory_body("bad", 10, 10), "to"),
+      (advisory_body("bad", 10, 9), "to"),
+      (advisory_body("bad", 0, series: ""), "series"),
+      (advisory_body("bad", 0, reason: " "), "reason"),
+      (advisory_body("bad", 0, reason: "r".repeat(2_001)), "reason"),
     ] {
       expect_invalid(net.tom.post(advisories_of_a, sent), field)
     }
 
     for caller in [net.mia, net.sam, net.north] {
-      expect caller.post(advisories_of_a, body("bad", 0)).status() == 403
+      expect caller.post(advisories_of_a, advisory_body("bad", 0)).status() == 403
     }
 
-    expect net.tom.post(advisories_of_a, body("bad", 0, series: "wind")).status() == 404
-    expect net.tom.post("/sensors/c/advisories", body("bad", 0)).status() == 404
-    expect_saved(net.tom.post(advisories_of_a, body("bad", 0)), id: 1, revision: 1)
+    expect net.tom.post(advisories_of_a, advisory_body("bad", 0, series: "wind")).status() == 404
+    expect net.tom.post("/sensors/c/advisories", advisory_body("bad", 0)).status() == 404
+    expect_saved(net.tom.post(advisories_of_a, advisory_body("bad", 0)), id: 1, revision: 1)
 
     for path in ["a/advisories/2", "a/advisories/one", "b/advisories/1", "c/advisories"] {
       expect net.sam.get("/sensors/{path}").status() == 404
@@ -111,18 +110,19 @@ test "a revision replaces all but the series, a withdrawal is final, and the his
   with_server(() => {
     net = network_with_readings()
     first = "{advisories_of_a}/1"
-    issued = net.tom.post(advisories_of_a, body("bad", 10, series: "x"))
+    issued = net.tom.post(advisories_of_a, advisory_body("bad", 10, series: "x"))
 
-    revised = client("tia", :technician).post(first, body("suspect", 0, 20, reason: "only damp"))
+    revised =
+      client("tia", :technician).post(first, advisory_body("suspect", 0, 20, reason: "only damp"))
     expect_saved(revised, id: 1, revision: 2)
     expect ["series", "verdict", "reason", "technician"].map(field => revised.text_at(field))
       == ["x", "suspect", "only damp", "tia"]
 
-    withdrawn = net.tom.post(first, body("withdrawn"))
+    withdrawn = net.tom.post(first, advisory_body("withdrawn"))
     expect_saved(withdrawn, id: 1, revision: 3)
     expect withdrawn.json_at("from") == json.encode(at_minute(0))
     expect withdrawn.json_at("to") == json.encode(at_minute(20))
-    for sent in [body("bad", 0), body("withdrawn")] {
+    for sent in [advisory_body("bad", 0), advisory_body("withdrawn")] {
       expect net.tom.post(first, sent).status() == 409
     }
 
@@ -138,24 +138,24 @@ test "a revision replaces all but the series, a withdrawal is final, and the his
 test "a revision that's refused says why, and one that leaves out its end has none" {
   with_server(() => {
     net = network_with_readings()
-    _ = net.tom.post(advisories_of_a, body("bad", 0, 10, "x"))
+    _ = net.tom.post(advisories_of_a, advisory_body("bad", 0, 10, "x"))
     for (sent, field) in [
-      (body("bad", 0, series: "x"), "series"),
-      (body("good", 0), "verdict"),
-      (body("bad", to: 10), "from"),
-      (body("bad", 10, 10), "to"),
-      (body("withdrawn", 0), "from"),
-      (body("withdrawn", to: 10), "to"),
-      (body("withdrawn", reason: ""), "reason"),
+      (advisory_body("bad", 0, series: "x"), "series"),
+      (advisory_body("good", 0), "verdict"),
+      (advisory_body("bad", to: 10), "from"),
+      (advisory_body("bad", 10, 10), "to"),
+      (advisory_body("withdrawn", 0), "from"),
+      (advisory_body("withdrawn", to: 10), "to"),
+      (advisory_body("withdrawn", reason: ""), "reason"),
     ] {
       expect_invalid(net.tom.post("{advisories_of_a}/1", sent), field)
     }
 
     for path in ["a/advisories/2", "a/advisories/0", "b/advisories/1", "c/advisories/1"] {
-      expect net.tom.post("/sensors/{path}", body("bad", 0)).status() == 404
+      expect net.tom.post("/sensors/{path}", advisory_body("bad", 0)).status() == 404
     }
 
-    endless = net.tom.post("{advisories_of_a}/1", body("bad", 0))
+    endless = net.tom.post("{advisories_of_a}/1", advisory_body("bad", 0))
     expect_saved(endless, id: 1, revision: 2)
     expect endless.json_at("to") == "null"
   })
@@ -165,13 +165,13 @@ test "a verdict that's refused is told just those that its route takes" {
   with_server(() => {
     net = network_with_readings()
     for verdict in ["good", "withdrawn", "awful"] {
-      refused = net.tom.post(advisories_of_a, body(verdict, 0))
+      refused = net.tom.post(advisories_of_a, advisory_body(verdict, 0))
       expect_invalid(refused, "verdict")
       expect refused.text_at("message") == "verdict: must be suspect or bad"
     }
 
-    _ = net.tom.post(advisories_of_a, body("bad", 0))
-    expect net.tom.post("{advisories_of_a}/1", body("good", 0)).text_at("message")
+    _ = net.tom.post(advisories_of_a, advisory_body("bad", 0))
+    expect net.tom.post("{advisories_of_a}/1", advisory_body("good", 0)).text_at("message")
       == "verdict: must be suspect, bad or withdrawn"
   })
 }
@@ -179,9 +179,9 @@ test "a verdict that's refused is told just those that its route takes" {
 test "the list goes by id and then revision, and can be narrowed to those that stand" {
   with_server(() => {
     net = network_with_readings()
-    for _ in 0..3 { _ = net.tom.post(advisories_of_a, body("bad", 0)) }
-    _ = net.tom.post("{advisories_of_a}/2", body("withdrawn"))
-    _ = net.tom.post("{advisories_of_a}/1", body("bad", 0))
+    for _ in 0..3 { _ = net.tom.post(advisories_of_a, advisory_body("bad", 0)) }
+    _ = net.tom.post("{advisories_of_a}/2", advisory_body("withdrawn"))
+    _ = net.tom.post("{advisories_of_a}/1", advisory_body("bad", 0))
     expect numbers_in(net.sam.get("{advisories_of_a}?standing=false")) == "1.1 1.2 2.1 2.2 3.1"
     expect_invalid(net.sam.get("{advisories_of_a}?standing=maybe"), "standing")
 
@@ -198,9 +198,13 @@ test "the list goes by id and then revision, and can be narrowed to those that s
 test "of revisions that race, each that's saved is kept, and none follows the withdrawal" {
   with_server(() => {
     net = network_with_readings()
-    _ = net.tom.post(advisories_of_a, body("bad", 0))
+    _ = net.tom.post(advisories_of_a, advisory_body("bad", 0))
     tia = client("tia", :technician)
-    calls = [(net.tom, body("suspect", 0)), (tia, body("withdrawn")), (tia, body("bad", 10))]
+    calls = [
+      (net.tom, advisory_body("suspect", 0)),
+      (tia, advisory_body("withdrawn")),
+      (tia, advisory_body("bad", 10)),
+    ]
     replies = simulate(only: [], () => tasks.map_index(calls.size, i => {
       calls[i].0.post("{advisories_of_a}/1", calls[i].1)
     }))
@@ -223,24 +227,33 @@ test "at most 16 standing advisories of a sensor cover one time, whatever their 
     for id in 1..=32 {
       from = if id <= 16 { 0 } else { 10 }
       expect_saved(
-        net.tom.post(advisories_of_a, body("bad", from, from + 10, "x")),
+        net.tom.post(advisories_of_a, advisory_body("bad", from, from + 10, "x")),
         id,
         revision: 1,
       )
     }
 
-    on_y = body("bad", 5, 15, "y")
-    for sent in [on_y, body("bad", -10)] {
+    on_y = advisory_body("bad", 5, 15, "y")
+    for sent in [on_y, advisory_body("bad", -10)] {
       expect net.tom.post(advisories_of_a, sent).status() == 409
     }
 
     expect net.tom.post("/sensors/b/advisories", on_y).status() == 201
-    expect net.tom.post("{advisories_of_a}/17", body("bad", 9, 20)).status() == 409
-    expect net.tom.post("{advisories_of_a}/1", body("bad", 0, 10, reason: "wet")).status() == 201
+    expect net.tom.post("{advisories_of_a}/17", advisory_body("bad", 9, 20)).status() == 409
+    expect net.tom.post("{advisories_of_a}/1", advisory_body("bad", 0, 10, reason: "wet")).status()
+      == 201
 
-    expect_saved(net.tom.post("{advisories_of_a}/1", body("withdrawn")), id: 1, revision: 3)
+    expect_saved(
+      net.tom.post("{advisories_of_a}/1", advisory_body("withdrawn")),
+      id: 1,
+      revision: 3,
+    )
     expect net.tom.post(advisories_of_a, on_y).status() == 409
-    expect_saved(net.tom.post("{advisories_of_a}/17", body("withdrawn")), id: 17, revision: 2)
+    expect_saved(
+      net.tom.post("{advisories_of_a}/17", advisory_body("withdrawn")),
+      id: 17,
+      revision: 2,
+    )
     expect_saved(net.tom.post(advisories_of_a, on_y), id: 33, revision: 1)
   })
 }
@@ -248,10 +261,10 @@ test "at most 16 standing advisories of a sensor cover one time, whatever their 
 test "of advisories that race for the last two places, two are saved, each with its own id" {
   with_server(() => {
     net = network_with_readings()
-    for _ in 0..14 { _ = net.tom.post(advisories_of_a, body("bad", 0)) }
+    for _ in 0..14 { _ = net.tom.post(advisories_of_a, advisory_body("bad", 0)) }
     technicians = [net.tom, client("tia", :technician), client("ted", :technician)]
     replies = simulate(only: [], () => tasks.map_index(technicians.size, i => {
-      technicians[i].post(advisories_of_a, body("bad", i))
+      technicians[i].post(advisories_of_a, advisory_body("bad", i))
     }))
 
     expect replies.map(reply => reply.status()).sorted() == [201, 201, 409]
@@ -277,7 +290,7 @@ fn point_at(net: Network, series: Str, minute: Int) -> Text {
 test "an advisory marks its period, a reading that comes late, and what's derived from them" {
   with_server(() => {
     net = network_with_readings()
-    _ = net.tom.post(advisories_of_a, body("bad", 10, 30, "x"))
+    _ = net.tom.post(advisories_of_a, advisory_body("bad", 10, 30, "x"))
     post(net, "x", [(15, 10)])
     post(net, "y", [(15, 1)])
     for series in ["x", "d"] {
@@ -298,7 +311,7 @@ test "an advisory marks its period, a reading that comes late, and what's derive
 test "an advisory with no series or end marks every channel, even one that's added later" {
   with_server(() => {
     net = network_with_readings()
-    _ = net.tom.post(advisories_of_a, body("suspect", 20))
+    _ = net.tom.post(advisories_of_a, advisory_body("suspect", 20))
     before = fetch(net, "d")
     expect flags_of(before) == "good good suspect suspect"
     expect point_at(net, "d", each(20, 30)) == "11 suspect: x #1 suspect, y #1 suspect"
@@ -315,37 +328,31 @@ test "only the latest revision marks points, and a withdrawal leaves no trace on
   with_server(() => {
     net = network_with_readings()
     before = fetch(net, "x")
-    _ = net.tom.post(advisories_of_a, body("bad", 10, series: "x"))
+    _ = net.tom.post(advisories_of_a, advisory_body("bad", 10, series: "x"))
     expect flags_of(fetch(net, "x")) == "good bad bad bad"
-    _ = net.tom.post("{advisories_of_a}/1", body("suspect", 0, 20))
+    _ = net.tom.post("{advisories_of_a}/1", advisory_body("suspect", 0, 20))
     expect flags_of(fetch(net, "x")) == "suspect suspect good good"
-    _ = net.tom.post("{advisories_of_a}/1", body("withdrawn"))
+    _ = net.tom.post("{advisories_of_a}/1", advisory_body("withdrawn"))
     expect fetch(net, "x").body == before.body
   })
-}
-
-fn rule_good(net: Network, minute: Int, value: Int) {
-  point = json.object().put("series", "x").put("time", at_minute(minute)).put("value", value)
-  ruling = point.put("verdict", "good").put("reason", "saw it").finish()
-  expect net.tom.post("/sensors/a/rulings", ruling).status() == 201
 }
 
 test "advisories add to each other, to checks and to conflicts, and no ruling lifts one" {
   with_server(() => {
     net = network_with_readings()
     post(net, "x", [(40, 200), (50, 10), (50, 12)])
-    _ = net.tom.post(advisories_of_a, body("suspect", 30, 60, "x"))
-    _ = net.tom.post(advisories_of_a, body("bad", 30, 40, "x"))
+    _ = net.tom.post(advisories_of_a, advisory_body("suspect", 30, 60, "x"))
+    _ = net.tom.post(advisories_of_a, advisory_body("bad", 30, 40, "x"))
     expect point_at(net, "x", 30) == "10 bad: x #1 suspect, x #2 bad"
     expect point_at(net, "x", 40) == "200 suspect: x failed suspect, x #1 suspect"
     expect point_at(net, "x", 50) == "null bad: x conflict bad, x #1 suspect"
 
-    rule_good(net, minute: 40, value: 200)
-    rule_good(net, minute: 50, value: 12)
+    expect send_ruling(net.tom, "x", :good, 200, minute: 40).status() == 201
+    expect send_ruling(net.tom, "x", :good, 12, minute: 50).status() == 201
     expect point_at(net, "x", 40) == "200 suspect: x ruling good, x #1 suspect"
     expect point_at(net, "x", 50) == "12 suspect: x ruling good, x #1 suspect"
 
-    _ = net.tom.post("{advisories_of_a}/1", body("withdrawn"))
+    _ = net.tom.post("{advisories_of_a}/1", advisory_body("withdrawn"))
     expect flags_of(fetch(net, "x")) == "good good good bad good good"
   })
 }
@@ -353,13 +360,13 @@ test "advisories add to each other, to checks and to conflicts, and no ruling li
 test "an advisory on a derived value spares its inputs, and outlasts its being dropped" {
   with_server(() => {
     net = network_with_readings()
-    _ = net.tom.post(advisories_of_a, body("bad", 0, 10, "d"))
+    _ = net.tom.post(advisories_of_a, advisory_body("bad", 0, 10, "d"))
     expect point_at(net, "d", 0) == "11 bad: d #1 bad"
     for input in ["x", "y"] { expect flags_of(fetch(net, input)) == "good good good good" }
 
     expect net.mia.put("/types/ctd", recipe_with(["x", "y"], none)).status() == 200
-    expect net.tom.post(advisories_of_a, body("bad", 0, 10, "d")).status() == 404
-    expect net.tom.post("{advisories_of_a}/1", body("bad", 0, 20)).status() == 201
+    expect net.tom.post(advisories_of_a, advisory_body("bad", 0, 10, "d")).status() == 404
+    expect net.tom.post("{advisories_of_a}/1", advisory_body("bad", 0, 20)).status() == 201
     expect numbers_in(net.sam.get("{advisories_of_a}?standing=true")) == "1.2"
     expect flags_of(fetch(net, "d?version=1")) == "bad bad good good"
 
@@ -379,15 +386,16 @@ test "a neighbor check lacks data while a bad advisory covers the neighbor's own
     post(net, "x", [(0, 10)])
     _ = net.south.post("/sensors/b/readings", bunch("x", [(5, -999), (10, 10)]))
     expect point_at(net, "k", 0) == both_fail
-    expect net.tom.post("/sensors/b/advisories", body("suspect", 5, 6, "x")).status() == 201
+    expect net.tom.post("/sensors/b/advisories", advisory_body("suspect", 5, 6, "x")).status()
+      == 201
     expect point_at(net, "k", 0) == both_fail
 
-    _ = net.tom.post("/sensors/b/advisories/1", body("bad", 5, 6))
+    _ = net.tom.post("/sensors/b/advisories/1", advisory_body("bad", 5, 6))
     expect point_at(net, "k", 0)
       == "283 unchecked: x not_enough_data unchecked, k not_enough_data unchecked"
     expect fetch(net, "k").text_at("items.0.checks.buddy") == "not_enough_data"
 
-    _ = net.tom.post("/sensors/b/advisories/1", body("bad", 0, 5))
+    _ = net.tom.post("/sensors/b/advisories/1", advisory_body("bad", 0, 5))
     expect point_at(net, "k", 0) == both_fail
   })
 }

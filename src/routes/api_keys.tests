@@ -1,6 +1,8 @@
 import tasks
 import server/scenarios { anonymous, set_disk_fault, wait }
-import ../scenes { admin, bunch, client, issue_key, network, with_key, with_server }
+import ../scenes {
+  admin, advisory_body, bunch, client, issue_key, network, ruling_body, with_key, with_server,
+}
 
 with scenarios
 
@@ -44,14 +46,12 @@ test "a key is never written to the disk or the log" {
 // The disk is slow, so each write signs in before the revocation has been synced.
 test "a key that's revoked during its request saves nothing" {
   recipe = `{"channels":[{"name":"temp","unit":"C"}]}`
-  ruling = `{"series":"temp","time":"2027-01-01T00:00:00Z","verdict":"bad","reason":"fouled"}`
-  advisory = `{"from":"2027-01-01T00:00:00Z","verdict":"bad","reason":"flooded"}`
   writes: List<(Role, Str, Str, Text)> = [
     (:manager, "PUT", "/types/air", recipe),
     (:manager, "PUT", "/sensors/c", `{"type":"ctd","buoy":"north"}`),
     (:buoy, "POST", "/sensors/a/readings", bunch("temp", [(10, 11)])),
-    (:technician, "POST", "/sensors/a/rulings", ruling),
-    (:technician, "POST", "/sensors/a/advisories", advisory),
+    (:technician, "POST", "/sensors/a/rulings", ruling_body("temp", :bad)),
+    (:technician, "POST", "/sensors/a/advisories", advisory_body("bad", 0)),
   ]
 
   with_server(() => {

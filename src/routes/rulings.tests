@@ -1,7 +1,9 @@
 import tasks
-import server/scenarios { Reply, TestClient, power_loss, start }
+import server/scenarios { TestClient, power_loss, start }
 import ../flags { Mark }
-import ../scenes { Network, at_minute, bunch, client, flags_of, network, summing_as, with_server }
+import ../scenes {
+  Network, bunch, client, flags_of, network, ruling_body, send_ruling, summing_as, with_server,
+}
 
 with scenarios
 
@@ -14,21 +16,6 @@ fn network_with(values: [Int]) -> Network {
   net = network(recipe)
   _ = net.north.post("/sensors/a/readings", bunch("temp", values.map(value => (0, value))))
   net
-}
-
-fn send_ruling(
-  by: TestClient,
-  series: Str,
-  verdict: Verdict,
-  value: Value? = none,
-  reason: Str = "saw it",
-  sensor: Str = "a",
-) -> Reply {
-  point = json.object().put("series", series).put("time", at_minute(0)).put("value", value)
-  by.post(
-    "/sensors/{sensor}/rulings",
-    point.put("verdict", verdict.name).put("reason", reason).finish(),
-  )
 }
 
 test "a ruling passes on to derived values until it's withdrawn, and its history stays" {
@@ -82,6 +69,16 @@ test "a ruling needs a technician, a reason and a point" {
     expect send_ruling(net.tom, "temp", :bad, reason: " ").status() == 400
     for series in ["temp", "kelvin", "wind"] {
       expect send_ruling(net.tom, series, :bad).status() == 404
+    }
+  })
+}
+
+test "a null value in a ruling is the same as leaving it out" {
+  with_server(() => {
+    net = network_with([10])
+    for verdict in [Verdict.good, :suspect, :bad, :withdrawn] {
+      sent = ruling_body("temp", verdict, 7).replace("7.000000", "null")
+      expect net.tom.post("/sensors/a/rulings", sent).json_at("value") == "10.000000"
     }
   })
 }

@@ -1,6 +1,9 @@
 import tasks
 import server/scenarios { Reply, power_loss, start }
-import ../scenes { Network, at_minute, bunch, client, flags_of, network, summing_as, with_server }
+import ../flags { Verdict }
+import ../scenes {
+  Network, advisory_body, bunch, client, flags_of, network, send_ruling, summing_as, with_server,
+}
 
 with scenarios
 
@@ -127,23 +130,15 @@ fn network_with_d() -> Network {
 
 fn rename(net: Network) -> Reply { net.mia.put("/types/ctd", summing_as(["e"])) }
 
-fn rule(net: Network, sensor: Str, series: Str, verdict: Str) -> Int {
-  point = json.object().put("series", series).put("time", at_minute(0))
-  ruling = point.put("verdict", verdict).put("reason", "saw it").finish()
-  net.tom.post("/sensors/{sensor}/rulings", ruling).status()
-}
-
 fn advise(net: Network, sensor: Str, series: Str?) -> Int {
-  period = json.object().put("series", series).put("from", at_minute(0))
-  advisory = period.put("verdict", "bad").put("reason", "fouled").finish()
-  net.tom.post("/sensors/{sensor}/advisories", advisory).status()
+  net.tom.post("/sensors/{sensor}/advisories", advisory_body("bad", 0, series: series)).status()
 }
 
 test "a derived value can't be renamed while a point of it stands ruled suspect or bad" {
   with_server(() => {
     net = network_with_d()
-    for verdict in ["bad", "suspect"] {
-      expect rule(net, "b", "d", verdict) == 201
+    for verdict in [Verdict.bad, :suspect] {
+      expect send_ruling(net.tom, "d", verdict, sensor: "b").status() == 201
       refused = rename(net)
       expect refused.status() == 409 and refused.text_at("field") == "derived"
       expect refused.text_at("message")
@@ -151,7 +146,7 @@ test "a derived value can't be renamed while a point of it stands ruled suspect 
       expect net.sam.get("/types/ctd").int_at("version") == 1
     }
 
-    expect rule(net, "b", "d", each("good", "withdrawn")) == 201
+    expect send_ruling(net.tom, "d", each(:good, :withdrawn), sensor: "b").status() == 201
     expect rename(net).int_at("version") == 2
   })
 }
@@ -173,10 +168,9 @@ test "a derived value under an advisory can be replaced in two versions, but not
 test "a rename isn't stopped by marks that it inherits, that are withdrawn or of another type" {
   with_server(() => {
     net = network_with_d()
-    expect advise(net, "a", none) == 201 and rule(net, "a", "x", "bad") == 201
+    expect advise(net, "a", none) == 201 and send_ruling(net.tom, "x", :bad).status() == 201
     expect advise(net, "a", "d") == 201
-    withdrawal = `{"verdict":"withdrawn","reason":"wrong sensor"}`
-    expect net.tom.post("/sensors/a/advisories/2", withdrawal).status() == 201
+    expect net.tom.post("/sensors/a/advisories/2", advisory_body("withdrawn")).status() == 201
     _ = net.mia.put("/types/air", summing_as(["d"]))
     _ = net.mia.put("/sensors/c", `{"type":"air","buoy":"north"}`)
     expect advise(net, "c", "d") == 201
@@ -202,7 +196,7 @@ test "when a rename races a ruling and an advisory, either it's saved or they ar
     net = network_with_d()
     statuses = simulate(only: [], () => tasks.map_index(3, i => match i {
       0 => rename(net).status()
-      1 => rule(net, "a", "d", "bad")
+      1 => send_ruling(net.tom, "d", :bad).status()
       else => advise(net, "b", "d")
     }))
 

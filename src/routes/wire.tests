@@ -1,11 +1,10 @@
 import random
 import server/scenarios { anonymous }
-import ../scenes { admin, at_minute, bunch, network, with_server }
+import ../scenes { admin, advisory_body, bunch, network, send_ruling, with_server }
 
 with scenarios
 
 const recipe = `{"channels":[{"name":"x","unit":""},{"name":"y","unit":""}]}`
-const advisory = `{"from":"2027-01-01T00:00:00Z","verdict":"bad","reason":"flooded"}`
 
 test "a misspelled query name is refused, except by the health check" {
   with_server(() => {
@@ -50,7 +49,7 @@ test "each GET route takes its own query names, and refuses every other" (drawn:
   ]
 
   with_server(() => {
-    _ = network(recipe).tom.post("/sensors/a/advisories", advisory)
+    _ = network(recipe).tom.post("/sensors/a/advisories", advisory_body("bad", 0))
     for (path, names) in routes {
       own = params.filter(param => names.words().has(param.0))
       target = "{path}?" + own.map(((name, value)) => "{name}={value}").join("&")
@@ -87,10 +86,8 @@ fn fill_lists() {
   for (buoy, sensor) in [(net.north, "a"), (net.south, "b")] {
     for channel in ["x", "y"] {
       _ = buoy.post("/sensors/{sensor}/readings", bunch(channel, [(0, 1), (0, 2), (10, 1)]))
-      point = json.object().put("series", channel).put("time", at_minute(0))
-      ruling = point.put("verdict", "bad").put("reason", "fouled").finish()
-      _ = net.tom.post("/sensors/{sensor}/rulings", ruling)
-      _ = net.tom.post("/sensors/{sensor}/advisories", advisory)
+      _ = send_ruling(net.tom, channel, :bad, sensor: sensor)
+      _ = net.tom.post("/sensors/{sensor}/advisories", advisory_body("bad", 0))
     }
   }
 }
