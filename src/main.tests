@@ -7,7 +7,9 @@ import server/scenarios { anonymous }
 import server/two_worlds
 import ./access { Role }
 import ./model
-import ./scenes { admin, advisory_body, bunch, client, flags_of, network, send_ruling, with_server }
+import ./scenes {
+  admin, advisory_body, bunch, client, fetch, flags_of, network, send_ruling, with_server,
+}
 
 with scenarios
 
@@ -75,8 +77,7 @@ test "bunches that race each other always give the same flags" {
       buoy.post("/sensors/{sensor}/readings", body)
     }))
 
-    expect flags_of(net.sam.get("/sensors/a/series/x"))
-      == "unchecked unchecked good suspect suspect unchecked bad"
+    expect flags_of(fetch(net, "x")) == "unchecked unchecked good suspect suspect unchecked bad"
   })
 }
 

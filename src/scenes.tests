@@ -2,7 +2,7 @@
 import json { Json }
 import server/scenarios { Reply, TestClient, as_user }
 import ./access { Role }
-import ./flags { Verdict }
+import ./flags { Flag, Mark, Verdict }
 import ./main
 import ./samples { Value }
 
@@ -118,7 +118,29 @@ pub fn advisory_body(
   })
 }
 
+// One of sensor a's series. A query may follow its name, as in "x?version=1".
+pub fn fetch(net: Network, series: Str) -> Reply { net.sam.get("/sensors/a/series/{series}") }
+
 // The flags of a series' points, with spaces between them.
 pub fn flags_of(series: Reply) -> Text {
   List.filled_by(series.int_at("items.size"), at => series.text_at("items.{at}.flag")).join(" ")
+}
+
+data ShownPoint is Json { time: Moment, value: Value?, flag: Flag, marked_by: List<Mark> }
+
+// Each point's minute, value and flag, and then each of its marks' series, cause and flag, in the
+// reply's order. An advisory's mark has its id in place of the cause:
+// "0: 10 good; 10: 200 bad (x failed suspect, x #1 bad)".
+pub fn points_of(series: Reply) -> Text {
+  json.decode<List<ShownPoint>>(series.json_at("items")).map(point => point.describe()).join("; ")
+}
+
+fn ShownPoint.describe(self) -> Text {
+  minute = (@time - at_minute(0)).seconds() / 60
+  rated = "{minute}: {json.encode(@value).without_trailing_zeros()} {@flag.name}"
+  marks = @marked_by.map(mark => {
+    "{mark.series} {mark.advisory.map(id => "#{id}") else mark.cause.name} {mark.flag.name}"
+  })
+
+  if marks.is_empty() { rated } else { "{rated} ({marks.join(", ")})" }
 }

@@ -1,8 +1,8 @@
 import tasks
 import server/scenarios { Reply, power_loss, start }
-import ../flags { Mark }
 import ../scenes {
-  Network, advisory_body, at_minute, bunch, client, flags_of, network, send_ruling, with_server,
+  Network, advisory_body, at_minute, bunch, client, fetch, flags_of, network, points_of,
+  send_ruling, with_server,
 }
 
 with scenarios
@@ -274,17 +274,9 @@ test "of advisories that race for the last two places, two are saved, each with 
   })
 }
 
-fn fetch(net: Network, series: Str) -> Reply { net.sam.get("/sensors/a/series/{series}") }
-
-// The value and flag of a point, and then each mark's series, its advisory or cause, and its flag.
-fn point_at(net: Network, series: Str, minute: Int) -> Text {
-  reply = fetch(net, "{series}?from={at_minute(minute)}&to={at_minute(minute + 1)}")
-  marks = json.decode<List<Mark>>(reply.json_at("items.0.marked_by")).map(mark => {
-    "{mark.series} {mark.advisory.map(id => "#{id}") else mark.cause.name} {mark.flag.name}"
-  })
-
-  value = reply.json_at("items.0.value").without_trailing_zeros()
-  "{value} {flags_of(reply)}: {marks.join(", ")}"
+// The series for just that minute.
+fn fetch_at(net: Network, series: Str, minute: Int) -> Reply {
+  fetch(net, "{series}?from={at_minute(minute)}&to={at_minute(minute + 1)}")
 }
 
 test "an advisory marks its period, a reading that comes late, and what's derived from them" {
@@ -302,7 +294,7 @@ test "an advisory marks its period, a reading that comes late, and what's derive
       }
     }
 
-    expect point_at(net, "d", 15) == "11 bad: x #1 bad"
+    expect points_of(fetch_at(net, "d", 15)) == "15: 11 bad (x #1 bad)"
     expect flags_of(fetch(net, "d?quality=good")) == "good good"
     expect flags_of(fetch(net, "y")) == "good good good good good"
   })
@@ -314,12 +306,14 @@ test "an advisory with no series or end marks every channel, even one that's add
     _ = net.tom.post(advisories_of_a, advisory_body("suspect", 20))
     before = fetch(net, "d")
     expect flags_of(before) == "good good suspect suspect"
-    expect point_at(net, "d", each(20, 30)) == "11 suspect: x #1 suspect, y #1 suspect"
+    minute = each(20, 30)
+    expect points_of(fetch_at(net, "d", minute))
+      == "{minute}: 11 suspect (x #1 suspect, y #1 suspect)"
 
     expect net.mia.put("/types/ctd", recipe_with(["x", "y", "z"], "x + y")).status() == 200
     next_year = 365 * 24 * 60
     post(net, "z", [(next_year, 5)])
-    expect point_at(net, "z", next_year) == "5 suspect: z #1 suspect"
+    expect points_of(fetch_at(net, "z", next_year)) == "{next_year}: 5 suspect (z #1 suspect)"
     expect fetch(net, "d?version=1").body == before.body
   })
 }
@@ -343,14 +337,14 @@ test "advisories add to each other, to checks and to conflicts, and no ruling li
     post(net, "x", [(40, 200), (50, 10), (50, 12)])
     _ = net.tom.post(advisories_of_a, advisory_body("suspect", 30, 60, "x"))
     _ = net.tom.post(advisories_of_a, advisory_body("bad", 30, 40, "x"))
-    expect point_at(net, "x", 30) == "10 bad: x #1 suspect, x #2 bad"
-    expect point_at(net, "x", 40) == "200 suspect: x failed suspect, x #1 suspect"
-    expect point_at(net, "x", 50) == "null bad: x conflict bad, x #1 suspect"
+    expect points_of(fetch_at(net, "x", 30)) == "30: 10 bad (x #1 suspect, x #2 bad)"
+    expect points_of(fetch_at(net, "x", 40)) == "40: 200 suspect (x failed suspect, x #1 suspect)"
+    expect points_of(fetch_at(net, "x", 50)) == "50: null bad (x conflict bad, x #1 suspect)"
 
     expect send_ruling(net.tom, "x", :good, 200, minute: 40).status() == 201
     expect send_ruling(net.tom, "x", :good, 12, minute: 50).status() == 201
-    expect point_at(net, "x", 40) == "200 suspect: x ruling good, x #1 suspect"
-    expect point_at(net, "x", 50) == "12 suspect: x ruling good, x #1 suspect"
+    expect points_of(fetch_at(net, "x", 40)) == "40: 200 suspect (x ruling good, x #1 suspect)"
+    expect points_of(fetch_at(net, "x", 50)) == "50: 12 suspect (x ruling good, x #1 suspect)"
 
     _ = net.tom.post("{advisories_of_a}/1", advisory_body("withdrawn"))
     expect flags_of(fetch(net, "x")) == "good good good bad good good"
@@ -361,7 +355,7 @@ test "an advisory on a derived value spares its inputs, and outlasts its being d
   with_server(() => {
     net = network_with_readings()
     _ = net.tom.post(advisories_of_a, advisory_body("bad", 0, 10, "d"))
-    expect point_at(net, "d", 0) == "11 bad: d #1 bad"
+    expect points_of(fetch_at(net, "d", 0)) == "0: 11 bad (d #1 bad)"
     for input in ["x", "y"] { expect flags_of(fetch(net, input)) == "good good good good" }
 
     expect net.mia.put("/types/ctd", recipe_with(["x", "y"], none)).status() == 200
@@ -372,30 +366,30 @@ test "an advisory on a derived value spares its inputs, and outlasts its being d
 
     expect net.mia.put("/types/ctd", recipe_with(["x", "y"], "x * 2")).status() == 200
     expect flags_of(fetch(net, "d")) == "bad bad good good"
-    expect point_at(net, "d", 10) == "20 bad: d #1 bad"
+    expect points_of(fetch_at(net, "d", 10)) == "10: 20 bad (d #1 bad)"
   })
 }
 
 test "a neighbor check lacks data while a bad advisory covers the neighbor's own point" {
   buddy = `{"name":"buddy","rule":{"kind":"neighbor","max_difference":1,"max_gap_seconds":900}}`
   recipe = `{"channels":[{"name":"x","unit":"","checks":[BUDDY]}],"derived":[{"name":"k","unit":"","formula":"x + 273","checks":[BUDDY]}]}`
-  both_fail = "283 suspect: x failed suspect, k failed suspect"
+  both_fail = "0: 283 suspect (x failed suspect, k failed suspect)"
 
   with_server(() => {
     net = network(recipe.replace("BUDDY", buddy))
     post(net, "x", [(0, 10)])
     _ = net.south.post("/sensors/b/readings", bunch("x", [(5, -999), (10, 10)]))
-    expect point_at(net, "k", 0) == both_fail
+    expect points_of(fetch_at(net, "k", 0)) == both_fail
     expect net.tom.post("/sensors/b/advisories", advisory_body("suspect", 5, 6, "x")).status()
       == 201
-    expect point_at(net, "k", 0) == both_fail
+    expect points_of(fetch_at(net, "k", 0)) == both_fail
 
     _ = net.tom.post("/sensors/b/advisories/1", advisory_body("bad", 5, 6))
-    expect point_at(net, "k", 0)
-      == "283 unchecked: x not_enough_data unchecked, k not_enough_data unchecked"
+    expect points_of(fetch_at(net, "k", 0))
+      == "0: 283 unchecked (x not_enough_data unchecked, k not_enough_data unchecked)"
     expect fetch(net, "k").text_at("items.0.checks.buddy") == "not_enough_data"
 
     _ = net.tom.post("/sensors/b/advisories/1", advisory_body("bad", 0, 5))
-    expect point_at(net, "k", 0) == both_fail
+    expect points_of(fetch_at(net, "k", 0)) == both_fail
   })
 }

@@ -1,15 +1,13 @@
 import tasks
 import server/scenarios { TestClient, power_loss, start }
-import ../flags { Mark }
 import ../scenes {
-  Network, bunch, client, flags_of, network, ruling_body, send_ruling, summing_as, with_server,
+  Network, bunch, client, fetch, flags_of, network, points_of, ruling_body, send_ruling, summing_as,
+  with_server,
 }
 
 with scenarios
 
 const recipe = `{"channels":[{"name":"temp","unit":"C","checks":[{"name":"season","rule":{"kind":"range","seasons":[{"months":[1],"min":0,"max":30}]}}]}],"derived":[{"name":"kelvin","unit":"K","formula":"temp + 273.15"}]}`
-const temps = "/sensors/a/series/temp"
-const kelvins = "/sensors/a/series/kelvin"
 
 // Each of these values is posted for minute 0.
 fn network_with(values: [Int]) -> Network {
@@ -22,15 +20,15 @@ test "a ruling passes on to derived values until it's withdrawn, and its history
   with_server(() => {
     net = network_with([31])
     expect send_ruling(net.tom, "temp", :good, reason: "a real heat wave").status() == 201
-    ruled = net.sam.get(temps)
+    ruled = fetch(net, "temp")
     expect flags_of(ruled) == "good" and ruled.text_at("items.0.checks.season") == "failed"
     expect ruled.text_at("items.0.ruling.reason") == "a real heat wave"
     expect ruled.text_at("items.0.ruling.technician") == "tom"
-    expect flags_of(net.sam.get(kelvins)) == "good"
+    expect flags_of(fetch(net, "kelvin")) == "good"
 
     expect send_ruling(net.tom, "temp", :withdrawn).status() == 201
     expect send_ruling(net.tom, "temp", :withdrawn).status() == 409
-    expect flags_of(net.sam.get(kelvins)) == "suspect"
+    expect flags_of(fetch(net, "kelvin")) == "suspect"
     expect net.sam.get("/sensors/a/rulings").int_at("items.size") == 2
   })
 }
@@ -39,7 +37,7 @@ test "a ruling can't lift a derived value above its input" {
   with_server(() => {
     net = network_with([31])
     expect send_ruling(net.tom, "kelvin", :good).status() == 201
-    expect flags_of(net.sam.get(kelvins)) == "suspect"
+    expect flags_of(fetch(net, "kelvin")) == "suspect"
   })
 }
 
@@ -52,7 +50,7 @@ test "a ruling on a derived value is about that value, and not an input's" {
 
     // Under a new formula it stands, and still shows the value that it was made on.
     expect net.mia.put("/types/ctd", recipe.replace("273.15", "273")).status() == 200
-    ruled = net.sam.get(kelvins)
+    ruled = fetch(net, "kelvin")
     expect flags_of(ruled) == "bad" and ruled.json_at("items.0.value") == "283.000000"
     expect ruled.json_at("items.0.ruling.value") == "283.150000"
 
@@ -89,9 +87,9 @@ test "a technician settles a conflict by naming one of its values" {
     expect send_ruling(net.tom, "temp", :good).status() == 409
     expect send_ruling(net.tom, "temp", :good, 12).status() == 409
     expect send_ruling(net.tom, "temp", :bad, 10).status() == 201
-    expect net.sam.get(kelvins).json_at("items.0.value") == "null"
+    expect fetch(net, "kelvin").json_at("items.0.value") == "null"
     expect send_ruling(net.tom, "temp", :good, 11).status() == 201
-    expect net.sam.get("{kelvins}?quality=good").json_at("items.0.value") == "284.150000"
+    expect fetch(net, "kelvin?quality=good").json_at("items.0.value") == "284.150000"
   })
 }
 
@@ -102,9 +100,9 @@ test "a withdrawal that names one value doesn't undo a ruling on another" {
     expect send_ruling(client("tia", :technician), "temp", :good, 11).status() == 201
 
     expect send_ruling(net.tom, "temp", :withdrawn, each(10, 77)).status() == 409
-    expect flags_of(net.sam.get(temps)) == "good"
+    expect flags_of(fetch(net, "temp")) == "good"
     expect send_ruling(net.tom, "temp", :withdrawn, 11).status() == 201
-    expect flags_of(net.sam.get(temps)) == "bad"
+    expect flags_of(fetch(net, "temp")) == "bad"
   })
 }
 
@@ -113,7 +111,7 @@ test "a value that arrives after a ruling doesn't borrow its approval" {
     net = network_with([31])
     _ = send_ruling(net.tom, "temp", :good)
     _ = net.north.post("/sensors/a/readings", bunch("temp", [(0, -99), (0, 99)]))
-    expect net.sam.get("{temps}?quality=good").json_at("items.0.value") == "31.000000"
+    expect fetch(net, "temp?quality=good").json_at("items.0.value") == "31.000000"
   })
 }
 
@@ -129,10 +127,10 @@ test "readings and rulings outlast a new recipe and a power loss" {
     power_loss()
     start([])
     expect paths.map(path => net.sam.get(path).body) == before
-    expect flags_of(net.sam.get(temps)) == "suspect" and net.sam.get(kelvins).status() == 404
+    expect flags_of(fetch(net, "temp")) == "suspect" and fetch(net, "kelvin").status() == 404
 
     expect net.mia.put("/types/ctd", recipe).status() == 200
-    expect flags_of(net.sam.get(kelvins)) == "bad"
+    expect flags_of(fetch(net, "kelvin")) == "bad"
   })
 }
 
@@ -146,7 +144,7 @@ test "when two technicians rule at once, both rulings are kept and the later sta
     )
     history = net.sam.get("/sensors/a/rulings")
     expect history.int_at("items.size") == 2
-    expect flags_of(net.sam.get(temps)) == history.text_at("items.1.verdict")
+    expect flags_of(fetch(net, "temp")) == history.text_at("items.1.verdict")
   })
 }
 
@@ -163,33 +161,23 @@ fn with_d(formula: Str, d_max: Int = 15) -> Text {
 fn network_with_d() -> Network {
   net = network(with_d("x * 2"))
   _ = net.north.post("/sensors/a/readings", bunch("x", [(0, 10)]))
-  expect first_point(net, "d") == "20 bad: d failed bad"
+  expect points_of(fetch(net, "d")) == "0: 20 bad (d failed bad)"
   net
-}
-
-// The value and flag of sensor a's first point, and then each mark's series, cause and flag.
-fn first_point(net: Network, series: Str) -> Text {
-  reply = net.sam.get("/sensors/a/series/{series}")
-  value = reply.json_at("items.0.value").without_trailing_zeros()
-  marks = json.decode<List<Mark>>(reply.json_at("items.0.marked_by"))
-    .map(mark => "{mark.series} {mark.cause.name} {mark.flag.name}")
-  rated = "{value} {reply.text_at("items.0.flag")}"
-  if marks.is_empty() { rated } else { "{rated}: {marks.sorted().join(", ")}" }
 }
 
 test "a good ruling doesn't vouch for the value that an input's settled conflict gives" {
   with_server(() => {
     net = network_with_d()
     _ = send_ruling(net.tom, "d", :good)
-    expect first_point(net, "d") == "20 good: d ruling good"
+    expect points_of(fetch(net, "d")) == "0: 20 good (d ruling good)"
 
     _ = net.north.post("/sensors/a/readings", bunch("x", [(0, 99)]))
     _ = send_ruling(net.tom, "x", :good, 99)
-    expect first_point(net, "d") == "198 bad: d failed bad, x ruling good"
-    expect net.sam.get("/sensors/a/series/d").json_at("items.0.ruling.value") == "20.000000"
+    expect points_of(fetch(net, "d")) == "0: 198 bad (x ruling good, d failed bad)"
+    expect fetch(net, "d").json_at("items.0.ruling.value") == "20.000000"
 
     _ = send_ruling(net.tom, "x", :good, 10)
-    expect first_point(net, "d") == "20 good: d ruling good, x ruling good"
+    expect points_of(fetch(net, "d")) == "0: 20 good (x ruling good, d ruling good)"
   })
 }
 
@@ -199,13 +187,13 @@ test "a good ruling counts under just the versions that give the value it was ma
     _ = send_ruling(net.tom, "d", :good)
     history = net.sam.get("/sensors/a/rulings").body
     for (version, point) in [
-      (with_d("x * 2", d_max: 12), "20 good: d ruling good"),
-      (with_d("x * 1000"), "10000 bad: d failed bad"),
-      (with_d("x"), "10 good"),
+      (with_d("x * 2", d_max: 12), "0: 20 good (d ruling good)"),
+      (with_d("x * 1000"), "0: 10000 bad (d failed bad)"),
+      (with_d("x"), "0: 10 good"),
     ] {
       expect net.mia.put("/types/ctd", version).status() == 200
-      expect first_point(net, "d") == point
-      expect first_point(net, "d?version=1") == "20 good: d ruling good"
+      expect points_of(fetch(net, "d")) == point
+      expect points_of(fetch(net, "d?version=1")) == "0: 20 good (d ruling good)"
       expect net.sam.get("/sensors/a/rulings").body == history
     }
   })
@@ -215,17 +203,17 @@ test "a suspect or bad ruling on another value marks a point beside its checks" 
   with_server(() => {
     net = network_with_d()
     _ = send_ruling(net.tom, "d", :suspect)
-    expect first_point(net, "d") == "20 suspect: d ruling suspect"
+    expect points_of(fetch(net, "d")) == "0: 20 suspect (d ruling suspect)"
     _ = net.mia.put("/types/ctd", with_d("x * 1000"))
-    expect first_point(net, "d") == "10000 bad: d failed bad, d ruling suspect"
+    expect points_of(fetch(net, "d")) == "0: 10000 bad (d failed bad, d ruling suspect)"
     _ = net.mia.put("/types/ctd", with_d("x"))
-    expect first_point(net, "d") == "10 suspect: d ruling suspect"
+    expect points_of(fetch(net, "d")) == "0: 10 suspect (d ruling suspect)"
 
     _ = send_ruling(net.tom, "d", :bad)
     _ = net.mia.put("/types/ctd", with_d("x + 1"))
-    expect first_point(net, "d") == "11 bad: d ruling bad"
+    expect points_of(fetch(net, "d")) == "0: 11 bad (d ruling bad)"
     expect send_ruling(net.tom, "d", :withdrawn).json_at("value") == "10.000000"
-    expect first_point(net, "d") == "11 good"
+    expect points_of(fetch(net, "d")) == "0: 11 good"
   })
 }
 
@@ -234,9 +222,9 @@ test "a point that was ruled bad while it had no value stays bad once it has one
     net = network_with_d()
     _ = net.mia.put("/types/ctd", with_d("x / 0"))
     expect send_ruling(net.tom, "d", :bad).json_at("value") == "null"
-    expect first_point(net, "d") == "null bad: d undefined bad"
+    expect points_of(fetch(net, "d")) == "0: null bad (d undefined bad)"
     _ = net.mia.put("/types/ctd", with_d("x * 2"))
-    expect first_point(net, "d") == "20 bad: d failed bad, d ruling bad"
+    expect points_of(fetch(net, "d")) == "0: 20 bad (d failed bad, d ruling bad)"
   })
 }
 
@@ -253,14 +241,14 @@ fn network_with_neighbor(values: [(Int, Int)]) -> Network {
 test "agreeing with a neighbor's reading that stands ruled bad doesn't make a point good" {
   with_server(() => {
     net = network_with_neighbor([(0, 10), (5, 10)])
-    expect first_point(net, "x") == "10 good"
+    expect points_of(fetch(net, "x")) == "0: 10 good"
     for verdict in [Verdict.suspect, :withdrawn] {
       expect send_ruling(net.tom, "x", :bad, sensor: "b").status() == 201
-      expect first_point(net, "x") == "10 unchecked: x not_enough_data unchecked"
-      expect net.sam.get("/sensors/a/series/x").text_at("items.0.checks.buddy") == "not_enough_data"
+      expect points_of(fetch(net, "x")) == "0: 10 unchecked (x not_enough_data unchecked)"
+      expect fetch(net, "x").text_at("items.0.checks.buddy") == "not_enough_data"
 
       expect send_ruling(net.tom, "x", verdict, sensor: "b").status() == 201
-      expect first_point(net, "x") == "10 good"
+      expect points_of(fetch(net, "x")) == "0: 10 good"
     }
   })
 }
@@ -268,14 +256,15 @@ test "agreeing with a neighbor's reading that stands ruled bad doesn't make a po
 test "a neighbor's point that's ruled bad accuses nobody, and nor does what's derived from it" {
   with_server(() => {
     net = network_with_neighbor([(0, -999)])
-    expect first_point(net, "m") == "284 suspect: m failed suspect, x failed suspect"
+    expect points_of(fetch(net, "m")) == "0: 284 suspect (x failed suspect, m failed suspect)"
     _ = send_ruling(net.tom, "x", :bad, sensor: "b")
-    expect first_point(net, "m")
-      == "284 unchecked: m not_enough_data unchecked, x not_enough_data unchecked"
+    expect points_of(fetch(net, "m"))
+      == "0: 284 unchecked (x not_enough_data unchecked, m not_enough_data unchecked)"
 
     _ = send_ruling(net.tom, "x", :withdrawn, sensor: "b")
     _ = send_ruling(net.tom, "k", :bad, sensor: "b")
-    expect first_point(net, "m") == "284 suspect: m not_enough_data unchecked, x failed suspect"
+    expect points_of(fetch(net, "m"))
+      == "0: 284 suspect (x failed suspect, m not_enough_data unchecked)"
   })
 }
 
@@ -287,7 +276,7 @@ test "confirming a spike doesn't cost the points around it" {
     readings = bunch("x", [(-20, 6), (-10, 6), (0, 20), (10, 6), (20, 6)])
     _ = net.north.post("/sensors/a/readings", readings)
     _ = send_ruling(net.tom, "x", :bad)
-    expect flags_of(net.sam.get("/sensors/a/series/x")) == "unchecked good bad good unchecked"
+    expect flags_of(fetch(net, "x")) == "unchecked good bad good unchecked"
   })
 }
 
@@ -305,7 +294,7 @@ test "a ruling can't choose the fill" {
     }
 
     expect send_ruling(net.tom, "temp", :good, 12).status() == 201
-    expect first_point(net, "temp") == "12 good: temp ruling good"
+    expect points_of(fetch(net, "temp")) == "0: 12 good (temp ruling good)"
   })
 }
 
@@ -315,7 +304,7 @@ test "where there's only the fill, nothing can be ruled on, but an old ruling ca
     expect send_ruling(net.tom, "temp", :good).status() == 201
     add_fill(net)
     for series in ["temp", "kelvin"] {
-      expect flags_of(net.sam.get("/sensors/a/series/{series}")) == ""
+      expect flags_of(fetch(net, "{series}")) == ""
       expect send_ruling(net.tom, series, :bad).status() == 404
       expect send_ruling(net.tom, series, :good, -999).status() == 404
     }
@@ -328,18 +317,19 @@ test "where there's only the fill, nothing can be ruled on, but an old ruling ca
 test "a ruling that chose a number before it became the fill doesn't bring it back" {
   with_server(() => {
     (verdict, point) = each(
-      (Verdict.good, "31 suspect: temp failed suspect"),
-      (Verdict.suspect, "31 suspect: temp failed suspect, temp ruling suspect"),
+      (Verdict.good, "0: 31 suspect (temp failed suspect)"),
+      (Verdict.suspect, "0: 31 suspect (temp failed suspect, temp ruling suspect)"),
     )
     net = network_with([-999, 31])
     expect send_ruling(net.tom, "temp", verdict, -999).status() == 201
     add_fill(net)
-    expect first_point(net, "temp") == point
+    expect points_of(fetch(net, "temp")) == point
 
     _ = net.north.post("/sensors/a/readings", bunch("temp", [(0, 12)]))
-    expect first_point(net, "temp") == "null bad: temp conflict bad"
-    expect first_point(net, "kelvin") == "null bad: kelvin undefined bad, temp conflict bad"
-    expect net.sam.get("{temps}?version=1").json_at("items.0.value") == "-999.000000"
+    expect points_of(fetch(net, "temp")) == "0: null bad (temp conflict bad)"
+    expect points_of(fetch(net, "kelvin"))
+      == "0: null bad (temp conflict bad, kelvin undefined bad)"
+    expect fetch(net, "temp?version=1").json_at("items.0.value") == "-999.000000"
   })
 }
 
@@ -349,9 +339,9 @@ test "a point that was ruled bad for its fill stays bad until that's withdrawn" 
     _ = send_ruling(net.tom, "temp", :bad)
     add_fill(net)
     _ = net.north.post("/sensors/a/readings", bunch("temp", [(0, 10)]))
-    expect first_point(net, "temp") == "10 bad: temp ruling bad"
+    expect points_of(fetch(net, "temp")) == "0: 10 bad (temp ruling bad)"
     _ = send_ruling(net.tom, "temp", :withdrawn)
-    expect first_point(net, "temp") == "10 good"
+    expect points_of(fetch(net, "temp")) == "0: 10 good"
   })
 }
 
@@ -371,15 +361,15 @@ test "once a conflict is settled, its other value can't be ruled bad" {
     expect refused.status() == 409
     expect refused.text_at("message")
       == "that conflict is settled as 10, which a bad ruling on another value would undo"
-    expect first_point(net, "x") == "10 good: x ruling good"
-    expect first_point(net, "d") == "11 good: x ruling good"
+    expect points_of(fetch(net, "x")) == "0: 10 good (x ruling good)"
+    expect points_of(fetch(net, "d")) == "0: 11 good (x ruling good)"
     expect net.sam.get("/sensors/a/rulings").int_at("items.size") == 1
 
     expect send_ruling(net.tom, "x", :suspect, 12).status() == 201
-    expect first_point(net, "x") == "12 suspect: x ruling suspect"
+    expect points_of(fetch(net, "x")) == "0: 12 suspect (x ruling suspect)"
     expect send_ruling(net.tom, "x", :bad, 10).status() == 409
     expect send_ruling(net.tom, "x", :bad, 12).status() == 201
-    expect first_point(net, "x") == "null bad: x conflict bad"
+    expect points_of(fetch(net, "x")) == "0: null bad (x conflict bad)"
   })
 }
 
@@ -398,7 +388,7 @@ test "either value of a conflict that isn't settled can be ruled bad" {
     net = network_with_x([10, 12])
     for value in [12, 10] {
       expect send_ruling(net.tom, "x", :bad, Value(value)).status() == 201
-      expect first_point(net, "x") == "null bad: x conflict bad"
+      expect points_of(fetch(net, "x")) == "0: null bad (x conflict bad)"
     }
   })
 }
@@ -420,6 +410,6 @@ test "when one technician chooses a value as another rules its rival bad, the ch
       if i == 0 { send_ruling(net.tom, "x", :good, 10) } else { send_ruling(tia, "x", :bad, 12) }
     }))
 
-    expect first_point(net, "x") == "10 good: x ruling good"
+    expect points_of(fetch(net, "x")) == "0: 10 good (x ruling good)"
   })
 }

@@ -2,7 +2,8 @@ import tasks
 import server/scenarios { Reply, power_loss, start }
 import ../flags { Verdict }
 import ../scenes {
-  Network, advisory_body, bunch, client, flags_of, network, send_ruling, summing_as, with_server,
+  Network, advisory_body, bunch, client, fetch, flags_of, network, send_ruling, summing_as,
+  with_server,
 }
 
 with scenarios
@@ -159,9 +160,9 @@ test "a derived value under an advisory can be replaced in two versions, but not
     expect net.mia.put("/types/ctd", summing_as(["d", "e"])).int_at("version") == 2
     expect rename(net).int_at("version") == 3
 
-    renamed = net.sam.get("/sensors/a/series/e")
+    renamed = fetch(net, "e")
     expect flags_of(renamed) == "good" and renamed.json_at("items.0.value") == "11.000000"
-    expect flags_of(net.sam.get("/sensors/a/series/d?version=1")) == "bad"
+    expect flags_of(fetch(net, "d?version=1")) == "bad"
   })
 }
 
@@ -176,7 +177,7 @@ test "a rename isn't stopped by marks that it inherits, that are withdrawn or of
     expect advise(net, "c", "d") == 201
 
     expect rename(net).int_at("version") == 2
-    renamed = net.sam.get("/sensors/a/series/e")
+    renamed = fetch(net, "e")
     expect flags_of(renamed) == "bad" and renamed.json_at("items.0.value") == "11.000000"
   })
 }

@@ -1,5 +1,5 @@
 import server/scenarios { Reply }
-import ../scenes { Network, at_minute, bunch, flags_of, network, with_server }
+import ../scenes { Network, at_minute, bunch, fetch, flags_of, network, points_of, with_server }
 
 with scenarios
 
@@ -155,10 +155,10 @@ test "a derived value waits for all of its inputs, and shows the mark that it in
       (15, 10),
       (20, 10),
     ]))
-    expect flags_of(net.sam.get("/sensors/a/series/scaled")) == ""
+    expect flags_of(fetch(net, "scaled")) == ""
 
     _ = net.north.post("/sensors/a/readings", bunch("depth", [(0, 4), (5, 4), (10, 4), (20, 0)]))
-    reply = net.sam.get("/sensors/a/series/scaled")
+    reply = fetch(net, "scaled")
     expect flags_of(reply) == "good bad bad" and reply.text_at("unit") == "C/dam"
     expect reply.json_at("items.0.value") == "25.000000"
     expect reply.json_at("items.1.marked_by")
@@ -185,8 +185,8 @@ test "a derived value's own checks compare it with other derived values" {
       (20, 4),
       (30, 4),
     ]))
-    expect flags_of(net.sam.get("/sensors/a/series/scaled")) == "unchecked suspect good unchecked"
-    expect flags_of(net.sam.get("/sensors/a/series/ratio")) == "good good good good"
+    expect flags_of(fetch(net, "scaled")) == "unchecked suspect good unchecked"
+    expect flags_of(fetch(net, "ratio")) == "good good good good"
   })
 }
 
@@ -211,32 +211,18 @@ fn post(net: Network, readings: [(Int, Str)]) -> Reply {
   net.north.post("/sensors/a/readings", `{"readings":[` + scans.join(",") + "]}")
 }
 
-fn series_of_a(net: Network, series: Str) -> Reply { net.sam.get("/sensors/a/series/{series}") }
-
-data ShownPoint is Json { time: Moment, value: Value?, flag: Flag }
-
-// Each point's minute, value and flag.
-fn points_of(series: Reply) -> Text {
-  json.decode<List<ShownPoint>>(series.json_at("items"))
-    .map(point => {
-      value = json.encode(point.value).without_trailing_zeros()
-      "{(point.time - at_minute(0)).seconds() / 60}: {value} {point.flag.name}"
-    })
-    .join(", ")
-}
-
 test "a fill makes no point of its channel or of what's derived from it, but is a raw reading" {
   with_server(() => {
     net = network(with_fill(-999))
     receipt = post(net, [(0, `{"x":10,"y":1}`), (10, `{"x":-999,"y":1}`), (20, `{"x":12,"y":1}`)])
     expect receipt.int_at("accepted") == 6
-    expect points_of(series_of_a(net, "x")) == "0: 10 good, 20: 12 good"
-    expect points_of(series_of_a(net, "d")) == "0: 11 good, 20: 13 good"
-    expect points_of(series_of_a(net, "y")) == "0: 1 good, 10: 1 good, 20: 1 good"
+    expect points_of(fetch(net, "x")) == "0: 10 good; 20: 12 good"
+    expect points_of(fetch(net, "d")) == "0: 11 good; 20: 13 good"
+    expect points_of(fetch(net, "y")) == "0: 1 good; 10: 1 good; 20: 1 good"
     expect net.sam.get("/sensors/a/readings/x").json_at("items.1.value") == "-999.000000"
 
-    first = series_of_a(net, "x?limit=1")
-    second = series_of_a(net, "x?limit=1&cursor={first.text_at("next")}")
+    first = fetch(net, "x?limit=1")
+    second = fetch(net, "x?limit=1&cursor={first.text_at("next")}")
     expect points_of(first) == "0: 10 good" and points_of(second) == "20: 12 good"
     expect second.json_at("next") == "null"
   })
@@ -250,11 +236,12 @@ test "just that number is dropped, and just on that channel" {
       (10, `{"x":-999.000001}`),
       (20, `{"x":1,"y":-1000}`),
     ])
-    expect points_of(series_of_a(net, "x")) == "10: -999.000001 suspect, 20: 1 good"
-    expect points_of(series_of_a(net, "y")) == "0: -999 suspect, 20: -1000 suspect"
+    expect points_of(fetch(net, "x")) == "10: -999.000001 suspect (x failed suspect); 20: 1 good"
+    expect points_of(fetch(net, "y"))
+      == "0: -999 suspect (y failed suspect); 20: -1000 suspect (y failed suspect)"
 
-    derived = series_of_a(net, "d")
-    expect points_of(derived) == "20: -999 suspect"
+    derived = fetch(net, "d")
+    expect points_of(derived) == "20: -999 suspect (y failed suspect)"
     expect derived.json_at("items.0.marked_by")
       == `[{"series":"y","cause":"failed","check":"range","flag":"suspect"}]`
   })
@@ -264,7 +251,7 @@ test "zero can be a fill" {
   with_server(() => {
     net = network(with_fill(0))
     _ = post(net, [(0, `{"x":0}`), (10, `{"x":-0.0}`), (20, `{"x":1}`)])
-    expect points_of(series_of_a(net, "x")) == "20: 1 good"
+    expect points_of(fetch(net, "x")) == "20: 1 good"
   })
 }
 
@@ -277,8 +264,8 @@ test "a fill doesn't conflict with a real value, whichever comes first" {
     }
 
     _ = net.north.post("/sensors/a/readings", bunch("x", [(10, fill), (10, 10), (10, 12)]))
-    reply = series_of_a(net, "x")
-    expect points_of(reply) == "0: 10 good, 10: null bad"
+    reply = fetch(net, "x")
+    expect points_of(reply) == "0: 10 good; 10: null bad (x conflict bad)"
     expect reply.json_at("items.0.marked_by") == "[]"
     expect reply.json_at("items.1.marked_by") == `[{"series":"x","cause":"conflict","flag":"bad"}]`
   })
@@ -300,7 +287,7 @@ test "spike and stuck checks look past fills, within their gaps" {
       (`{"kind":"stuck","count":3,"max_gap_seconds":1200}`, "unchecked unchecked suspect"),
     ] {
       _ = net.mia.put("/types/ctd", with_fill(-999, `{"name":"only","rule":` + rule + "}"))
-      expect flags_of(series_of_a(net, "x")) == flags
+      expect flags_of(fetch(net, "x")) == flags
     }
   })
 }
@@ -312,16 +299,16 @@ test "a fill that's added later clears a neighbor, under just the versions that 
     _ = net.north.post("/sensors/a/readings", bunch("x", [(0, 10), (60, 10)]))
     _ = net.south.post("/sensors/b/readings", bunch("x", [(0, -999), (60, -999)]))
     _ = net.south.post("/sensors/b/readings", bunch("x", [(10, 105)]).replace("105", "10.5"))
-    expect flags_of(series_of_a(net, "x")) == "suspect suspect"
+    expect flags_of(fetch(net, "x")) == "suspect suspect"
 
     expect net.mia.put("/types/ctd", with_fill(-999, check)).int_at("version") == 2
-    cleared = series_of_a(net, "x")
+    cleared = fetch(net, "x")
     expect flags_of(cleared) == "good unchecked"
     expect cleared.text_at("items.1.checks.buddy") == "not_enough_data"
-    expect flags_of(series_of_a(net, "x?version=1")) == "suspect suspect"
+    expect flags_of(fetch(net, "x?version=1")) == "suspect suspect"
 
     _ = net.mia.put("/types/ctd", with_fill(none, check))
-    expect flags_of(series_of_a(net, "x")) == "suspect suspect"
-    expect series_of_a(net, "x?version=2").body == cleared.body
+    expect flags_of(fetch(net, "x")) == "suspect suspect"
+    expect fetch(net, "x?version=2").body == cleared.body
   })
 }
