@@ -50,9 +50,26 @@ pub fn network(recipe: Str) -> Network {
   }
 }
 
+pub const temp_only = `{"channels":[{"name":"temp","unit":"C"}]}`
+
+// The check "range", which holds all year. With no `flag`, it leaves that field out.
+pub fn range_check(min: Int, max: Int, flag: Str? = none) -> Text {
+  season =
+    json.object().put("months", List.filled_by(12, i => i + 1)).put("min", min).put("max", max)
+  rule = `{"kind":"range","seasons":[` + season.finish() + "]}"
+  flag_field = flag.map(name => `"flag":` + json.quote(name) + ",") else ""
+  `{"name":"range",` + flag_field + `"rule":` + rule + "}"
+}
+
+// The recipe with a fill added to one of its series. `fill` is JSON.
+pub fn with_fill(recipe: Str, series: Str, fill: Str) -> Text {
+  name = `"name":` + json.quote(series)
+  recipe.replace(name, name + `,"fill":` + fill)
+}
+
 // The channels x and y have a range of -1000 to 1000, and each derived value is their sum.
 pub fn summing_as(derived: [Str]) -> Text {
-  rest = `"unit":"","checks":[{"name":"range","rule":{"kind":"range","seasons":[{"months":[1,2,3,4,5,6,7,8,9,10,11,12],"min":-1000,"max":1000}]}}]`
+  rest = `"unit":"","checks":[` + range_check(-1_000, 1_000) + "]"
   sums = derived.map(name => `{"name":"NAME","unit":"","formula":"x + y"}`.replace("NAME", name))
   `{"channels":[{"name":"x",REST},{"name":"y",REST}],"derived":[SUMS]}`
     .replace("REST", rest)

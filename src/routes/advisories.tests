@@ -2,7 +2,7 @@ import tasks
 import server/scenarios { Reply, power_loss, start }
 import ../scenes {
   Network, advisory_body, at_minute, bunch, client, fetch, flags_of, network, points_of,
-  send_ruling, with_server,
+  range_check, send_ruling, with_server,
 }
 
 with scenarios
@@ -11,7 +11,7 @@ const advisories_of_a = "/sensors/a/advisories"
 
 // Each channel has a range of 0 to 100. With a formula, the recipe derives d.
 fn recipe_with(channels: [Str], formula: Str?) -> Text {
-  channel = `{"name":"NAME","unit":"","checks":[{"name":"range","rule":{"kind":"range","seasons":[{"months":[1,2,3,4,5,6,7,8,9,10,11,12],"min":0,"max":100}]}}]}`
+  channel = `{"name":"NAME","unit":"","checks":[` + range_check(0, 100) + "]}"
   derived = `{"name":"d","unit":"","formula":"FORMULA"}`
   `{"channels":[CHANNELS],"derived":[DERIVED]}`
     .replace("CHANNELS", channels.map(name => channel.replace("NAME", name)).join(","))
@@ -22,13 +22,13 @@ fn recipe_with(channels: [Str], formula: Str?) -> Text {
 fn network_with_readings() -> Network {
   net = network(recipe_with(["x", "y"], "x + y"))
   for (channel, value) in [("x", 10), ("y", 1)] {
-    post(net, channel, [0, 10, 20, 30].map(minute => (minute, value)))
+    post_values(net, channel, [0, 10, 20, 30].map(minute => (minute, value)))
   }
 
   net
 }
 
-fn post(net: Network, channel: Str, values: [(Int, Int)]) {
+fn post_values(net: Network, channel: Str, values: [(Int, Int)]) {
   expect net.north.post("/sensors/a/readings", bunch(channel, values)).status() == 200
 }
 
@@ -283,8 +283,8 @@ test "an advisory marks its period, a reading that comes late, and what's derive
   with_server(() => {
     net = network_with_readings()
     _ = net.tom.post(advisories_of_a, advisory_body("bad", 10, 30, "x"))
-    post(net, "x", [(15, 10)])
-    post(net, "y", [(15, 1)])
+    post_values(net, "x", [(15, 10)])
+    post_values(net, "y", [(15, 1)])
     for series in ["x", "d"] {
       reply = fetch(net, series)
       expect flags_of(reply) == "good bad bad bad good"
@@ -312,7 +312,7 @@ test "an advisory with no series or end marks every channel, even one that's add
 
     expect net.mia.put("/types/ctd", recipe_with(["x", "y", "z"], "x + y")).status() == 200
     next_year = 365 * 24 * 60
-    post(net, "z", [(next_year, 5)])
+    post_values(net, "z", [(next_year, 5)])
     expect points_of(fetch_at(net, "z", next_year)) == "{next_year}: 5 suspect (z #1 suspect)"
     expect fetch(net, "d?version=1").body == before.body
   })
@@ -334,7 +334,7 @@ test "only the latest revision marks points, and a withdrawal leaves no trace on
 test "advisories add to each other, to checks and to conflicts, and no ruling lifts one" {
   with_server(() => {
     net = network_with_readings()
-    post(net, "x", [(40, 200), (50, 10), (50, 12)])
+    post_values(net, "x", [(40, 200), (50, 10), (50, 12)])
     _ = net.tom.post(advisories_of_a, advisory_body("suspect", 30, 60, "x"))
     _ = net.tom.post(advisories_of_a, advisory_body("bad", 30, 40, "x"))
     expect points_of(fetch_at(net, "x", 30)) == "30: 10 bad (x #1 suspect, x #2 bad)"
@@ -377,7 +377,7 @@ test "a neighbor check lacks data while a bad advisory covers the neighbor's own
 
   with_server(() => {
     net = network(recipe.replace("BUDDY", buddy))
-    post(net, "x", [(0, 10)])
+    post_values(net, "x", [(0, 10)])
     _ = net.south.post("/sensors/b/readings", bunch("x", [(5, -999), (10, 10)]))
     expect points_of(fetch_at(net, "k", 0)) == both_fail
     expect net.tom.post("/sensors/b/advisories", advisory_body("suspect", 5, 6, "x")).status()

@@ -1,7 +1,8 @@
 import tasks
 import server/scenarios { anonymous, set_disk_fault, wait }
 import ../scenes {
-  admin, advisory_body, bunch, client, issue_key, network, ruling_body, with_key, with_server,
+  admin, advisory_body, bunch, client, issue_key, network, ruling_body, temp_only, with_key,
+  with_server,
 }
 
 with scenarios
@@ -45,9 +46,8 @@ test "a key is never written to the disk or the log" {
 
 // The disk is slow, so each write signs in before the revocation has been synced.
 test "a key that's revoked during its request saves nothing" {
-  recipe = `{"channels":[{"name":"temp","unit":"C"}]}`
   writes: List<(Role, Str, Str, Text)> = [
-    (:manager, "PUT", "/types/air", recipe),
+    (:manager, "PUT", "/types/air", temp_only),
     (:manager, "PUT", "/sensors/c", `{"type":"ctd","buoy":"north"}`),
     (:buoy, "POST", "/sensors/a/readings", bunch("temp", [(10, 11)])),
     (:technician, "POST", "/sensors/a/rulings", ruling_body("temp", :bad)),
@@ -55,7 +55,7 @@ test "a key that's revoked during its request saves nothing" {
   ]
 
   with_server(() => {
-    net = network(recipe)
+    net = network(temp_only)
     _ = net.north.post("/sensors/a/readings", bunch("temp", [(0, 10)]))
     lists = [
       "/types", "/sensors", "/sensors/a/readings/temp", "/sensors/a/rulings",

@@ -1,11 +1,10 @@
 import tasks
 import server/scenarios
-import ../scenes { at_minute, bunch, client, network, with_server }
+import ../scenes { at_minute, bunch, client, network, temp_only, with_server }
 
 with scenarios
 
-const temp_only = `{"channels":[{"name":"temp","unit":"C"}]}`
-const temps = "/sensors/a/readings/temp"
+const raw_temps = "/sensors/a/readings/temp"
 
 test "late readings fall into place, a repeat is kept once, and a second value is kept too" {
   with_server(() => {
@@ -17,15 +16,15 @@ test "late readings fall into place, a repeat is kept once, and a second value i
         .status()
       == 200
 
-    listed = net.sam.get(temps)
+    listed = net.sam.get(raw_temps)
     expect listed.int_at("items.size") == 4
     for at, value in [10, 11, -3, 12] {
       expect listed.json_at("items.{at}.value") == "{value}.000000"
     }
 
-    expect net.sam.get("{temps}?from={at_minute(10)}&to={at_minute(20)}").json_at("items")
+    expect net.sam.get("{raw_temps}?from={at_minute(10)}&to={at_minute(20)}").json_at("items")
       == `[{"time":"2027-01-01T00:10:00.000Z","value":11.000000}]`
-    expect net.sam.get("{temps}?from={at_minute(20)}&to={at_minute(10)}").status() == 400
+    expect net.sam.get("{raw_temps}?from={at_minute(20)}&to={at_minute(10)}").status() == 400
     expect net.sam.get("/sensors/a/readings/wind").status() == 404
   })
 }
@@ -63,7 +62,7 @@ test "a bunch with one fault is refused whole" {
       expect refused.status() == 400 and refused.text_at("field").starts_with("readings[1]")
     }
 
-    expect net.sam.get(temps).int_at("items.size") == 0
+    expect net.sam.get(raw_temps).int_at("items.size") == 0
   })
 }
 
@@ -74,7 +73,7 @@ test "whatever fails, an acknowledged bunch is kept whole, and a retry adds noth
     replies =
       simulate(() => tasks.map_index(2, i => net.north.post("/sensors/a/readings", bodies[i])))
     for i, reply in replies {
-      kept = net.sam.get("{temps}?from={at_minute(i * 20)}&to={at_minute(i * 20 + 20)}")
+      kept = net.sam.get("{raw_temps}?from={at_minute(i * 20)}&to={at_minute(i * 20 + 20)}")
         .int_at("items.size")
       expect kept == 2 or (kept == 0 and reply.end is not :status(200))
     }
@@ -83,6 +82,6 @@ test "whatever fails, an acknowledged bunch is kept whole, and a retry adds noth
       expect net.north.post("/sensors/a/readings", body).status() == 200
     }
 
-    expect net.sam.get(temps).int_at("items.size") == 4
+    expect net.sam.get(raw_temps).int_at("items.size") == 4
   })
 }

@@ -1,24 +1,24 @@
 import tasks
 import server/scenarios { TestClient, power_loss, start }
 import ../scenes {
-  Network, bunch, client, fetch, flags_of, network, points_of, ruling_body, send_ruling, summing_as,
-  with_server,
+  Network, bunch, client, fetch, flags_of, network, points_of, range_check, ruling_body,
+  send_ruling, summing_as, temp_only, with_fill, with_server,
 }
 
 with scenarios
 
-const recipe = `{"channels":[{"name":"temp","unit":"C","checks":[{"name":"season","rule":{"kind":"range","seasons":[{"months":[1],"min":0,"max":30}]}}]}],"derived":[{"name":"kelvin","unit":"K","formula":"temp + 273.15"}]}`
+const temp_and_kelvin = `{"channels":[{"name":"temp","unit":"C","checks":[{"name":"season","rule":{"kind":"range","seasons":[{"months":[1],"min":0,"max":30}]}}]}],"derived":[{"name":"kelvin","unit":"K","formula":"temp + 273.15"}]}`
 
-// Each of these values is posted for minute 0.
-fn network_with(values: [Int]) -> Network {
-  net = network(recipe)
+// Each of these values is posted as temp, for minute 0.
+fn network_with_temp(values: [Int]) -> Network {
+  net = network(temp_and_kelvin)
   _ = net.north.post("/sensors/a/readings", bunch("temp", values.map(value => (0, value))))
   net
 }
 
 test "a ruling passes on to derived values until it's withdrawn, and its history stays" {
   with_server(() => {
-    net = network_with([31])
+    net = network_with_temp([31])
     expect send_ruling(net.tom, "temp", :good, reason: "a real heat wave").status() == 201
     ruled = fetch(net, "temp")
     expect flags_of(ruled) == "good" and ruled.text_at("items.0.checks.season") == "failed"
@@ -35,7 +35,7 @@ test "a ruling passes on to derived values until it's withdrawn, and its history
 
 test "a ruling can't lift a derived value above its input" {
   with_server(() => {
-    net = network_with([31])
+    net = network_with_temp([31])
     expect send_ruling(net.tom, "kelvin", :good).status() == 201
     expect flags_of(fetch(net, "kelvin")) == "suspect"
   })
@@ -43,26 +43,26 @@ test "a ruling can't lift a derived value above its input" {
 
 test "a ruling on a derived value is about that value, and not an input's" {
   with_server(() => {
-    net = network_with([10])
+    net = network_with_temp([10])
     expect send_ruling(net.tom, "kelvin", :suspect, 10).status() == 409
     expect send_ruling(net.tom, "kelvin", :suspect, 283.15).status() == 201
     expect send_ruling(net.tom, "kelvin", :bad).json_at("value") == "283.150000"
 
     // Under a new formula it stands, and still shows the value that it was made on.
-    expect net.mia.put("/types/ctd", recipe.replace("273.15", "273")).status() == 200
+    expect net.mia.put("/types/ctd", temp_and_kelvin.replace("273.15", "273")).status() == 200
     ruled = fetch(net, "kelvin")
     expect flags_of(ruled) == "bad" and ruled.json_at("items.0.value") == "283.000000"
     expect ruled.json_at("items.0.ruling.value") == "283.150000"
 
     // An input's value is no stand-in for a formula that has no answer.
-    expect net.mia.put("/types/ctd", recipe.replace("+ 273.15", "/ 0")).status() == 200
+    expect net.mia.put("/types/ctd", temp_and_kelvin.replace("+ 273.15", "/ 0")).status() == 200
     expect send_ruling(net.tom, "kelvin", :good).status() == 409
   })
 }
 
 test "a ruling needs a technician, a reason and a point" {
   with_server(() => {
-    net = network_with([])
+    net = network_with_temp([])
     expect send_ruling(net.mia, "temp", :bad).status() == 403
     expect send_ruling(net.tom, "temp", :bad, reason: " ").status() == 400
     for series in ["temp", "kelvin", "wind"] {
@@ -73,7 +73,7 @@ test "a ruling needs a technician, a reason and a point" {
 
 test "a null value in a ruling is the same as leaving it out" {
   with_server(() => {
-    net = network_with([10])
+    net = network_with_temp([10])
     for verdict in [Verdict.good, :suspect, :bad, :withdrawn] {
       sent = ruling_body("temp", verdict, 7).replace("7.000000", "null")
       expect net.tom.post("/sensors/a/rulings", sent).json_at("value") == "10.000000"
@@ -83,7 +83,7 @@ test "a null value in a ruling is the same as leaving it out" {
 
 test "a technician settles a conflict by naming one of its values" {
   with_server(() => {
-    net = network_with([10, 11])
+    net = network_with_temp([10, 11])
     expect send_ruling(net.tom, "temp", :good).status() == 409
     expect send_ruling(net.tom, "temp", :good, 12).status() == 409
     expect send_ruling(net.tom, "temp", :bad, 10).status() == 201
@@ -95,7 +95,7 @@ test "a technician settles a conflict by naming one of its values" {
 
 test "a withdrawal that names one value doesn't undo a ruling on another" {
   with_server(() => {
-    net = network_with([10, 11])
+    net = network_with_temp([10, 11])
     expect send_ruling(net.tom, "temp", :good, 10).status() == 201
     expect send_ruling(client("tia", :technician), "temp", :good, 11).status() == 201
 
@@ -108,7 +108,7 @@ test "a withdrawal that names one value doesn't undo a ruling on another" {
 
 test "a value that arrives after a ruling doesn't borrow its approval" {
   with_server(() => {
-    net = network_with([31])
+    net = network_with_temp([31])
     _ = send_ruling(net.tom, "temp", :good)
     _ = net.north.post("/sensors/a/readings", bunch("temp", [(0, -99), (0, 99)]))
     expect fetch(net, "temp?quality=good").json_at("items.0.value") == "31.000000"
@@ -117,26 +117,26 @@ test "a value that arrives after a ruling doesn't borrow its approval" {
 
 test "readings and rulings outlast a new recipe and a power loss" {
   with_server(() => {
-    net = network_with([10])
+    net = network_with_temp([10])
     _ = send_ruling(net.tom, "temp", :suspect)
     _ = send_ruling(net.tom, "kelvin", :bad)
     paths = ["/sensors/a/rulings", "/sensors/a/readings/temp"]
     before = paths.map(path => net.sam.get(path).body)
 
-    expect net.mia.put("/types/ctd", `{"channels":[{"name":"temp","unit":"C"}]}`).status() == 200
+    expect net.mia.put("/types/ctd", temp_only).status() == 200
     power_loss()
     start([])
     expect paths.map(path => net.sam.get(path).body) == before
     expect flags_of(fetch(net, "temp")) == "suspect" and fetch(net, "kelvin").status() == 404
 
-    expect net.mia.put("/types/ctd", recipe).status() == 200
+    expect net.mia.put("/types/ctd", temp_and_kelvin).status() == 200
     expect flags_of(fetch(net, "kelvin")) == "bad"
   })
 }
 
 test "when two technicians rule at once, both rulings are kept and the later stands" {
   with_server(() => {
-    net = network_with([10])
+    net = network_with_temp([10])
     sides: List<(TestClient, Verdict)> = [(net.tom, :bad), (client("tia", :technician), :suspect)]
     _ = simulate(
       only: [],
@@ -149,17 +149,16 @@ test "when two technicians rule at once, both rulings are kept and the later sta
 }
 
 // x has a range of 0 to 100, and d one of 0 to `d_max`. A value outside either is bad.
-fn with_d(formula: Str, d_max: Int = 15) -> Text {
-  range = `{"name":"range","flag":"bad","rule":{"kind":"range","seasons":[{"months":[1,2,3,4,5,6,7,8,9,10,11,12],"min":0,"max":MAX}]}}`
+fn deriving_d(formula: Str, d_max: Int = 15) -> Text {
   `{"channels":[{"name":"x","unit":"","checks":[X_RANGE]}],"derived":[{"name":"d","unit":"","formula":"FORMULA","checks":[D_RANGE]}]}`
-    .replace("X_RANGE", range.replace("MAX", "100"))
-    .replace("D_RANGE", range.replace("MAX", "{d_max}"))
+    .replace("X_RANGE", range_check(0, 100, "bad"))
+    .replace("D_RANGE", range_check(0, d_max, "bad"))
     .replace("FORMULA", formula)
 }
 
 // d is 20, and so fails its range.
-fn network_with_d() -> Network {
-  net = network(with_d("x * 2"))
+fn network_with_failing_d() -> Network {
+  net = network(deriving_d("x * 2"))
   _ = net.north.post("/sensors/a/readings", bunch("x", [(0, 10)]))
   expect points_of(fetch(net, "d")) == "0: 20 bad (d failed bad)"
   net
@@ -167,7 +166,7 @@ fn network_with_d() -> Network {
 
 test "a good ruling doesn't vouch for the value that an input's settled conflict gives" {
   with_server(() => {
-    net = network_with_d()
+    net = network_with_failing_d()
     _ = send_ruling(net.tom, "d", :good)
     expect points_of(fetch(net, "d")) == "0: 20 good (d ruling good)"
 
@@ -183,13 +182,13 @@ test "a good ruling doesn't vouch for the value that an input's settled conflict
 
 test "a good ruling counts under just the versions that give the value it was made on" {
   with_server(() => {
-    net = network_with_d()
+    net = network_with_failing_d()
     _ = send_ruling(net.tom, "d", :good)
     history = net.sam.get("/sensors/a/rulings").body
     for (version, point) in [
-      (with_d("x * 2", d_max: 12), "0: 20 good (d ruling good)"),
-      (with_d("x * 1000"), "0: 10000 bad (d failed bad)"),
-      (with_d("x"), "0: 10 good"),
+      (deriving_d("x * 2", d_max: 12), "0: 20 good (d ruling good)"),
+      (deriving_d("x * 1000"), "0: 10000 bad (d failed bad)"),
+      (deriving_d("x"), "0: 10 good"),
     ] {
       expect net.mia.put("/types/ctd", version).status() == 200
       expect points_of(fetch(net, "d")) == point
@@ -201,16 +200,16 @@ test "a good ruling counts under just the versions that give the value it was ma
 
 test "a suspect or bad ruling on another value marks a point beside its checks" {
   with_server(() => {
-    net = network_with_d()
+    net = network_with_failing_d()
     _ = send_ruling(net.tom, "d", :suspect)
     expect points_of(fetch(net, "d")) == "0: 20 suspect (d ruling suspect)"
-    _ = net.mia.put("/types/ctd", with_d("x * 1000"))
+    _ = net.mia.put("/types/ctd", deriving_d("x * 1000"))
     expect points_of(fetch(net, "d")) == "0: 10000 bad (d failed bad, d ruling suspect)"
-    _ = net.mia.put("/types/ctd", with_d("x"))
+    _ = net.mia.put("/types/ctd", deriving_d("x"))
     expect points_of(fetch(net, "d")) == "0: 10 suspect (d ruling suspect)"
 
     _ = send_ruling(net.tom, "d", :bad)
-    _ = net.mia.put("/types/ctd", with_d("x + 1"))
+    _ = net.mia.put("/types/ctd", deriving_d("x + 1"))
     expect points_of(fetch(net, "d")) == "0: 11 bad (d ruling bad)"
     expect send_ruling(net.tom, "d", :withdrawn).json_at("value") == "10.000000"
     expect points_of(fetch(net, "d")) == "0: 11 good"
@@ -219,11 +218,11 @@ test "a suspect or bad ruling on another value marks a point beside its checks" 
 
 test "a point that was ruled bad while it had no value stays bad once it has one" {
   with_server(() => {
-    net = network_with_d()
-    _ = net.mia.put("/types/ctd", with_d("x / 0"))
+    net = network_with_failing_d()
+    _ = net.mia.put("/types/ctd", deriving_d("x / 0"))
     expect send_ruling(net.tom, "d", :bad).json_at("value") == "null"
     expect points_of(fetch(net, "d")) == "0: null bad (d undefined bad)"
-    _ = net.mia.put("/types/ctd", with_d("x * 2"))
+    _ = net.mia.put("/types/ctd", deriving_d("x * 2"))
     expect points_of(fetch(net, "d")) == "0: 20 bad (d failed bad, d ruling bad)"
   })
 }
@@ -281,13 +280,13 @@ test "confirming a spike doesn't cost the points around it" {
 }
 
 fn add_fill(net: Network) {
-  filled = recipe.replace(`"unit":"C"`, `"unit":"C","fill":-999`)
+  filled = with_fill(temp_and_kelvin, "temp", "-999")
   expect net.mia.put("/types/ctd", filled).int_at("version") == 2
 }
 
 test "a ruling can't choose the fill" {
   with_server(() => {
-    net = network_with([-999, each(10, 12), 12])
+    net = network_with_temp([-999, each(10, 12), 12])
     add_fill(net)
     for verdict in [Verdict.good, :suspect, :bad] {
       expect send_ruling(net.tom, "temp", verdict, -999).status() == 409
@@ -300,7 +299,7 @@ test "a ruling can't choose the fill" {
 
 test "where there's only the fill, nothing can be ruled on, but an old ruling can be withdrawn" {
   with_server(() => {
-    net = network_with([-999])
+    net = network_with_temp([-999])
     expect send_ruling(net.tom, "temp", :good).status() == 201
     add_fill(net)
     for series in ["temp", "kelvin"] {
@@ -320,7 +319,7 @@ test "a ruling that chose a number before it became the fill doesn't bring it ba
       (Verdict.good, "0: 31 suspect (temp failed suspect)"),
       (Verdict.suspect, "0: 31 suspect (temp failed suspect, temp ruling suspect)"),
     )
-    net = network_with([-999, 31])
+    net = network_with_temp([-999, 31])
     expect send_ruling(net.tom, "temp", verdict, -999).status() == 201
     add_fill(net)
     expect points_of(fetch(net, "temp")) == point
@@ -335,7 +334,7 @@ test "a ruling that chose a number before it became the fill doesn't bring it ba
 
 test "a point that was ruled bad for its fill stays bad until that's withdrawn" {
   with_server(() => {
-    net = network_with([-999])
+    net = network_with_temp([-999])
     _ = send_ruling(net.tom, "temp", :bad)
     add_fill(net)
     _ = net.north.post("/sensors/a/readings", bunch("temp", [(0, 10)]))
@@ -395,7 +394,7 @@ test "either value of a conflict that isn't settled can be ruled bad" {
 
 test "a ruling that chose what's now the fill doesn't stop a bad one on another value" {
   with_server(() => {
-    net = network_with([-999, each(10, 12), 12])
+    net = network_with_temp([-999, each(10, 12), 12])
     expect send_ruling(net.tom, "temp", :good, -999).status() == 201
     add_fill(net)
     expect send_ruling(net.tom, "temp", :bad, 12).status() == 201

@@ -3,12 +3,10 @@ import server/scenarios { Reply, power_loss, start }
 import ../flags { Verdict }
 import ../scenes {
   Network, advisory_body, bunch, client, fetch, flags_of, network, send_ruling, summing_as,
-  with_server,
+  temp_only, with_fill, with_server,
 }
 
 with scenarios
-
-const temp_only = `{"channels":[{"name":"temp","unit":"C"}]}`
 
 fn temp_and(name: Str) -> Text {
   `{"channels":[{"name":"temp","unit":"C"},{"name":"NAME","unit":"m"}]}`.replace("NAME", name)
@@ -66,12 +64,6 @@ test "a derived value can't come back as a channel, however long ago it was drop
 
 const unfilled = `{"channels":[{"name":"x","unit":""},{"name":"y","unit":""}],"derived":[{"name":"d","unit":"","formula":"x + y"}]}`
 
-// `fill` is JSON.
-fn with_fill(recipe: Str, series: Str, fill: Str) -> Text {
-  name = `"name":` + json.quote(series)
-  recipe.replace(name, name + `,"fill":` + fill)
-}
-
 test "a recipe shows a fill on just the channels that have one, and null is no fill" {
   with_server(() => {
     mia = client("mia", :manager)
@@ -119,7 +111,7 @@ test "a fill is one number that a reading could have, and only a channel takes o
 }
 
 // Both sensors have x = 10 and y = 1 at minute 0, and d is their sum.
-fn network_with_d() -> Network {
+fn network_to_rename() -> Network {
   net = network(summing_as(["d"]))
   for readings in [bunch("x", [(0, 10)]), bunch("y", [(0, 1)])] {
     expect net.north.post("/sensors/a/readings", readings).status() == 200
@@ -137,7 +129,7 @@ fn advise(net: Network, sensor: Str, series: Str?) -> Int {
 
 test "a derived value can't be renamed while a point of it stands ruled suspect or bad" {
   with_server(() => {
-    net = network_with_d()
+    net = network_to_rename()
     for verdict in [Verdict.bad, :suspect] {
       expect send_ruling(net.tom, "d", verdict, sensor: "b").status() == 201
       refused = rename(net)
@@ -154,7 +146,7 @@ test "a derived value can't be renamed while a point of it stands ruled suspect 
 
 test "a derived value under an advisory can be replaced in two versions, but not in one" {
   with_server(() => {
-    net = network_with_d()
+    net = network_to_rename()
     expect advise(net, "a", "d") == 201
     expect rename(net).status() == 409
     expect net.mia.put("/types/ctd", summing_as(["d", "e"])).int_at("version") == 2
@@ -168,7 +160,7 @@ test "a derived value under an advisory can be replaced in two versions, but not
 
 test "a rename isn't stopped by marks that it inherits, that are withdrawn or of another type" {
   with_server(() => {
-    net = network_with_d()
+    net = network_to_rename()
     expect advise(net, "a", none) == 201 and send_ruling(net.tom, "x", :bad).status() == 201
     expect advise(net, "a", "d") == 201
     expect net.tom.post("/sensors/a/advisories/2", advisory_body("withdrawn")).status() == 201
@@ -184,7 +176,7 @@ test "a rename isn't stopped by marks that it inherits, that are withdrawn or of
 
 test "a rename that has another mistake is refused for that one" {
   with_server(() => {
-    net = network_with_d()
+    net = network_to_rename()
     expect advise(net, "a", "d") == 201
     expect net.mia.put("/types/ctd", summing_as(["e", "e"])).status() == 400
     in_meters = summing_as(["e"]).replace(`"unit":""`, `"unit":"m"`)
@@ -194,7 +186,7 @@ test "a rename that has another mistake is refused for that one" {
 
 test "when a rename races a ruling and an advisory, either it's saved or they are" {
   with_server(() => {
-    net = network_with_d()
+    net = network_to_rename()
     statuses = simulate(only: [], () => tasks.map_index(3, i => match i {
       0 => rename(net).status()
       1 => send_ruling(net.tom, "d", :bad).status()

@@ -1,13 +1,11 @@
 import server/scenarios
-import ../scenes { client, with_server }
+import ../scenes { client, temp_only, with_server }
 
 test "a sensor has a fixed type, and its neighbor is another of that type" with scenarios {
   with_server(() => {
     mia = client("mia", :manager)
     expect mia.put("/sensors/a", `{"type":"ctd","buoy":"north"}`).text_at("field") == "type"
-    for name in ["ctd", "air"] {
-      _ = mia.put("/types/{name}", `{"channels":[{"name":"temp","unit":"C"}]}`)
-    }
+    for name in ["ctd", "air"] { _ = mia.put("/types/{name}", temp_only) }
 
     expect mia.put("/sensors/a", `{"type":"ctd","buoy":"north"}`).status() == 201
     expect mia.put("/sensors/a", `{"type":"air","buoy":"north"}`).status() == 409

@@ -1,5 +1,7 @@
 import server/scenarios { Reply }
-import ../scenes { Network, at_minute, bunch, fetch, flags_of, network, points_of, with_server }
+import ../scenes {
+  Network, at_minute, bunch, fetch, flags_of, network, points_of, range_check, with_server,
+}
 
 with scenarios
 
@@ -190,18 +192,18 @@ test "a derived value's own checks compare it with other derived values" {
   })
 }
 
-const range = `{"name":"range","rule":{"kind":"range","seasons":[{"months":[1,2,3,4,5,6,7,8,9,10,11,12],"min":0,"max":100}]}}`
-
-// x has the given fill and check. y has no fill and the range check, and d is their sum.
-fn with_fill(fill: Int?, check: Str = range) -> Text {
+// x has the given fill, and d is x + y. Each channel has a range of 0 to 100, unless x is given
+// another check in its place.
+fn sum_with_x_fill(fill: Int?, check: Str? = none) -> Text {
+  range = range_check(0, 100)
   `{"channels":[{"name":"x","unit":"","fill":FILL,"checks":[CHECK]},{"name":"y","unit":"","checks":[RANGE]}],"derived":[{"name":"d","unit":"","formula":"x + y"}]}`
     .replace("FILL", json.encode(fill))
-    .replace("CHECK", check)
+    .replace("CHECK", check else range)
     .replace("RANGE", range)
 }
 
 // Each of sensor a's readings is its minute, and its values as JSON.
-fn post(net: Network, readings: [(Int, Str)]) -> Reply {
+fn post_scans(net: Network, readings: [(Int, Str)]) -> Reply {
   scans = readings.map(((minute, values)) => {
     `{"time":"TIME","values":VALUES}`
       .replace("TIME", "{at_minute(minute)}")
@@ -213,8 +215,9 @@ fn post(net: Network, readings: [(Int, Str)]) -> Reply {
 
 test "a fill makes no point of its channel or of what's derived from it, but is a raw reading" {
   with_server(() => {
-    net = network(with_fill(-999))
-    receipt = post(net, [(0, `{"x":10,"y":1}`), (10, `{"x":-999,"y":1}`), (20, `{"x":12,"y":1}`)])
+    net = network(sum_with_x_fill(-999))
+    receipt =
+      post_scans(net, [(0, `{"x":10,"y":1}`), (10, `{"x":-999,"y":1}`), (20, `{"x":12,"y":1}`)])
     expect receipt.int_at("accepted") == 6
     expect points_of(fetch(net, "x")) == "0: 10 good; 20: 12 good"
     expect points_of(fetch(net, "d")) == "0: 11 good; 20: 13 good"
@@ -230,8 +233,8 @@ test "a fill makes no point of its channel or of what's derived from it, but is 
 
 test "just that number is dropped, and just on that channel" {
   with_server(() => {
-    net = network(with_fill(-999))
-    _ = post(net, [
+    net = network(sum_with_x_fill(-999))
+    _ = post_scans(net, [
       (0, `{"x":-999.0,"y":-999}`),
       (10, `{"x":-999.000001}`),
       (20, `{"x":1,"y":-1000}`),
@@ -249,8 +252,8 @@ test "just that number is dropped, and just on that channel" {
 
 test "zero can be a fill" {
   with_server(() => {
-    net = network(with_fill(0))
-    _ = post(net, [(0, `{"x":0}`), (10, `{"x":-0.0}`), (20, `{"x":1}`)])
+    net = network(sum_with_x_fill(0))
+    _ = post_scans(net, [(0, `{"x":0}`), (10, `{"x":-0.0}`), (20, `{"x":1}`)])
     expect points_of(fetch(net, "x")) == "20: 1 good"
   })
 }
@@ -258,7 +261,7 @@ test "zero can be a fill" {
 test "a fill doesn't conflict with a real value, whichever comes first" {
   with_server(() => {
     fill = each(-999, 999)
-    net = network(with_fill(fill))
+    net = network(sum_with_x_fill(fill))
     for value in each([fill, 10], [10, fill]) {
       _ = net.north.post("/sensors/a/readings", bunch("x", [(0, value)]))
     }
@@ -273,7 +276,7 @@ test "a fill doesn't conflict with a real value, whichever comes first" {
 
 test "spike and stuck checks look past fills, within their gaps" {
   with_server(() => {
-    net = network(with_fill(-999))
+    net = network(sum_with_x_fill(-999))
     _ = net.north.post("/sensors/a/readings", bunch("x", [
       (0, 10),
       (10, -999),
@@ -286,7 +289,7 @@ test "spike and stuck checks look past fills, within their gaps" {
       (`{"kind":"spike","threshold":2,"max_gap_seconds":900}`, "unchecked unchecked unchecked"),
       (`{"kind":"stuck","count":3,"max_gap_seconds":1200}`, "unchecked unchecked suspect"),
     ] {
-      _ = net.mia.put("/types/ctd", with_fill(-999, `{"name":"only","rule":` + rule + "}"))
+      _ = net.mia.put("/types/ctd", sum_with_x_fill(-999, `{"name":"only","rule":` + rule + "}"))
       expect flags_of(fetch(net, "x")) == flags
     }
   })
@@ -295,19 +298,19 @@ test "spike and stuck checks look past fills, within their gaps" {
 test "a fill that's added later clears a neighbor, under just the versions that have it" {
   with_server(() => {
     check = buddy.replace("120", "900")
-    net = network(with_fill(none, check))
+    net = network(sum_with_x_fill(none, check))
     _ = net.north.post("/sensors/a/readings", bunch("x", [(0, 10), (60, 10)]))
     _ = net.south.post("/sensors/b/readings", bunch("x", [(0, -999), (60, -999)]))
     _ = net.south.post("/sensors/b/readings", bunch("x", [(10, 105)]).replace("105", "10.5"))
     expect flags_of(fetch(net, "x")) == "suspect suspect"
 
-    expect net.mia.put("/types/ctd", with_fill(-999, check)).int_at("version") == 2
+    expect net.mia.put("/types/ctd", sum_with_x_fill(-999, check)).int_at("version") == 2
     cleared = fetch(net, "x")
     expect flags_of(cleared) == "good unchecked"
     expect cleared.text_at("items.1.checks.buddy") == "not_enough_data"
     expect flags_of(fetch(net, "x?version=1")) == "suspect suspect"
 
-    _ = net.mia.put("/types/ctd", with_fill(none, check))
+    _ = net.mia.put("/types/ctd", sum_with_x_fill(none, check))
     expect flags_of(fetch(net, "x")) == "suspect suspect"
     expect fetch(net, "x?version=2").body == cleared.body
   })

@@ -4,11 +4,11 @@ import ../scenes { admin, advisory_body, bunch, network, send_ruling, with_serve
 
 with scenarios
 
-const recipe = `{"channels":[{"name":"x","unit":""},{"name":"y","unit":""}]}`
+const x_and_y = `{"channels":[{"name":"x","unit":""},{"name":"y","unit":""}]}`
 
 test "a misspelled query name is refused, except by the health check" {
   with_server(() => {
-    net = network(recipe)
+    net = network(x_and_y)
     for (target, name) in [
       ("/sensors/a/series/x?qualty=good", "qualty"),
       ("/sensors/a/readings/x?form=2027-01-07T10:00:00Z", "form"),
@@ -49,7 +49,7 @@ test "each GET route takes its own query names, and refuses every other" (drawn:
   ]
 
   with_server(() => {
-    _ = network(recipe).tom.post("/sensors/a/advisories", advisory_body("bad", 0))
+    _ = network(x_and_y).tom.post("/sensors/a/advisories", advisory_body("bad", 0))
     for (path, names) in routes {
       own = params.filter(param => names.words().has(param.0))
       target = "{path}?" + own.map(((name, value)) => "{name}={value}").join("&")
@@ -80,9 +80,9 @@ const lists: List<Text> = [
 
 // Gives each of `lists` at least two items.
 fn fill_lists() {
-  net = network(recipe)
+  net = network(x_and_y)
   _ = net.mia.put("/types/air", `{"channels":[{"name":"x","unit":""}]}`)
-  _ = net.mia.put("/types/air", recipe)
+  _ = net.mia.put("/types/air", x_and_y)
   for (buoy, sensor) in [(net.north, "a"), (net.south, "b")] {
     for channel in ["x", "y"] {
       _ = buoy.post("/sensors/{sensor}/readings", bunch(channel, [(0, 1), (0, 2), (10, 1)]))
@@ -99,7 +99,7 @@ fn expect_refused_cursor(path: Str, cursor: Str) {
 
 test "a list refuses a garbled cursor, even if it's empty, and takes a blank one as its start" {
   with_server(() => {
-    if each(true, false) { fill_lists() } else { _ = network(recipe) }
+    if each(true, false) { fill_lists() } else { _ = network(x_and_y) }
     for path in lists {
       for cursor in ["garbled!", "zz"] { expect_refused_cursor(path, cursor) }
       expect admin().get("{path}?cursor=").json_at("items") == admin().get(path).json_at("items")
@@ -154,7 +154,7 @@ test "a list takes a cursor that it gave, and no damaged one or other list's" (
 
 test "a cursor still works after the key that it follows is revoked" {
   with_server(() => {
-    _ = network(recipe)
+    _ = network(x_and_y)
     (whole, first) = (admin().get("/keys"), admin().get("/keys?limit=1"))
     expect admin().delete("/keys/{first.text_at("items.0.id")}").status() == 204
     expect admin().get("/keys?cursor={first.text_at("next")}").json_at("items.0")
