@@ -2,7 +2,7 @@ import tasks
 import server/scenarios { Reply, power_loss, start }
 import ../scenes {
   Network, advisory_body, at_minute, bunch, client, fetch, flags_of, network, points_of,
-  range_check, send_ruling, with_server,
+  range_check, send_ruling, summing_as, with_server,
 }
 
 with scenarios
@@ -97,6 +97,19 @@ test "an advisory that's refused says why, and uses no id" {
   })
 }
 
+test "an advisory that's retried with its Idempotency-Key is issued once" {
+  with_server(() => {
+    net = network(summing_as(["d"]))
+    sent = advisory_body("bad", 0)
+    retrying = net.tom.with_header("Idempotency-Key", "k2")
+    for _ in 0..2 {
+      expect_saved(retrying.post(advisories_of_a, sent), id: 1, revision: 1)
+    }
+
+    expect_saved(net.tom.post(advisories_of_a, sent), id: 2, revision: 1)
+  })
+}
+
 // Each item's id and revision, as in "1.1 1.2 2.1".
 fn numbers_in(listing: Reply) -> Text {
   List
@@ -158,6 +171,31 @@ test "a revision that's refused says why, and one that leaves out its end has no
     endless = net.tom.post("{advisories_of_a}/1", advisory_body("bad", 0))
     expect_saved(endless, id: 1, revision: 2)
     expect endless.json_at("to") == "null"
+  })
+}
+
+test "a revision refuses even a null series, and gets 400 for a bad field before 404" {
+  with_server(() => {
+    net = network(summing_as(["d"]))
+    for _ in 0..2 { _ = net.tom.post(advisories_of_a, advisory_body("bad", 0)) }
+    sent = advisory_body("bad", 0, series: "x").replace(`"x"`, "null")
+    expect_invalid(net.tom.post("{advisories_of_a}/1", sent), "series")
+    expect_invalid(net.tom.post("{advisories_of_a}/9", advisory_body("good", 0)), "verdict")
+    expect net.tom.post("{advisories_of_a}/9", advisory_body("bad", 0)).status() == 404
+  })
+}
+
+test "a withdrawal may send null times, and standing takes the usual spellings of true" {
+  with_server(() => {
+    net = network(summing_as(["d"]))
+    for _ in 0..2 { _ = net.tom.post(advisories_of_a, advisory_body("bad", 0)) }
+    withdrawal = `{"from":null,"to":null,"verdict":"withdrawn","reason":"wrong sensor"}`
+    expect_saved(net.tom.post("{advisories_of_a}/1", withdrawal), id: 1, revision: 2)
+    for spelling in ["1", "on", "TRUE"] {
+      expect numbers_in(net.sam.get("{advisories_of_a}?standing={spelling}")) == "2.1"
+    }
+
+    expect_invalid(net.sam.get("{advisories_of_a}?standing="), "standing")
   })
 }
 

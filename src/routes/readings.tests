@@ -1,6 +1,8 @@
 import tasks
 import server/scenarios
-import ../scenes { at_minute, bunch, client, network, temp_only, with_server }
+import ../scenes {
+  at_minute, bunch, client, fetch, flags_of, network, points_of, summing_as, temp_only, with_server,
+}
 
 with scenarios
 
@@ -63,6 +65,41 @@ test "a bunch with one fault is refused whole" {
     }
 
     expect net.sam.get(raw_temps).int_at("items.size") == 0
+  })
+}
+
+test "a leap second and digits past the microsecond can make two times one" {
+  with_server(() => {
+    net = network(summing_as(["d"]))
+    sent = `{"readings":[`
+      + `{"time":"2016-12-31T23:59:60Z","values":{"x":1}},`
+      + `{"time":"2017-01-01T00:00:00Z","values":{"x":2}},`
+      + `{"time":"2027-01-07T10:00:00.0000011Z","values":{"x":3}},`
+      + `{"time":"2027-01-07T10:00:00.0000019Z","values":{"x":4}},`
+      + `{"time":"2027-01-07T10:00:00.000002Z","values":{"x":5}}]}`
+    expect net.north.post("/sensors/a/readings", sent).status() == 200
+
+    series = fetch(net, "x")
+    expect flags_of(series) == "bad bad good"
+    for at, (time, value) in [
+      ("2017-01-01T00:00:00.000Z", "null"),
+      ("2027-01-07T10:00:00.000001Z", "null"),
+      ("2027-01-07T10:00:00.000002Z", "5.000000"),
+    ] {
+      expect series.text_at("items.{at}.time") == time
+      expect series.json_at("items.{at}.value") == value
+    }
+  })
+}
+
+test "a bunch may be 2 MiB, and not a byte more" {
+  with_server(() => {
+    net = network(summing_as(["d"]))
+    sent = bunch("x", [(0, 10)])
+    expect net.north.post("/sensors/a/readings", sent.pad_end(2_097_153)).status() == 413
+    expect points_of(fetch(net, "x")) == ""
+    expect net.north.post("/sensors/a/readings", sent.pad_end(2_097_152)).status() == 200
+    expect points_of(fetch(net, "x")) == "0: 10 good"
   })
 }
 

@@ -412,3 +412,15 @@ test "when one technician chooses a value as another rules its rival bad, the ch
     expect points_of(fetch(net, "x")) == "0: 10 good (x ruling good)"
   })
 }
+
+test "a ruling that's retried with its Idempotency-Key doesn't undo a colleague's" {
+  with_server(() => {
+    net = network_with_x([10])
+    retrying = net.tom.with_header("Idempotency-Key", "k1")
+    expect send_ruling(retrying, "x", :good).status() == 201
+    expect send_ruling(client("tia", :technician), "x", :bad).status() == 201
+    expect send_ruling(retrying, "x", :good).status() == 201
+    expect points_of(fetch(net, "x")) == "0: 10 bad (x ruling bad)"
+    expect net.sam.get("/sensors/a/rulings").int_at("items.size") == 2
+  })
+}

@@ -1,6 +1,7 @@
 import server/scenarios { Reply }
 import ../scenes {
-  Network, at_minute, bunch, fetch, flags_of, network, points_of, range_check, with_server,
+  Network, at_minute, bunch, fetch, flags_of, network, points_of, range_check, summing_as,
+  with_fill, with_server,
 }
 
 with scenarios
@@ -313,5 +314,42 @@ test "a fill that's added later clears a neighbor, under just the versions that 
     _ = net.mia.put("/types/ctd", sum_with_x_fill(none, check))
     expect flags_of(fetch(net, "x")) == "suspect suspect"
     expect fetch(net, "x?version=2").body == cleared.body
+  })
+}
+
+test "once a fill is changed, the old one is data again" {
+  with_server(() => {
+    net = network(with_fill(summing_as(["d"]), "x", "-999"))
+    _ = net.north.post("/sensors/a/readings", bunch("x", [(0, -999), (10, -9_999)]))
+    first = fetch(net, "x")
+    expect points_of(first) == "10: -9999 suspect (x failed suspect)"
+
+    expect net.mia.put("/types/ctd", with_fill(summing_as(["d"]), "x", "-9999")).status() == 200
+    expect points_of(fetch(net, "x")) == "0: -999 good"
+    expect fetch(net, "x?version=1").body == first.body
+  })
+}
+
+test "a formula may call its operators by name" {
+  with_server(() => {
+    formula = "add(multiply(x, y), divide(subtract(x, y), negate(pow(y, 2))))"
+    net = network(summing_as(["d"]).replace("x + y", formula))
+    _ = post_scans(net, [(0, `{"x":10,"y":2}`)])
+    expect points_of(fetch(net, "d")) == "0: 18 good"
+  })
+}
+
+test "a cursor goes on under a new version, unless the old version is sent with it" {
+  with_server(() => {
+    net = network(summing_as(["d"]))
+    _ = post_scans(net, [(0, `{"x":10,"y":1}`), (10, `{"x":20,"y":1}`)])
+    first = fetch(net, "d?limit=1")
+    expect points_of(first) == "0: 11 good" and first.int_at("version") == 1
+
+    expect net.mia.put("/types/ctd", summing_as(["d"]).replace("x + y", "x - y")).status() == 200
+    rest = "d?limit=1&cursor={first.text_at("next")}"
+    (mixed, pinned) = (fetch(net, rest), fetch(net, "{rest}&version=1"))
+    expect points_of(mixed) == "10: 19 good" and mixed.int_at("version") == 2
+    expect points_of(pinned) == "10: 21 good" and pinned.int_at("version") == 1
   })
 }
