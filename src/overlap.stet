@@ -1,8 +1,9 @@
 // Looks for a time that several channels share, by going through their readings side by side. Where
 // they're out of step, that costs far less than a search of the store for each reading.
 import server/store
+import ./costs
 import ./samples { Span, Value }
-import ./state { Reading, State, is_within, store_search_work }
+import ./state { Reading, State, is_within }
 
 // How many readings one call compares before it gives up.
 const max_steps = 10_000
@@ -32,7 +33,7 @@ pub fn skip_ahead(
   var cursors = List<Cursor>()
   for source in sources {
     cursors.push(Cursor(state, sensor, source, span))
-    work += store_search_work
+    work += costs.store_search
   }
 
   // The first `agreed` cursors have each given a real reading at `time`.
@@ -139,12 +140,12 @@ fn Cursor.next_from(edit self, time: Moment, edit work: Int) -> Reading? {
       if ahead.covers(other) and (old self).has_left(other) { @has_left(other) }
     }
 
-    work += 1
+    work += costs.reading
     key = (try @rows.next()).key()
     if rest.covers(key.2) { return key }
   }
 
-  work += store_search_work
+  work += costs.store_search
   @rows = @state.readings_along(@sensor, @source.channel, rest)
   prove every other: Moment {
     if ahead.covers(other) and (old self).has_left(other) { @has_left(other) }

@@ -2,6 +2,7 @@
 // nothing to bring up to date.
 import ./advisories { Notice, Verdict }
 import ./checks { Check, Evidence, Outcome, Rule }
+import ./costs
 import ./expected { Expected }
 import ./flags { CheckResult, Finding, Flag, Mark }
 import ./history { History }
@@ -62,16 +63,10 @@ pub spec fn Page.covers(self, query: Query, time: Moment) -> Bool {
   query.period.from <= time < (@next else query.period.to)
 }
 
-// About a tenth of a second, in the units of `Timeline.work`.
-const work_per_page = 1_000_000
-
-// This covers the mark that a check or an advisory may add to the reply.
-const work_per_mark = 20
-
 // A page ends early once it has taken `max_work`, as with a costly recipe or a long stretch with no
 // wanted points. Its costliest point isn't counted, since that one fills the timelines for the
 // rest, and the next page would have to fill them again. Nothing limits the work of one point.
-pub fn page(state: State, query: Query, max_work: Int = work_per_page) -> Page {
+pub fn page(state: State, query: Query, max_work: Int = costs.page_budget) -> Page {
   proved require query.is_valid()
   claim every point in result.points { point.flag.doubt <= query.quality.doubt }
 
@@ -158,7 +153,7 @@ fn Rater.new(state: State, query: Query) -> Rater {
 }
 
 fn Rater.work(self) -> Int {
-  @own.work + (@neighbor?.work else 0) + @possible_marks * work_per_mark
+  @own.work + (@neighbor?.work else 0) + @possible_marks * costs.mark
 }
 
 fn Rater.point_at(edit self, time: Moment) -> Point? {

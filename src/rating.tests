@@ -419,7 +419,7 @@ test "a stuck check compares exactly its count of values, up to the largest" {
     state.record([("a", "x", at(i), if i == count { 5 } else { 1 })])
   }
 
-  points = all_pages(state, query_for("x", Settings { count }), work_per_page)
+  points = all_pages(state, query_for("x", Settings { count }), costs.page_budget)
   expect points.map(point => point.finding.checks[2].outcome)
     == List.filled(count - 1, Outcome.not_enough_data)
       + [Outcome.failed]

@@ -5,6 +5,7 @@ import server/saved_state { Tx }
 import server/store
 import ./access { Role }
 import ./advisories { Advisory, Notice }
+import ./costs
 import ./flags { Ruling }
 import ./history { History }
 import ./names { Name }
@@ -46,9 +47,6 @@ pub type State {
 pub State is store.Tables
 
 pub const database = saved_state.Database<State>.new()
-
-// About how many readings a walk goes through for the cost of one search of the store.
-pub const store_search_work = 40
 
 pub spec fn State.records(self) -> Records {
   opaque

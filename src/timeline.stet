@@ -1,6 +1,7 @@
 // Finds a sensor's samples by time. Points near each other look at the same samples, so it
 // remembers what it has found. It lasts for one read of one State, so that's never stale.
 import ./advisories { Notice }
+import ./costs
 import ./flags { Ruling }
 import ./formulas { Formula }
 import ./history { History }
@@ -9,7 +10,7 @@ import ./recipes { Recipe, Series }
 import ./records { standing_advisories }
 import ./samples { Sample, Span, Value }
 import ./schedule { Schedule }
-import ./state { State, store_search_work }
+import ./state { State }
 
 // The smallest step from one Moment to another.
 pub const tick = 1us
@@ -39,7 +40,7 @@ pub type Timeline {
   ruled_bad: Map<(SeriesId, Moment), Bool> = Map(),
   // It's made when it's first needed, since that reads all of the sensor's advisories.
   schedule: Schedule? = none,
-  // A remembered search counts 1, as each reading of a walk does.
+  // All that it has done so far, in the units of costs.stet.
   pub readonly work: Int = 0,
   pub readonly history: ProofOnly<History>,
 }
@@ -176,10 +177,10 @@ fn Timeline.is_ruled_bad(edit self, id: SeriesId, time: Moment) -> Bool {
   require id < @lineage.size
   claim result == @history.is_ruled_bad(@notices(), @lineage[id].name, time)
 
-  @work += 1
+  @work += costs.lookup
   if @ruled_bad.get((id, time)) is some(known) { return known }
 
-  @work += store_search_work
+  @work += costs.store_search
   lineage = @lineage
   spec input_names = @history.recipe.inputs_of(lineage[id].name)
   var has_bad_input = false
@@ -232,7 +233,7 @@ fn Timeline.find(edit self, id: SeriesId, span: Span) -> Sample? {
   require id < @lineage.size
   claim result == @history.first(@lineage[id].name, span)
 
-  @work += 1
+  @work += costs.lookup
   heading = (id, span.start, span.is_backward())
   if @found.get(heading) is some(known) {
     return if span.covers(known.time) { known } else { none }
@@ -335,9 +336,6 @@ spec fn Timeline.have_points(self, ids: [SeriesId], time: Moment) -> Bool {
 }
 
 fn Timeline.find_reading(edit self, channel: Str, fill: Value?, span: Span) -> Sample? {
-  @work += store_search_work
-
-  // Skipping a fill costs about as much as a remembered search.
   @state.first_sample(@sensor, channel, fill, span, edit @work)
 }
 

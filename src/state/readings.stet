@@ -12,14 +12,14 @@ pub fn State.record(edit self, bunch: [Reading]) {
 pub spec fn State.has_reading(self, reading: Reading) -> Bool { @readings.row(reading) is not none }
 
 // The first of a channel's samples that a span reaches. It passes over readings that equal `fill`,
-// and counts them in `skipped`.
+// and adds the cost of the search and of each of those to `work`.
 pub fn State.first_sample(
   self,
   sensor: Str,
   channel: Str,
   fill: Value?,
   span: Span,
-  edit skipped: Int,
+  edit work: Int,
 ) -> Sample? {
   claim if result is some(found) {
     span.covers(found.time)
@@ -33,10 +33,12 @@ pub fn State.first_sample(
     }
   }
 
+  work += costs.store_search
+
   // A walk with no limit costs more to start, so it's kept for when a fill is in the way.
   var keys = @first_two_readings(sensor, channel, span)
   if keys.any(key => key.3 == fill) {
-    keys = @first_real_readings(sensor, channel, fill, span, edit skipped)
+    keys = @first_real_readings(sensor, channel, fill, span, edit work)
   }
 
   (_, _, time, value) = try keys.first()
@@ -71,7 +73,7 @@ fn State.first_real_readings(
   channel: Str,
   fill: Value?,
   span: Span,
-  edit skipped: Int,
+  edit work: Int,
 ) -> List<Reading> {
   claim result.size <= 2
   claim every key in result {
@@ -109,7 +111,7 @@ fn State.first_real_readings(
 
     key = row.key()
     if keys.first() is some(first) and key.2 != first.2 { break }
-    if key.3 == fill { skipped += 1 } else { keys.push(key) }
+    if key.3 == fill { work += costs.reading } else { keys.push(key) }
     if keys.size == 2 { break }
   }
 

@@ -139,8 +139,8 @@ fn State.protected_value(self, sensor: Str, channel: Str, time: Moment) -> Value
 
   (_, latest) = try @current_recipe((try @sensors.get(sensor)).sensor_type)
   fill = (try latest.channels.first_where(each => each.name == channel)).fill
-  var skipped = 0
-  @first_sample(sensor, channel, fill, Span { start: time, end: time }, edit skipped)?.value
+  var work = 0  // Only a page has a budget.
+  @first_sample(sensor, channel, fill, Span { start: time, end: time }, edit work)?.value
 }
 
 fn revisions_stay(before: State, after: State) -> Bool {
