@@ -10,7 +10,7 @@ import ./recipes { Channel, Recipe, Series }
 import ./records { is_latest, standing_advisories }
 import ./samples { Period, Sample, Span, Value }
 import ./state { Reading, RevisionKey, State }
-import ./timeline { SeriesId, Timeline, tick }
+import ./timeline { Misses, SeriesId, Timeline, tick }
 
 part promises, proofs/fills, proofs/rating
 
@@ -97,11 +97,13 @@ pub fn page(state: State, query: Query, max_work: Int = costs.page_budget) -> Pa
   }
 
   last = query.period.to - tick
-  var next = rater.own.next_time(query.period.from, last), costliest = 0, misses = 0
+  var misses = Misses {}, costliest = 0
+  var next = rater.own.next_time(query.period.from, last, misses)
   while next is some(time) {
     invariant identical(rater.expected(), query.expected(state))
       and identical(rater.lineage, query.lineage)
     invariant if next is some(ahead) { query.period.from <= ahead < query.period.to }
+    invariant every id in misses.series { id < query.lineage.size }
 
     invariant every done: Moment {
       if query.period.from <= done < (next else query.period.to) and query.wants(state, done) {
@@ -111,7 +113,7 @@ pub fn page(state: State, query: Query, max_work: Int = costs.page_budget) -> Pa
 
     work_before = rater.work()
     found = rater.point_at(time)
-    misses = if found is none { misses + 1 } else { 0 }
+    if found is none { misses.add(query.lineage.size - 1) } else { misses = Misses {} }
     if take found is some(point) and point.flag.is_as_good_as(query.quality) { points.push(point) }
 
     costliest = max(costliest, rater.work() - work_before)

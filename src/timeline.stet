@@ -15,14 +15,25 @@ import ./state { State }
 // The smallest step from one Moment to another.
 pub const tick = 1us
 
-// After this many misses in a row, channels count as out of step, and are walked side by side.
-const max_misses = 16
-
 // How far one step toward the next point may go through fills. It's as far as a check may look.
 const max_skip = 24h * 31
 
 // A series' position in the lineage.
 pub type SeriesId = Size
+
+// The times in a row that a search has tried without finding a point. `series` has each series that
+// had no sample at one of them.
+pub data Misses { count: Int = 0, series: List<SeriesId> = [] }
+
+// After this many, it's cheaper to walk those series' channels side by side than to go on trying.
+const max_misses = 16
+
+pub fn Misses.add(edit self, id: SeriesId) {
+  @count += 1
+  @series.push_unique(id)
+}
+
+fn Misses.are_too_many(self) -> Bool { @count >= max_misses }
 
 // For the first of a series' samples that a span reaches.
 data Search { series: SeriesId, span: Span }
@@ -75,8 +86,9 @@ pub fn Timeline.new(state: State, sensor: Str, recipe: Recipe, lineage: [Series]
 
 // The first time from `start` through `end` at which every channel of the lineage might have a
 // reading. It only looks so far, so the caller can give up on channels that go a long way without
-// coinciding, or with only their fills. `misses` is how many times in a row have had no point.
-pub fn Timeline.next_time(edit self, start: Moment, end: Moment, misses: Int = 0) -> Moment? {
+// coinciding, or with only their fills. `misses` are the caller's, since its last point.
+pub fn Timeline.next_time(edit self, start: Moment, end: Moment, misses: Misses) -> Moment? {
+  proved require every id in misses.series { id < @lineage.size }
   claim if result is some(time) { start <= time <= end }
   claim if result is some(time) and not @lineage.is_empty() { @history.has_reading_at(time) }
   claim every time: Moment {
@@ -86,7 +98,7 @@ pub fn Timeline.next_time(edit self, start: Moment, end: Moment, misses: Int = 0
   }
 
   if end < start { return none }
-  if misses >= max_misses { return @skip_ahead([@lineage.size - 1], Span { start, end }) }
+  if misses.are_too_many() { return @skip_ahead(misses.series, Span { start, end }) }
   var reached = start
   for series in 0..@lineage.size {
     invariant every time: Moment {
@@ -265,11 +277,11 @@ fn Timeline.find_derived(edit self, id: SeriesId, formula: Formula, span: Span) 
   inputs = lineage[id].inputs
   spec name = lineage[id].name
   spec input_names = @history.recipe.inputs_of(name)
-  var time = span.start, values = List<Value?>(), missed = List<SeriesId>()
+  var time = span.start, values = List<Value?>(), misses = Misses {}
   while values.size < inputs.size {
     invariant span.covers(time) and values.size <= inputs.size
     invariant every i in 0..values.size { @history.has_point(input_names[i], time) }
-    invariant every input in missed { inputs.has(input) }
+    invariant every input in misses.series { inputs.has(input) }
     invariant identical(values, @history.input_values(name, time, values.size))
     invariant every other: Moment {
       if span.covers(other) and @history.has_point(name, other) { span.has_in_order(time, other) }
@@ -281,12 +293,12 @@ fn Timeline.find_derived(edit self, id: SeriesId, formula: Formula, span: Span) 
     }
 
     sample = try @find(inputs[values.size], Span { start: time, end: span.end })
-    if sample.time != time { missed.push(inputs[values.size]) }
+    if sample.time != time { misses.add(inputs[values.size]) }
     is_match = values.is_empty() or sample.time == time
     if is_match { values.push(sample.value) } else { values.clear() }
     time = sample.time
-    if not is_match and missed.size >= max_misses {
-      time = try @skip_ahead(missed, Span { start: time, end: span.end })
+    if not is_match and misses.are_too_many() {
+      time = try @skip_ahead(misses.series, Span { start: time, end: span.end })
     }
   }
 
