@@ -16,8 +16,10 @@ pub Rule is Json { tag = :member("kind") }
 pub type Outcome = passed | failed | not_enough_data
 pub Outcome is Json
 
+pub const longest_gap_seconds = 31 * 86_400
+
 pub type Margin = Value where it >= 0
-pub type GapSeconds = Int where 1 <= it <= 31 * 86_400
+pub type GapSeconds = Int where 1 <= it <= longest_gap_seconds
 pub type RunLength = Int where 2 <= it <= 500
 pub type Months = List<time.Month> where 1 <= it.size <= 12
 pub type Seasons = List<Season> where 1 <= it.size <= 12

@@ -18,10 +18,6 @@ pub spec fn History.has_point(self, series: Str, time: Moment) -> Bool {
   every input in @recipe.inputs_of(series) { @has_point(input, time) }
 }
 
-pub spec fn History.has_reading_at(self, time: Moment) -> Bool {
-  @records.readings.any(row => row.0.0 == @sensor and row.0.2 == time)
-}
-
 pub spec fn History.has_points(self, lineage: [Series], time: Moment) -> Bool {
   every series in lineage { @has_point(series.name, time) }
 }

@@ -23,7 +23,10 @@ pub fn skip_ahead(
   edit work: Int,
 ) -> Moment? {
   require not sources.is_empty()
-  claim if result is some(reached) { span.covers(reached) and is_stamped(state, sensor, reached) }
+  claim if result is some(reached) {
+    span.covers(reached) and state.records().has_reading_at(sensor, reached)
+  }
+
   claim every common: Moment {
     if span.covers(common) and is_shared(state, sensor, sources, common) {
       result is some(reached) and span.has_in_order(reached, common)
@@ -39,7 +42,7 @@ pub fn skip_ahead(
   // The first `agreed` cursors have each given a real reading at `time`.
   var time = span.start, agreed = 0
   for step in 0..max_steps {
-    invariant span.covers(time) and (step == 0 or is_stamped(state, sensor, time))
+    invariant span.covers(time) and (step == 0 or state.records().has_reading_at(sensor, time))
     invariant every cursor in cursors { cursor.is_for(state, sensor, sources, span) }
     invariant every common: Moment {
       if span.covers(common) and is_shared(state, sensor, sources, common) {
@@ -69,10 +72,6 @@ pub spec fn is_shared(state: State, sensor: Str, sources: [Source], time: Moment
   every source in sources {
     state.records().is_measured(sensor, source.channel, source.fill, time)
   }
-}
-
-spec fn is_stamped(state: State, sensor: Str, time: Moment) -> Bool {
-  state.records().readings.any(row => row.0.0 == sensor and row.0.2 == time)
 }
 
 // One channel's readings along a span.

@@ -85,7 +85,7 @@ pub fn page(state: State, query: Query, max_work: Int = costs.page_budget) -> Pa
   // Paging moves forward within the period, and only to the time of one of the sensor's readings.
   // So each page after the first starts at a different reading.
   claim if result.next is some(time) { query.period.from < time < query.period.to }
-  claim if result.next is some(time) { query.expected(state).own.has_reading_at(time) }
+  claim if result.next is some(time) { state.records().has_reading_at(query.sensor, time) }
   claim result.points.size <= max(query.limit, 1)
 
   if query.period.to <= query.period.from { return Page { points: [], next: none } }

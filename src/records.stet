@@ -27,6 +27,11 @@ pub spec fn Records.standing_ruling(self, sensor: Str, series: Str, time: Moment
   if latest.verdict is :good | :suspect | :bad { latest } else { none }
 }
 
+// On any of the sensor's channels, even if it's a fill.
+pub spec fn Records.has_reading_at(self, sensor: Str, time: Moment) -> Bool {
+  @readings.any(row => row.0.0 == sensor and row.0.2 == time)
+}
+
 pub spec fn is_measurement(
   reading: Reading,
   sensor: Str,

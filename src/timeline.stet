@@ -1,6 +1,7 @@
 // Finds a sensor's samples by time. Points near each other look at the same samples, so it
 // remembers what it has found. It lasts for one read of one State, so that's never stale.
 import ./advisories { Notice }
+import ./checks { longest_gap_seconds }
 import ./costs
 import ./flags { Ruling }
 import ./formulas { Formula }
@@ -16,7 +17,7 @@ import ./state { State }
 pub const tick = 1us
 
 // How far one step toward the next point may go through fills. It's as far as a check may look.
-const max_skip = 24h * 31
+const max_skip = Duration.from_seconds(longest_gap_seconds)
 
 // A series' position in the lineage.
 pub type SeriesId = Size
@@ -45,8 +46,8 @@ pub type Timeline {
   // By series, start and whether it went backward, so that checks with different gaps share these.
   found: Map<(SeriesId, Moment, Bool), Sample> = Map(),
   fruitless: Set<Search> = Set(),
-  // By series and reach, the stretch that the latest search for a nearest sample passed over.
-  passed_over: Map<(SeriesId, Duration), Span> = Map(),
+  // By series and reach, where the latest search for a nearest sample found nothing.
+  empty_stretches: Map<(SeriesId, Duration), Span> = Map(),
   // By series and time, since many formulas may lead to one input.
   ruled_bad: Map<(SeriesId, Moment), Bool> = Map(),
   // It's made when it's first needed, since that reads all of the sensor's advisories.
@@ -67,7 +68,7 @@ pub type Timeline {
     search.series < @lineage.size
       and @history.is_first(@lineage[search.series].name, search.span, none)
   }
-  claim every (id, _), stretch in @passed_over {
+  claim every (id, _), stretch in @empty_stretches {
     id < @lineage.size and @history.has_none_inside(@lineage[id].name, stretch)
   }
   claim if @schedule is some(made) { identical(made.notices, @notices()) }
@@ -90,7 +91,10 @@ pub fn Timeline.new(state: State, sensor: Str, recipe: Recipe, lineage: [Series]
 pub fn Timeline.next_time(edit self, start: Moment, end: Moment, misses: Misses) -> Moment? {
   proved require every id in misses.series { id < @lineage.size }
   claim if result is some(time) { start <= time <= end }
-  claim if result is some(time) and not @lineage.is_empty() { @history.has_reading_at(time) }
+  claim if result is some(time) and not @lineage.is_empty() {
+    @history.records.has_reading_at(@sensor, time)
+  }
+
   claim every time: Moment {
     if start <= time <= end and @history.has_points(@lineage, time) {
       result is some(first) and first <= time
@@ -105,7 +109,7 @@ pub fn Timeline.next_time(edit self, start: Moment, end: Moment, misses: Misses)
       if start <= time <= end and @history.has_points(@lineage, time) { reached <= time }
     }
 
-    invariant series == 0 or @history.has_reading_at(reached)
+    invariant series == 0 or @history.records.has_reading_at(@sensor, reached)
 
     if @lineage[series].formula is none {
       reached = try @next_reading_time(series, Span { start: reached, end })
@@ -119,7 +123,10 @@ pub fn Timeline.next_time(edit self, start: Moment, end: Moment, misses: Misses)
 fn Timeline.next_reading_time(edit self, id: SeriesId, span: Span) -> Moment? {
   require id < @lineage.size
   proved require @lineage[id].formula is none and not span.is_backward()
-  claim if result is some(time) { span.covers(time) and @history.has_reading_at(time) }
+  claim if result is some(time) {
+    span.covers(time) and @history.records.has_reading_at(@sensor, time)
+  }
+
   claim every time: Moment {
     if span.covers(time) and @history.has_point(@lineage[id].name, time) {
       result is some(first) and first <= time
@@ -216,19 +223,21 @@ fn Timeline.nearest(edit self, series: SeriesId, time: Moment, max_gap: Duration
   require series < @lineage.size
   claim result == @history.nearest(@lineage[series].name, time, max_gap)
 
-  later = @find_again(series, Span { start: time + tick, end: time + max_gap })
-  earlier = @find_again(series, Span { start: time, end: time - max_gap }) else return later
+  later = @find_skipping_empty(series, Span { start: time + tick, end: time + max_gap })
+  earlier =
+    @find_skipping_empty(series, Span { start: time, end: time - max_gap }) else return later
   if later is some(sample) and sample.time - time < time - earlier.time { later } else { earlier }
 }
 
-// The spans around one point and the next are almost the same, and may have any number of readings
-// that make no sample. So this skips what the last search with the same reach passed over.
-fn Timeline.find_again(edit self, id: SeriesId, span: Span) -> Sample? {
+// It gives what `find` does, but skips the stretch in which the last search with the same reach
+// found nothing. The spans around one point and the next are almost the same, and may have any
+// number of readings that make no sample.
+fn Timeline.find_skipping_empty(edit self, id: SeriesId, span: Span) -> Sample? {
   require id < @lineage.size
   claim result == @history.first(@lineage[id].name, span)
 
   key = (id, span.end - span.start)
-  known = @passed_over.get(key) else Span { start: span.start, end: span.start }
+  known = @empty_stretches.get(key) else Span { start: span.start, end: span.start }
   skipped = Span { start: span.clamp(known.start), end: span.clamp(known.end) }
   sample = if skipped.start != skipped.end and skipped.is_backward() == span.is_backward() {
     @find(id, Span { start: span.start, end: skipped.start })
@@ -237,7 +246,7 @@ fn Timeline.find_again(edit self, id: SeriesId, span: Span) -> Sample? {
     @find(id, span)
   }
 
-  @passed_over[key] = Span { start: span.start, end: sample?.time else span.end }
+  @empty_stretches[key] = Span { start: span.start, end: sample?.time else span.end }
   sample
 }
 
@@ -307,7 +316,10 @@ fn Timeline.find_derived(edit self, id: SeriesId, formula: Formula, span: Span) 
 
 // A time in the span that's no further than the first at which all of these series have a sample.
 fn Timeline.skip_ahead(edit self, ids: [SeriesId], span: Span) -> Moment? {
-  claim if result is some(time) { span.covers(time) and @history.has_reading_at(time) }
+  claim if result is some(time) {
+    span.covers(time) and @history.records.has_reading_at(@sensor, time)
+  }
+
   claim every time: Moment {
     if span.covers(time) and @have_points(ids, time) {
       result is some(first) and span.has_in_order(first, time)

@@ -131,7 +131,7 @@ fn answer(state: State, version: Int, query: Query) -> SeriesView {
   }
 
   claim if result.next is some(time) { query.period.from < time < query.period.to }
-  claim if result.next is some(time) { query.expected(state).own.has_reading_at(time) }
+  claim if result.next is some(time) { state.records().has_reading_at(query.sensor, time) }
 
   // They're in order, each comes once, and there are no more than were asked for.
   claim every at in 1..result.items.size { result.items[at - 1].time < result.items[at].time }
