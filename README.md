@@ -166,7 +166,7 @@ The proofs take the store library's word for how tables work, and are about requ
 - A page has every point of the wanted quality, and no others, from the later of `from` and `cursor` up to `next`, or on the last page to the period's end. They're in order, each once, and at most `limit`. `next` always moves forward, to the time of one of the sensor's readings, so paging ends.
 - A page uses its sensor's neighbor, and the version of its recipe that was asked for, or else the latest.
 
-src/records.stet, src/history.stet and src/expected.stet define what each point should be. The code that searches, caches and rates is proved to give just that, and src/promises.stet draws most of the rules above from it. That the route hands its request to that code, and sends back its answer, is only tested.
+src/records.stet, src/history.stet, src/facts.stet and src/expected.stet define what each point should be. The code that searches, caches and rates is proved to give just that, and src/promises.stet draws most of the rules above from it. That the route hands its request to that code, and sends back its answer, is only tested.
 
 **Proved of every GET route but `/healthz`:** it succeeds only after checking its query's names. That the check refuses just the unknown names is only tested.
 
