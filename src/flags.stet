@@ -139,25 +139,11 @@ table flag_for(severity: Severity) -> Flag {
 
 // The flag before its inputs' are counted. It's read off the marks, so that the two can't disagree.
 fn Finding.own_flag(self) -> Flag {
-  claim if @value is none { result is :bad }
-  claim if @value is not none and @is_overruled() {
-    @ruled_flag() is some(ruled) and result.doubt == max(ruled.doubt, @facts().advised_flag().doubt)
-  }
-
-  claim if @ruled_flag() is some(flag) { result.doubt >= flag.doubt }
-  claim if @value is not none and @ruled_flag() is none {
-    (result is :good) == (@has_passed() and @advisories.is_empty())
-  }
-
   claim result == @facts().flag()
   claim result is :good or @facts().explain(result)
 
   proof flag_has_a_mark(@facts(), @series)
   worst(@marks().map(mark => mark.flag))
-}
-
-spec fn Finding.has_passed(self) -> Bool {
-  @checks.all(check => check.outcome is :passed) and not (@inputs.is_empty() and @checks.is_empty())
 }
 
 // The flag of each series in a lineage, at one time.

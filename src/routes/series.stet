@@ -71,10 +71,6 @@ fn query_for(state: State, name: Str, series: Str, wanted: Wanted) -> (Int, Quer
   claim if succeeds { result.1.is_valid() and result.1.series() == series }
   claim if succeeds { is_for_sensor(result.1, state, name, result.0) }
   claim if succeeds { is_as_wanted(result.1, wanted, result.0) }
-
-  // Whatever the cursor is, nothing is served from outside the period that was asked for.
-  claim if succeeds and wanted.from is some(from) { from <= result.1.period.from }
-  claim if succeeds and wanted.to is some(to) { result.1.period.to <= to }
   claim if succeeds and wanted.version is none {
     state.sensors.get(name) is some(its) and state.current_recipe(its.sensor_type)?.0 == result.0
   }
@@ -105,6 +101,7 @@ spec fn is_for_sensor(query: Query, state: State, name: Str, version: Int) -> Bo
     and state.has_version(sensor.sensor_type, version, query.recipe)
 }
 
+// Whatever the cursor is, the query's period is within the one that was asked for.
 spec fn is_as_wanted(query: Query, wanted: Wanted, version: Int) -> Bool {
   from = wanted.from else all_time.from
   query.quality == wanted.quality
