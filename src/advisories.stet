@@ -3,9 +3,9 @@ import json { Json }
 import ./checks { Severity }
 
 // Nobody can vouch for readings that they haven't seen, so there's no `good`.
-pub type Verdict = suspect | bad | withdrawn
+pub type AdvisoryVerdict = suspect | bad | withdrawn
 
-pub Verdict is Json
+pub AdvisoryVerdict is Json
 
 // One revision of an advisory. With no `series` it's on every channel, and with no `to` it has no
 // end.
@@ -13,7 +13,7 @@ pub data Advisory {
   series: Text?,
   from: Moment,
   to: Moment?,
-  verdict: Verdict,
+  verdict: AdvisoryVerdict,
   reason: Text,
   technician: Text,
   made_at: Moment,

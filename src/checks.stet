@@ -8,6 +8,7 @@ import ./samples { Number, Sample, Value }
 // `flag` is what a point gets if it fails.
 pub data Check { name: Name, flag: Severity = :suspect, rule: Rule }
 
+// How far a failed check or a standing advisory marks a point down.
 pub type Severity = suspect | bad
 
 pub type Rule = range(Range) | spike(Spike) | stuck(Stuck) | neighbor(Neighbor)

@@ -30,20 +30,26 @@ fn worst(flags: [Flag]) -> Flag {
 }
 
 // What a technician decided about a point. `withdrawn` hands it back to the checks.
-pub table Verdict | flag: Flag? {
-  good            | :good
-  suspect         | :suspect
-  bad             | :bad
-  withdrawn       | none
+pub table RulingVerdict | flag: Flag? {
+  good                  | :good
+  suspect               | :suspect
+  bad                   | :bad
+  withdrawn             | none
 }
 
-pub Verdict is Json
+pub RulingVerdict is Json
 
 // The claims about rulings all go by `flag`, which is the one that the technician said.
-claim every verdict: Verdict { (verdict.flag?.name else "withdrawn") == verdict.name }
+claim every verdict: RulingVerdict { (verdict.flag?.name else "withdrawn") == verdict.name }
 
 // `value` is the one that the technician ruled on.
-pub data Ruling { verdict: Verdict, value: Value?, reason: Text, technician: Text, made_at: Moment }
+pub data Ruling {
+  verdict: RulingVerdict,
+  value: Value?,
+  reason: Text,
+  technician: Text,
+  made_at: Moment,
+}
 
 // The value to use if a channel's readings conflict. Calling one bad doesn't make it the real one.
 pub fn Ruling.chosen_value(self) -> Value? {

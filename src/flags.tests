@@ -29,7 +29,7 @@ test "a flag passes down through every value that's derived from it, and to no o
   expect rate(lineage) == [:suspect, :good, :good, :suspect, :suspect, :bad]
 }
 
-fn ruled(verdict: Verdict, take finding: Finding) -> Finding {
+fn ruled(verdict: RulingVerdict, take finding: Finding) -> Finding {
   ruling = Ruling { verdict, value: 10, reason: "seen", technician: "tom", made_at: Moment.epoch() }
   Finding { ..finding, ruling }
 }
@@ -44,7 +44,7 @@ test "a ruling overrides a point's own checks, but not its inputs or a missing v
 }
 
 test "a ruling on another value can make a point worse, but never better" {
-  verdicts: List<Verdict> = [:good, :suspect, :bad, :withdrawn]
+  verdicts: List<RulingVerdict> = [:good, :suspect, :bad, :withdrawn]
   moved = Finding { ..temp([(:not_enough_data, :bad)]), value: 10.000001 }
   expect rate(verdicts.map(verdict => ruled(verdict, moved)))
     == [:unchecked, :suspect, :bad, :unchecked]

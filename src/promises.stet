@@ -154,7 +154,7 @@ pub spec fn verdict_on(
   recipe: Recipe,
   series: Str,
   time: Moment,
-) -> Verdict? {
+) -> AdvisoryVerdict? {
   advisory = try state.advisories.row(key)
   is_channel = recipe.channels.any(channel => channel.name == series)
   is_on_series = advisory.series == series or (advisory.series is none and is_channel)

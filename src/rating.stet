@@ -1,6 +1,6 @@
 // Rates a series when it's asked for. No flag is ever stored, so a late reading or a new recipe has
 // nothing to bring up to date.
-import ./advisories { Notice, Verdict }
+import ./advisories { AdvisoryVerdict, Notice }
 import ./checks { Check, Evidence, Outcome, Rule }
 import ./costs
 import ./expected { Expected }

@@ -1,7 +1,7 @@
 import json
 import random
 import ./advisories { Advisory }
-import ./flags { Ruling, Verdict }
+import ./flags { Ruling, RulingVerdict }
 import ./model { Advised, Posted, Ruled, Settings, World }
 import ./recipes { Recipe }
 import ./samples { Value, all_time }
@@ -75,7 +75,7 @@ fn random_revisions(edit rng: random.Rng, sensor: Str, id: Int) -> List<Advised>
   })
 }
 
-table verdict_for(flag: Int?) -> Verdict {
+table verdict_for(flag: Int?) -> RulingVerdict {
   none    => :withdrawn
   some(0) => :good
   some(2) => :suspect

@@ -2,7 +2,7 @@
 import json { Json }
 import server/scenarios { Reply, TestClient, as_user }
 import ./access { Role }
-import ./flags { Flag, Mark, Verdict }
+import ./flags { Flag, Mark, RulingVerdict }
 import ./main
 import ./samples { Value }
 
@@ -96,7 +96,7 @@ data SentRuling is Json { series: Text, time: Moment, verdict: Text, value: Valu
 // A value that's none is left out.
 pub fn ruling_body(
   series: Str,
-  verdict: Verdict,
+  verdict: RulingVerdict,
   value: Value? = none,
   minute: Int = 0,
   reason: Str = "saw it",
@@ -107,7 +107,7 @@ pub fn ruling_body(
 pub fn send_ruling(
   by: TestClient,
   series: Str,
-  verdict: Verdict,
+  verdict: RulingVerdict,
   value: Value? = none,
   minute: Int = 0,
   reason: Str = "saw it",

@@ -1,6 +1,6 @@
 // These tests break each rule in `State.rules` on purpose. The routes never do, so nothing else
 // would notice if a rule were weakened or removed.
-import ./flags { Verdict }
+import ./flags { RulingVerdict }
 import ./recipes { Channel }
 
 fn measuring_in(unit: Str) -> Recipe { Recipe { channels: [Channel { name: "temp", unit }] } }
@@ -102,8 +102,8 @@ test "only a technician adds a ruling, and nobody alters one" {
 }
 
 test "no bad ruling on one value replaces a ruling that chose another" {
-  first = Ruling { ..fouled, verdict: each(Verdict.all) }
-  second = Ruling { ..fouled, verdict: each(Verdict.all), value: each(10, 12) }
+  first = Ruling { ..fouled, verdict: each(RulingVerdict.all) }
+  second = Ruling { ..fouled, verdict: each(RulingVerdict.all), value: each(10, 12) }
   var before = State {}
   before.recipes.put(("ctd", 1), measuring_in("C"))
   before.sensors.put("a", sensor_of("ctd"))

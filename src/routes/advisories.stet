@@ -4,7 +4,7 @@ import json { Json }
 import server/http { Request, Response }
 import server/verbs { Verbs }
 import ../access { Person, Technician }
-import ../advisories { Advisory, Verdict }
+import ../advisories { Advisory, AdvisoryVerdict }
 import ../checks { Severity }
 import ../names { Name, SeriesName }
 import ../records { standing_advisories }
@@ -30,7 +30,7 @@ data AdvisoryView {
   series: Text?,
   from: Moment,
   to: Moment?,
-  verdict: Verdict,
+  verdict: AdvisoryVerdict,
   reason: Text,
   technician: Text,
   made_at: Moment,
@@ -43,6 +43,8 @@ fn view(id: Int, revision: Int, advisory: Advisory) -> AdvisoryView {
   AdvisoryView { id, revision, series, from, to, verdict, reason, technician, made_at }
 }
 
+// An advisory can't begin as a withdrawal. So its first verdict is read as a Severity, and the 400
+// for any other offers just `suspect` and `bad`.
 data NewAdvisory is Json {
   series: SeriesName?,
   from: Instant,
@@ -78,7 +80,7 @@ fn issue(technician: Technician, request: Request, name: Name, new: NewAdvisory)
   })
 }
 
-data NewRevision is Json { from: Instant?, to: Instant?, verdict: Verdict, reason: Reason }
+data NewRevision is Json { from: Instant?, to: Instant?, verdict: AdvisoryVerdict, reason: Reason }
 
 fn revise(
   technician: Technician,

@@ -4,7 +4,7 @@ import json { Json }
 import server/http { Request, Response }
 import server/verbs { Verbs }
 import ../access { Person, Technician }
-import ../flags { Ruling, Verdict }
+import ../flags { Ruling, RulingVerdict }
 import ../history { History }
 import ../names { Name, SeriesName }
 import ../records { is_about }
@@ -22,7 +22,7 @@ pub fn add_routes(edit router: http.Router<Text>) {
 data NewRuling is Json {
   series: SeriesName,
   time: Instant,
-  verdict: Verdict,
+  verdict: RulingVerdict,
   reason: Reason,
   value: Value?,
 }
@@ -30,7 +30,7 @@ data NewRuling is Json {
 pub data RulingView {
   series: Text,
   time: Moment,
-  verdict: Verdict,
+  verdict: RulingVerdict,
   value: Value?,
   reason: Text,
   technician: Text,

@@ -74,7 +74,7 @@ test "a ruling needs a technician, a reason and a point" {
 test "a null value in a ruling is the same as leaving it out" {
   with_server(() => {
     net = network_with_temp([10])
-    for verdict in [Verdict.good, :suspect, :bad, :withdrawn] {
+    for verdict in [RulingVerdict.good, :suspect, :bad, :withdrawn] {
       sent = ruling_body("temp", verdict, 7).replace("7.000000", "null")
       expect net.tom.post("/sensors/a/rulings", sent).json_at("value") == "10.000000"
     }
@@ -137,7 +137,10 @@ test "readings and rulings outlast a new recipe and a power loss" {
 test "when two technicians rule at once, both rulings are kept and the later stands" {
   with_server(() => {
     net = network_with_temp([10])
-    sides: List<(TestClient, Verdict)> = [(net.tom, :bad), (client("tia", :technician), :suspect)]
+    sides: List<(TestClient, RulingVerdict)> = [
+      (net.tom, :bad),
+      (client("tia", :technician), :suspect),
+    ]
     _ = simulate(
       only: [],
       () => tasks.map_index(2, i => send_ruling(sides[i].0, "temp", sides[i].1)),
@@ -241,7 +244,7 @@ test "agreeing with a neighbor's reading that stands ruled bad doesn't make a po
   with_server(() => {
     net = network_with_neighbor([(0, 10), (5, 10)])
     expect points_of(fetch(net, "x")) == "0: 10 good"
-    for verdict in [Verdict.suspect, :withdrawn] {
+    for verdict in [RulingVerdict.suspect, :withdrawn] {
       expect send_ruling(net.tom, "x", :bad, sensor: "b").status() == 201
       expect points_of(fetch(net, "x")) == "0: 10 unchecked (x not_enough_data unchecked)"
       expect fetch(net, "x").text_at("items.0.checks.buddy") == "not_enough_data"
@@ -288,7 +291,7 @@ test "a ruling can't choose the fill" {
   with_server(() => {
     net = network_with_temp([-999, each(10, 12), 12])
     add_fill(net)
-    for verdict in [Verdict.good, :suspect, :bad] {
+    for verdict in [RulingVerdict.good, :suspect, :bad] {
       expect send_ruling(net.tom, "temp", verdict, -999).status() == 409
     }
 
@@ -316,8 +319,8 @@ test "where there's only the fill, nothing can be ruled on, but an old ruling ca
 test "a ruling that chose a number before it became the fill doesn't bring it back" {
   with_server(() => {
     (verdict, point) = each(
-      (Verdict.good, "0: 31 suspect (temp failed suspect)"),
-      (Verdict.suspect, "0: 31 suspect (temp failed suspect, temp ruling suspect)"),
+      (RulingVerdict.good, "0: 31 suspect (temp failed suspect)"),
+      (RulingVerdict.suspect, "0: 31 suspect (temp failed suspect, temp ruling suspect)"),
     )
     net = network_with_temp([-999, 31])
     expect send_ruling(net.tom, "temp", verdict, -999).status() == 201

@@ -1,6 +1,6 @@
 import tasks
 import server/scenarios { Reply, power_loss, start }
-import ../flags { Verdict }
+import ../flags { RulingVerdict }
 import ../scenes {
   Network, advisory_body, bunch, client, fetch, flags_of, network, send_ruling, summing_as,
   temp_only, with_fill, with_server,
@@ -130,7 +130,7 @@ fn advise(net: Network, sensor: Str, series: Str?) -> Int {
 test "a derived value can't be renamed while a point of it stands ruled suspect or bad" {
   with_server(() => {
     net = network_to_rename()
-    for verdict in [Verdict.bad, :suspect] {
+    for verdict in [RulingVerdict.bad, :suspect] {
       expect send_ruling(net.tom, "d", verdict, sensor: "b").status() == 201
       refused = rename(net)
       expect refused.status() == 409 and refused.text_at("field") == "derived"
