@@ -79,9 +79,9 @@ A recipe has up to 64 `channels` and 32 `derived` values, each with up to 16 `ch
 | `range` | `seasons: [{months: [12, 1, 2], min, max}]` | it's outside its month's range, in UTC | no season has its month |
 | `spike` | `threshold`, `max_gap_seconds` | it's more than `threshold` above both the value before and the value after, or below both | either is missing, or further away than the gap |
 | `stuck` | `count` (2 to 500), `tolerance` (0), `max_gap_seconds` | it's the last of `count` values that are all within `tolerance` of each other | there are fewer, or a longer gap comes between two |
-| `neighbor` | `max_difference`, `max_gap_seconds` | it differs by more than that from the neighbor's value that's nearest in time | there's no neighbor, it has nothing within the gap, or its nearest point is ruled bad |
+| `neighbor` | `max_difference`, `max_gap_seconds` | it differs by more than that from the neighbor's value that's nearest in time | there's no neighbor, it has nothing within the gap, or its nearest point is condemned |
 
-A neighbor's point counts as ruled bad if it, or anything that it's derived from, has a standing `bad` ruling at that point's time, on any value, or is under a standing `bad` advisory then. The check doesn't skip to the next point. A `suspect` ruling or advisory, or a flag that only checks gave, has no such effect. Spike and stuck checks use values that were ruled bad or are under an advisory, so that confirming one spike doesn't cost the points around it.
+A neighbor's point is *condemned* if it, or anything that it's derived from, has a standing `bad` ruling at that point's time, on any value, or is under a standing `bad` advisory then. The check doesn't skip to the next point. A `suspect` ruling or advisory, or a flag that only checks gave, has no such effect. Spike and stuck checks use values that were ruled bad or are under an advisory, so that confirming one spike doesn't cost the points around it.
 
 A gap is at most 31 days. A `formula`, of up to 1,000 characters, may use channels, earlier derived values, numbers, `+ - * / ^ ( )`, the functions `abs sqrt exp ln log10 sin cos radians degrees` and, with two arguments, `min max mod pow atan2`.
 

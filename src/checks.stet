@@ -36,7 +36,7 @@ pub data Neighbor { max_difference: Margin, max_gap_seconds: GapSeconds }
 pub data Evidence {
   earlier: List<Sample> = [],  // the latest first
   next: Sample? = none,
-  neighbor: Sample? = none,  // the neighbor's sample that's nearest in time, unless it's ruled bad
+  neighbor: Sample? = none,  // the neighbor's sample that's nearest in time, unless it's condemned
 }
 
 pub fn Rule.judge(self, at: Moment, value: Value, evidence: Evidence) -> Outcome {

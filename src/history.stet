@@ -121,7 +121,7 @@ pub spec fn History.advisories_on(self, notices: [Notice], series: Str, time: Mo
 
 // The series, or one that it's derived from, has a standing bad ruling, whatever value that's on,
 // or is under a standing bad advisory.
-pub spec fn History.is_ruled_bad(self, notices: [Notice], series: Str, time: Moment) -> Bool {
+pub spec fn History.is_condemned(self, notices: [Notice], series: Str, time: Moment) -> Bool {
   any source: Text {
     @recipe.draws_on(series, source)
       and (@records.standing_ruling(@sensor, source, time)?.verdict is some(:bad)
@@ -138,5 +138,5 @@ pub spec fn History.reference(
   max_gap: Duration,
 ) -> Sample? {
   sample = try @nearest(series, time, max_gap)
-  if @is_ruled_bad(notices, series, sample.time) { none } else { sample }
+  if @is_condemned(notices, series, sample.time) { none } else { sample }
 }

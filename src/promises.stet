@@ -1,5 +1,7 @@
-// SPEC.md's promises about flags. `page` claims that Expected `has` each point that it gives, so a
-// lemma about such points is about all that are served.
+// The rules about flags that must always hold, as NOTES.md lists them. SPEC.md promises three of
+// them itself: `order_of_arrival_is_ignored`, `derived_is_never_better` and `good_means_checked`.
+// `page` claims that Expected `has` each point that it gives, so a lemma about such points is about
+// all that are served.
 part of rating
 
 // Two servers start alike and are sent the same readings, in any order, in any bunches and with any

@@ -12,7 +12,7 @@ import ./samples { Period, Sample, Span, Value }
 import ./state { Reading, RevisionKey, State }
 import ./timeline { Misses, SeriesId, Timeline, tick }
 
-part promises, proofs/fills, proofs/rating
+part promises, proofs/advisories, proofs/fills, proofs/rating
 
 pub data Query {
   sensor: Text,

@@ -49,7 +49,7 @@ pub type Timeline {
   // By series and reach, where the latest search for a nearest sample found nothing.
   empty_stretches: Map<(SeriesId, Duration), Span> = Map(),
   // By series and time, since many formulas may lead to one input.
-  ruled_bad: Map<(SeriesId, Moment), Bool> = Map(),
+  condemned: Map<(SeriesId, Moment), Bool> = Map(),
   // It's made when it's first needed, since that reads all of the sensor's advisories.
   schedule: Schedule? = none,
   // All that it has done so far, in the units of costs.stet.
@@ -72,8 +72,9 @@ pub type Timeline {
     id < @lineage.size and @history.has_none_inside(@lineage[id].name, stretch)
   }
   claim if @schedule is some(made) { identical(made.notices, @notices()) }
-  claim every (id, time), is_bad in @ruled_bad {
-    id < @lineage.size and is_bad == @history.is_ruled_bad(@notices(), @lineage[id].name, time)
+  claim every (id, time), is_condemned in @condemned {
+    id < @lineage.size
+      and is_condemned == @history.is_condemned(@notices(), @lineage[id].name, time)
   }
 
 pub spec fn Timeline.notices(self) -> [Notice] { standing_advisories(@state.advisories, @sensor) }
@@ -181,41 +182,40 @@ pub fn Timeline.before(
   samples
 }
 
-// What a neighbor check compares with. If the nearest sample is ruled bad, no other stands in.
+// What a neighbor check compares with. If the nearest sample is condemned, no other stands in.
 pub fn Timeline.reference(edit self, series: SeriesId, time: Moment, max_gap: Duration) -> Sample? {
   require series < @lineage.size
   claim result == @history.reference(@notices(), @lineage[series].name, time, max_gap)
 
   sample = try @nearest(series, time, max_gap)
-  if @is_ruled_bad(series, sample.time) { none } else { sample }
+  if @is_condemned(series, sample.time) { none } else { sample }
 }
 
-// A bad advisory counts as a ruling, and so does either on anything that the series is derived
-// from.
-fn Timeline.is_ruled_bad(edit self, id: SeriesId, time: Moment) -> Bool {
+// It, or something that it's derived from, stands ruled bad or is under a bad advisory.
+fn Timeline.is_condemned(edit self, id: SeriesId, time: Moment) -> Bool {
   require id < @lineage.size
-  claim result == @history.is_ruled_bad(@notices(), @lineage[id].name, time)
+  claim result == @history.is_condemned(@notices(), @lineage[id].name, time)
 
   @work += costs.lookup
-  if @ruled_bad.get((id, time)) is some(known) { return known }
+  if @condemned.get((id, time)) is some(known) { return known }
 
   @work += costs.store_search
   lineage = @lineage
   spec input_names = @history.recipe.inputs_of(lineage[id].name)
-  var has_bad_input = false
+  var has_condemned_input = false
   for done, input in lineage[id].inputs {
-    invariant has_bad_input
-      == any i in 0..done { @history.is_ruled_bad(@notices(), input_names[i], time) }
+    invariant has_condemned_input
+      == any i in 0..done { @history.is_condemned(@notices(), input_names[i], time) }
 
     // allow(may-not-terminate): a series' inputs come before it in the lineage.
-    if @is_ruled_bad(input, time) { has_bad_input = true }
+    if @is_condemned(input, time) { has_condemned_input = true }
   }
 
-  is_bad = has_bad_input
+  is_condemned = has_condemned_input
     or @ruling_at(id, time)?.verdict is some(:bad)
     or @advisories_at(id, time).any(notice => notice.severity is :bad)
-  @ruled_bad[(id, time)] = is_bad
-  is_bad
+  @condemned[(id, time)] = is_condemned
+  is_condemned
 }
 
 // Of two that are equally near, it's the earlier.

@@ -1,5 +1,5 @@
 // A Rater goes by positions in a lineage, and Expected by names in a recipe. These lemmas show that
-// the two agree. The last two lead from stored revisions to Expected's notices.
+// the two agree.
 part of rating
 
 spec fn is_finding(rules: Expected, series: Series, time: Moment, finding: Finding) -> Bool {
@@ -92,34 +92,5 @@ proof fn flags_are_expected(
     series.inputs[i] < at and rules.has_flag(names[i], time, rated[series.inputs[i]])
   } by {
     flags_are_expected(rules, lineage, time, findings, rated, series.inputs[i])
-  }
-}
-
-proof fn verdict_has_a_notice(
-  state: State,
-  key: RevisionKey,
-  own: History,
-  series: Str,
-  time: Moment,
-) {
-  spec notices = own.advisories_on(standing_advisories(state.advisories, key.0), series, time)
-  claim if verdict_on(state, key, own.recipe, series, time) is some(:suspect | :bad) {
-    state.advisories.row(key)?.notice(key.1) is some(notice) and notices.has(notice)
-  }
-}
-
-proof fn others_still_stand(unadvised: State, state: State, sensor: Str, id: Int, asked: Str) {
-  require is_without_advisory(unadvised, state, sensor, id)
-
-  spec left = standing_advisories(unadvised.advisories, asked)
-  spec all = standing_advisories(state.advisories, asked)
-  claim every notice: Notice {
-    left.has(notice) == (all.has(notice) and (asked != sensor or notice.id != id))
-  }
-
-  claim if asked != sensor or all.all(notice => notice.id != id) { identical(left, all) }
-
-  if asked != sensor or all.all(notice => notice.id != id) {
-    same_members_sorted(left, all, (a, b) => a.id < b.id)
   }
 }
