@@ -46,7 +46,12 @@ pub fn RulingView.new(series: Str, time: Moment, ruling: Ruling) -> RulingView {
 
 fn rule(technician: Technician, request: Request, name: Name, new: NewRuling) -> Response {
   database.write(request, technician.caller, (state, tx) => {
-    value = value_ruled_on(state, name, new)
+    value = if new.verdict is :withdrawn {
+      value_withdrawn(state, name, new)
+    } else {
+      value_ruled_on(state, name, new)
+    }
+
     ruling = Ruling {
       verdict: new.verdict,
       value,
@@ -60,16 +65,32 @@ fn rule(technician: Technician, request: Request, name: Name, new: NewRuling) ->
   })
 }
 
-// Fails if there's nothing that this ruling could be about.
-fn value_ruled_on(state: State, name: Str, new: NewRuling) -> Value? {
+// The value of the standing ruling that this withdraws. Fails if there's no such ruling.
+fn value_withdrawn(state: State, name: Str, new: NewRuling) -> Value? {
+  proved require new.verdict is :withdrawn
+
   // A technician is never on record about a value other than the one that they named.
   claim if succeeds and new.value is some(named) { result == named }
-  claim if succeeds and new.verdict is :withdrawn {
+  claim if succeeds {
     state.records().standing_ruling(name, new.series, new.time) is some(undone)
       and result == undone.value
   }
 
-  claim if succeeds and new.verdict is not :withdrawn {
+  if not state.sensors.has(name) { fail error.not_found() }
+  standing = state.standing_ruling(name, new.series, new.time)
+    else fail error.conflict("that point has no ruling to withdraw")
+  if new.value is not none and new.value != standing.value {
+    fail error.conflict("that point's ruling is on another value")
+  }
+
+  standing.value
+}
+
+// The value that a new ruling is on. Fails if there's nothing that it could be about.
+fn value_ruled_on(state: State, name: Str, new: NewRuling) -> Value? {
+  proved require new.verdict is not :withdrawn
+  claim if succeeds and new.value is some(named) { result == named }
+  claim if succeeds {
     state.sensors.get(name) is some(ruled)
       and state.current_recipe(ruled.sensor_type) is some((_, latest))
       and is_ruled_on(
@@ -80,34 +101,13 @@ fn value_ruled_on(state: State, name: Str, new: NewRuling) -> Value? {
   }
 
   sensor = error.found(state.sensors.get(name))
-  if new.verdict is :withdrawn {
-    standing = state.standing_ruling(name, new.series, new.time)
-      else fail error.conflict("that point has no ruling to withdraw")
-    if new.value is not none and new.value != standing.value {
-      fail error.conflict("that point's ruling is on another value")
-    }
-
-    return standing.value
-  }
-
   (_, recipe) = sensor_types.find(state, sensor.sensor_type, none)
   lineage = error.found(recipe.lineage(new.series))
   var timeline = Timeline(state, name, recipe, lineage)
   current = error.found(timeline.at(lineage.size - 1, new.time)).value
-  if new.value is some(sent) {
-    if sent == lineage[lineage.size - 1].fill {
-      fail error.conflict("that value is the channel's fill")
-    }
-
-    if sent != current and not state.readings.has((name, new.series, new.time, sent)) {
-      fail error.conflict("that point doesn't have that value")
-    }
-
-    if new.verdict is :bad and current is some(chosen) and sent != chosen {
-      fail already_settled(chosen)
-    }
-
-    return sent
+  if new.value is some(named) {
+    check_named_value(state, name, new, named, current, lineage[lineage.size - 1].fill)
+    return named
   }
 
   if current is none and new.verdict is not :bad {
@@ -115,6 +115,25 @@ fn value_ruled_on(state: State, name: Str, new: NewRuling) -> Value? {
   }
 
   current
+}
+
+// `current` is the value that the point has now, and `fill` is its channel's.
+fn check_named_value(
+  state: State,
+  name: Str,
+  new: NewRuling,
+  named: Value,
+  current: Value?,
+  fill: Value?,
+) {
+  if named == fill { fail error.conflict("that value is the channel's fill") }
+  if named != current and not state.readings.has((name, new.series, new.time, named)) {
+    fail error.conflict("that point doesn't have that value")
+  }
+
+  if new.verdict is :bad and current is some(chosen) and named != chosen {
+    fail already_settled(chosen)
+  }
 }
 
 fn already_settled(chosen: Value) -> error.Error {

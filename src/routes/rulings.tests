@@ -65,6 +65,7 @@ test "a ruling needs a technician, a reason and a point" {
     net = network_with_temp([])
     expect send_ruling(net.mia, "temp", :bad).status() == 403
     expect send_ruling(net.tom, "temp", :bad, reason: " ").status() == 400
+    expect send_ruling(net.tom, "temp", each(:bad, :withdrawn), sensor: "c").status() == 404
     for series in ["temp", "kelvin", "wind"] {
       expect send_ruling(net.tom, series, :bad).status() == 404
     }
