@@ -103,7 +103,6 @@ pub fn page(state: State, query: Query, max_work: Int = costs.page_budget) -> Pa
     invariant identical(rater.expected(), query.expected(state))
       and identical(rater.lineage, query.lineage)
     invariant if next is some(ahead) { query.period.from <= ahead < query.period.to }
-    invariant every id in misses.series { id < query.lineage.size }
 
     invariant every done: Moment {
       if query.period.from <= done < (next else query.period.to) and query.wants(state, done) {

@@ -173,6 +173,7 @@ fn Recipe.place(self, name: Str, edit lineage: List<Series>) -> Size {
 
     var inputs = List<Size>()
     for done, input in formula.inputs {
+      // Placing an input only adds to the lineage.
       invariant every at in 0..old lineage.size { lineage[at].name == (old lineage)[at].name }
       invariant inputs.size == done
       invariant every i in 0..done {

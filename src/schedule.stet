@@ -77,6 +77,8 @@ pub fn Schedule.covering(self, time: Moment) -> List<Notice> {
   spec wanted = @notices.filter(notice => notice.covers(time))
   prove is_permutation(found, wanted)
   found.sort_by(notice => notice.id)
+
+  // Sorting leaves as many notices as are wanted.
   proof permutation_size(found, wanted)
   prove if is_in_id_order(@notices) { identical(found, wanted) } by { prove is_in_id_order(wanted) }
 

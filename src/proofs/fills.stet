@@ -30,6 +30,7 @@ proof fn same_sample(ours: History, theirs: History, series: Str, time: Moment) 
       same_sample(ours, theirs, input, time)
     }
 
+    // So the formula is given the same values in both.
     prove identical(
       ours.input_values(series, time, inputs.size),
       theirs.input_values(series, time, inputs.size),
